@@ -1,0 +1,59 @@
+// What a file's name says about it, and the stamp: the checksum that goes into an asset's name.
+import codec
+
+// Sixteen hex digits: the first 64 bits of a SHA-256.
+pub type Stamp = Text where it.size == 16
+
+// A whole SHA-256, in hex.
+pub type Digest = Text where it.size == 64
+
+pub fn digest_of(hash: [u8; 32]) -> Digest { codec.hex(hash) }
+pub fn stamp_of(digest: Digest) -> Stamp { digest[..16] }
+
+// How a file's references are written. Those in an `opaque` file are never rewritten.
+pub type Syntax = html | xml | css | opaque
+
+pub fn file_name(path: Str) -> Str {
+  (before, after) = path.cut_last('/')
+  after else before
+}
+
+// Returns none for a file at the top of the site.
+pub fn folder_of(path: Str) -> Str? {
+  (folder, name) = path.cut_last('/')
+  if name is none { none } else { folder }
+}
+
+// In lower case. A name such as `.css` is a hidden file with no extension.
+pub fn extension(path: Str) -> Text {
+  (stem, after) = file_name(path).cut_last('.')
+  if after is some(ending) and not stem.is_empty() { ending.lower_ascii() } else { "" }
+}
+
+pub fn syntax_of(path: Str) -> Syntax {
+  match extension(path) {
+    "html" | "htm" => :html
+    "svg" | "xhtml" => :xml
+    "css" => :css
+    else => :opaque
+  }
+}
+
+// Assets are listed, and not the rest, because renaming a file that we don't know, such as
+// robots.txt or donate.php, would break whatever asks for it by name.
+pub fn is_asset(path: Str) -> Bool {
+  match extension(path) {
+    "css" | "js" | "mjs" | "wasm" => true
+    "png" | "apng" | "jpg" | "jpeg" | "gif" | "webp" | "avif" | "jxl" | "bmp" => true
+    "svg" | "ico" | "cur" => true
+    "woff" | "woff2" | "ttf" | "otf" | "eot" => true
+    "mp3" | "m4a" | "ogg" | "opus" | "wav" | "flac" | "mp4" | "webm" | "ogv" | "vtt" => true
+    else => false
+  }
+}
+
+// The stamp goes before the extension, and the folder stays, so relative references still work.
+pub fn stamped(path: Str, stamp: Stamp) -> Text {
+  (stem, some(ending)) = path.cut_last('.') else panic("an asset has an extension")
+  "{stem}.{stamp}.{ending}"
+}

@@ -1,0 +1,92 @@
+// Chooses each asset's stamp, and writes the stamps into the references.
+import graph
+import sha256 { Sha256 }
+import ./names { Digest, Stamp }
+
+// A reference to the asset whose index is `target`. Its stamp goes in at the offset `at`.
+pub data Link { at: Size, target: Size }
+
+// A file that may refer to others. Its links are in the order of their offsets.
+pub data Document { bytes: List<u8>, links: List<Link> }
+
+// An opaque file may be huge, and is copied as it is, so only its digest is held.
+pub type Contents = document(Document) | opaque(Digest)
+
+pub data Source { path: Text, contents: Contents }
+
+// A source as it's published. `rewritten` is none if its bytes are the source's own.
+pub data Named { path: Text, name: Text, digest: Digest, rewritten: List<u8>? }
+
+// Stands in for a loop's own stamp while that's being worked out.
+const pending: Stamp = "????????????????"
+
+// Returns the sources in the same order. An asset's name depends only on the paths and bytes of
+// the assets that it leads to, itself included.
+pub fn name_all(sources: [Source]) -> List<Named> {
+  stamps = stamp_all(sources)
+  List.filled_by(sources.size, index => {
+    path = sources[index].path
+    name = if names.is_asset(path) { names.stamped(path, stamps[index]) } else { path }
+    match sources[index].contents {
+      :opaque(digest) => Named { path, name, digest, rewritten: none }
+      :document(document) => {
+        bytes = rewrite(document, stamps)
+        Named { path, name, digest: names.digest_of(sha256.sha256(bytes)), rewritten: bytes }
+      }
+    }
+  })
+}
+
+fn stamp_all(sources: [Source]) -> List<Stamp> {
+  needs = graph.Graph.of(sources, (edges, source) => {
+    if source.contents is :document(document) {
+      for link in document.links { edges.add(link.target) }
+    }
+  })
+
+  // Each group comes after all the groups that it refers to.
+  groups = needs.strongly_connected_components()
+  var stamps: List<Stamp> = List.filled(sources.size, pending)
+  for members in groups.to_lists() {
+    digest = if needs.is_on_cycle(groups, members[0]) {
+      digest_loop(sources, members, stamps)
+    } else {
+      digest_file(sources[members[0]], stamps)
+    }
+
+    for member in members { stamps[member] = names.stamp_of(digest) }
+  }
+
+  stamps
+}
+
+fn digest_file(source: Source, stamps: [Stamp]) -> Digest {
+  match source.contents {
+    :opaque(digest) => digest
+    :document(document) => names.digest_of(sha256.sha256(rewrite(document, stamps)))
+  }
+}
+
+// No file in a loop can hold a checksum of its own final bytes, so the members share one that
+// covers them all. They're sorted, since the order that they were found in depends on other files.
+fn digest_loop(sources: [Source], members: [Int], stamps: [Stamp]) -> Digest {
+  var hash = Sha256.new()
+  for member in members.sorted_by(index => sources[index].path[..]) {
+    hash.add("{sources[member].path}\0{digest_file(sources[member], stamps)}\n")
+  }
+
+  names.digest_of(hash.digest())
+}
+
+fn rewrite(document: Document, stamps: [Stamp]) -> List<u8> {
+  var output = List<u8>(), copied = 0
+  for link in document.links {
+    output.extend(document.bytes[copied..link.at])
+    output.push('.')
+    output.extend(stamps[link.target])
+    copied = link.at
+  }
+
+  output.extend(document.bytes[copied..])
+  output
+}
