@@ -1,0 +1,47 @@
+fn urls_in(css: Str) -> List<Text> {
+  references_in(css).map(reference => reference.url.utf8_lossy())
+}
+
+test "url() is found with any quotes, case and spacing" {
+  expect urls_in(`a{b:url(1.png),URL( "2 .png" ) url('3).png');c:url( 4.png )}`)
+    == ["1.png", "2 .png", "3).png", "4.png"]
+  expect urls_in(`src: url(f.eot?#iefix) format("eot"), local("F")`) == ["f.eot?#iefix"]
+  expect urls_in(`a{b:url(/*.png)} c{d:url(cut.png`) == ["/*.png", "cut.png"]
+}
+
+test "@import and image-set() take plain strings" {
+  expect urls_in("\u{feff}@import'a.css';@IMPORT /**/ \"b.css\" print;@import url(c.css);")
+    == ["a.css", "b.css", "c.css"]
+  expect urls_in(`a{b:image-set("1.avif" type("image/avif"), "2.png" 2x);content:"3.png"}`)
+    == ["1.avif", "2.png"]
+}
+
+test "what only looks like a reference is passed over" {
+  css = each(
+    "/* url(a.png) */",
+    `a{content:"\" url(a.png)"}`,
+    `a{b:my-url(a.png)}`,
+    "@namespace svg url(a.png);",
+    `a{b:url() url("")}`,
+    `a{b:url(a b.png)}`,
+    "a\{b:url('a.png\n)}",
+    `.a\'b{}`,
+  )
+
+  expect urls_in("{css} z\{b:url(real.png)}") == ["real.png"]
+}
+
+test "escapes are decoded, and the stamp goes before the whole of one" {
+  css = `u\72l(caf\e9 \(1\)\2e png)`
+  expect urls_in(css) == ["café(1).png"]
+  expect references_in(css)[0].stamp_at == css.find_bytes(`\2e`)
+  expect urls_in("url('a\\\r\nb.png')") == ["ab.png"]
+}
+
+test "damaged CSS still gives references that are in order" (edits: List<(u8, u8)>, size: u8) {
+  var css = copy `@import "a\2e css";/**/b{c:url( d.png ) image-set('e.png' 1x)}`.bytes
+  for (at, byte) in edits { css[Int(at) % css.size] = byte }
+  css.truncate(size)
+  offsets = references_in(css).filter_map(reference => reference.stamp_at)
+  expect offsets.is_sorted() and offsets.all(at => at < css.size)
+}
