@@ -1,0 +1,204 @@
+// Finds the references in HTML, XHTML and SVG.
+import html
+import html/scan
+import ./references { Decoded, Reference }
+import ./stylesheets
+
+// The references are in order. `base` is the URL of the first <base>, which applies to them all.
+pub data Findings { references: List<Reference> = [], base: List<u8>? = none }
+
+pub fn references_in(page: [u8], is_xml: Bool) -> Findings {
+  var reader = Reader { page, is_xml }
+  while reader.at < page.size { reader.step() }
+  take reader.findings
+}
+
+type Reader {
+  page: [u8],
+  is_xml: Bool,
+  at: Size = 0,
+  open_svgs: Size = 0,
+  findings: Findings = Findings {},
+}
+
+fn Reader.follows_xml_rules(self) -> Bool { @is_xml or @open_svgs > 0 }
+
+fn Reader.step(edit self) {
+  if @follows_xml_rules() and @page[@at..].starts_with("<![CDATA[") {
+    @at = if @page[@at..].find_bytes("]]>") is some(end) { @at + end } else { @page.size }
+  } else if @is_xml and @page[@at..].starts_with("<?xml-stylesheet") {
+    @start_tag()
+  } else {
+    match scan.markup_at(@page, @at) {
+      :start_tag => @start_tag()
+      :end_tag => @end_tag()
+      :empty_end_tag => @at += "</>".size
+      :comment => @at = scan.comment(@page, @at).end
+      :text => @at = scan.text_end(@page, @at)
+    }
+  }
+}
+
+// `name` is `full_name` without its prefix.
+data Tag { full_name: Text, name: Text, attributes: List<scan.Attribute>, is_self_closing: Bool }
+
+// Moves past the tag whose name begins at `start`. Returns none if the page ends inside it.
+fn Reader.read_tag(edit self, start: Size) -> Tag? {
+  var attributes = List<scan.Attribute>()
+  tag = scan.tag(@page, start, edit attributes) else {
+    @at = @page.size
+    return none
+  }
+
+  @at = tag.end
+  full_name = @page[start..tag.name_end].utf8_lossy().lower_ascii()
+  Tag {
+    name: @without_prefix(full_name),
+    full_name,
+    attributes,
+    is_self_closing: tag.is_self_closing,
+  }
+}
+
+fn Reader.name_of(self, attribute: scan.Attribute) -> Text {
+  @without_prefix(@page[attribute.name_start..attribute.name_end].utf8_lossy().lower_ascii())
+}
+
+// In XML, a name may have any prefix, as `svg:image` does.
+fn Reader.without_prefix(self, name: Str) -> Text {
+  if @is_xml and name.cut(':') is (_, some(local)) { local } else { name }
+}
+
+fn Reader.end_tag(edit self) {
+  tag = @read_tag(@at + 2) else return
+  if tag.name == "svg" and @open_svgs > 0 { @open_svgs -= 1 }
+}
+
+fn Reader.start_tag(edit self) {
+  tag = @read_tag(@at + 1) else return
+  for attribute in tag.attributes { @read_attribute(tag, attribute) }
+
+  if tag.is_self_closing and (@follows_xml_rules() or tag.name == "svg") { return }
+
+  start = @at
+  match tag.name {
+    "svg" => @open_svgs += 1
+    "style" => {
+      @at = scan.raw_text_end(@page, start, tag.full_name)
+      @read_style_element(start, @at)
+    }
+    "script" | "textarea" | "title" | "xmp" | "iframe" | "noembed" | "noframes" => {
+      @at = scan.raw_text_end(@page, start, tag.full_name)
+    }
+    else => {}
+  }
+}
+
+fn Reader.read_style_element(edit self, start: Size, end: Size) {
+  css = @page[start..end]
+  found = if @follows_xml_rules() and not css.contains("<![CDATA[") {
+    css_references(unescape(@page, start, end))
+  } else {
+    stylesheets.references_in(css).map(reference => reference.moved(at => start + at))
+  }
+
+  @findings.references.append(found)
+}
+
+type Meaning = url | srcset | css | base | meta_content
+
+// Elements are listed because on others, such as a custom one, `src` needn't be a URL.
+table meaning_of(element: Str, attribute: Str) -> Meaning? {
+  "a" or "area" or "link" or "script" or "?xml-stylesheet" | "href" or "xlink:href" => :url
+  "use" or "image" or "feimage" or "pattern" or "textpath" | "href" or "xlink:href" => :url
+  "img" or "script" or "iframe" or "frame" or "embed" | "src"                       => :url
+  "audio" or "video" or "source" or "track" or "input" | "src"                      => :url
+  "video"                                   | "poster"                              => :url
+  "object"                                  | "data"                                => :url
+  "body" or "table" or "tr" or "td" or "th" | "background"                          => :url
+  "img" or "source"                         | "srcset"                              => :srcset
+  "link"                                    | "imagesrcset"                         => :srcset
+  "base"                                    | "href"                                => :base
+  "meta"                                    | "content"                             => :meta_content
+  _                                         | "style" or "fill" or "stroke"         => :css
+  _                                         | "filter" or "mask" or "cursor"        => :css
+  _                                         | "clip-path" or "marker-start"         => :css
+  _                                         | "marker-mid" or "marker-end"          => :css
+  _                                         | _                                     => none
+}
+
+fn Reader.read_attribute(edit self, tag: Tag, attribute: scan.Attribute) {
+  meaning = meaning_of(tag.name, @name_of(attribute)) else return
+  value = unescape(@page, attribute.value_start, attribute.value_end)
+  match meaning {
+    :url => if value.reference() is some(found) { @findings.references.push(found) }
+    :srcset => @findings.references.append(srcset_references(value))
+    :css => @findings.references.append(css_references(value))
+    :base => if @findings.base is none { @findings.base = value.bytes }
+    :meta_content => if @is_refresh(tag) and refresh_reference(value) is some(found) {
+      @findings.references.push(found)
+    }
+  }
+}
+
+fn Reader.is_refresh(self, tag: Tag) -> Bool {
+  tag.attributes.any(attribute => {
+    @name_of(attribute) == "http-equiv"
+      and @page[attribute.value_start..attribute.value_end].equals_no_case_ascii("refresh")
+  })
+}
+
+// Decodes the character references, such as `&amp;`, in part of a page.
+fn unescape(page: [u8], start: Size, end: Size) -> Decoded {
+  var decoded = Decoded.new(), at = start
+  while at < end {
+    if page[at] == '&' and html.parse_reference(page[at + 1..end], true) is some((text, size)) {
+      decoded.add(text, at)
+      at += 1 + size
+    } else {
+      decoded.add([page[at]], at)
+      at += 1
+    }
+  }
+
+  decoded
+}
+
+fn css_references(css: Decoded) -> List<Reference> {
+  stylesheets.references_in(css.bytes).map(reference => reference.moved(at => css.offsets[at]))
+}
+
+const spaces = ascii_set(" \t\n\r\u{c}")
+const srcset_separators = ascii_set(", \t\n\r\u{c}")
+
+// Reads `a.png 1x, b.png 2x`. A URL ends only at a space, so it may have commas inside it.
+fn srcset_references(value: Decoded) -> List<Reference> {
+  bytes = value.bytes
+  var found = List<Reference>(), at = bytes.skip(0, srcset_separators)
+  while at < bytes.size {
+    word_end = at + (bytes[at..].find_in(spaces) else (bytes.size - at))
+    url_end = at + bytes[at..word_end].trim_chars(",").size
+    if value.reference_in(at, url_end) is some(reference) { found.push(reference) }
+    at = bytes.skip(url_end + bytes[url_end..].find_or_end(','), srcset_separators)
+  }
+
+  found
+}
+
+const refresh_delay = ascii_set("0123456789. \t\n\r\u{c}")
+
+// Reads `5; url='thanks.html'`, in which the `url=` and the quotes are optional.
+fn refresh_reference(value: Decoded) -> Reference? {
+  bytes = value.bytes
+  var at = bytes.skip(0, refresh_delay)
+  if bytes.get(at) is some(';' | ',') { at = bytes.skip(at + 1, spaces) }
+  if bytes[at..].cut('=') is (label, some(_)) and label.trim().equals_no_case_ascii("url") {
+    at = bytes.skip(at + label.size + 1, spaces)
+  }
+
+  if bytes.get(at) is some(quote) and quote is '"' | '\'' {
+    return value.reference_in(at + 1, at + 1 + bytes[at + 1..].find_or_end(quote))
+  }
+
+  value.reference_in(at, bytes.size)
+}

@@ -1,0 +1,78 @@
+fn urls_in(page: Str, is_xml: Bool = false) -> List<Text> {
+  references_in(page, is_xml).references.map(reference => reference.url.utf8_lossy())
+}
+
+test "URL attributes are found with any quotes and case" {
+  expect urls_in(`<LINK HREF=a.css><img alt=">" src = 'b.png'><video poster="c.jpg" src="">`)
+    == ["a.css", "b.png", "c.jpg"]
+  expect urls_in(`<noscript><a href="q&amp;a.html?x&copy=1"></noscript>`) == ["q&a.html?x&copy=1"]
+}
+
+test "each candidate in a srcset is found" {
+  expect urls_in(`<img srcset=" a.png 1x,b,c.png 2x , d.png, data:,e">`)
+    == ["a.png", "b,c.png", "d.png", "data:,e"]
+}
+
+test "styles in a page are read as CSS" {
+  page = `<style>a{b:url(a&amp;.png)}</style><p style="b:url(&quot;b&#46;png&quot;)">`
+  expect urls_in(page) == ["a&amp;.png", "b.png"]
+  expect references_in(page, false).references.map(reference => reference.stamp_at)
+    == [page.find_bytes(".png"), page.find_bytes("&#46;")]
+}
+
+test "a refresh refers to where it goes" {
+  content = each("0;url=./a.html", "1.5, URL = './a.html'", "5; ./a.html")
+  expect urls_in("<meta content=\"{content}\" http-equiv=Refresh>") == ["./a.html"]
+}
+
+test "what only looks like a reference is passed over" {
+  markup = each(
+    "<!-- <img src=a.png> -->",
+    `<script>write("<img src=a.png>")</script>`,
+    "<svg></svg><script/><img src=a.png></script>",
+    "<textarea><img src=a.png></textarea>",
+    "1 < 2, src=a.png </>",
+    "<my-icon src=heart>",
+    "<form action=/pay>",
+    "<meta name=description content=a.png><meta http-equiv=refresh content=30>",
+  )
+
+  expect urls_in("{markup}<img src=real.png src=repeat.png>") == ["real.png"]
+}
+
+test "the first base counts" {
+  expect references_in("<base target=a><base href=/b/><base href=/c/>", false)
+    == Findings { base: copy "/b/".bytes }
+}
+
+test "SVG follows XML's rules, in a page or on its own" {
+  svg = """
+    <svg><title/><style/><use xlink:href="a.svg#b"/><![CDATA[ > <image href="no.png"/> ]]>
+    <style><![CDATA[ @import "c.css"; ]]></style><style>@import &quot;d.css&quot;;</style>
+    <path fill="url(e.svg#f)"/></svg>
+    """
+
+  expect urls_in(svg, each(false, true)) == ["a.svg#b", "c.css", "d.css", "e.svg#f"]
+}
+
+test "XML may have a stylesheet before it, and prefixes on its names" {
+  svg = """
+    <?xml-stylesheet href="a.css"?><s:svg><s:title>A</s:title>
+    <s:style>@import "b.css";</s:style><s:image x:href="c.png"/></s:svg>
+    """
+
+  expect urls_in(svg, true) == ["a.css", "b.css", "c.png"]
+}
+
+test "a damaged page still gives references that are in order" (edits: List<(u8, u8)>, size: u8) {
+  var page = concat([
+    `<!--a--></><img srcset="a.png 1x,b.png" style='c:url(d&#46;png)'><svg><![CDATA[]]>`,
+    `<style>@import "e.css"</style></svg><meta http-equiv=refresh content="0;url='f.html'">`,
+  ])
+
+  for (at, byte) in edits { page[Int(at) % page.size] = byte }
+  page.truncate(size)
+  found = references_in(page, each(false, true)).references
+  offsets = found.filter_map(reference => reference.stamp_at)
+  expect offsets.is_sorted() and offsets.all(at => at < page.size)
+}
