@@ -1,0 +1,79 @@
+// Matches the references in a page or a stylesheet to the site's files.
+import glob
+import ./names
+import ./naming { Link }
+import ./pages { Findings }
+import ./problems { Problem, Stopped, stopped }
+import ./references { Location, Reference }
+import ./stylesheets
+
+// `indexes` numbers the site's files by their paths. `routes` are patterns for the paths that the
+// server answers without a file.
+pub data Catalog { indexes: Map<Text, Size>, routes: List<Text> = [] }
+
+// Returns the file's references to assets, or fails with all of those that lead to nothing.
+pub fn Catalog.links_in(self, path: Str, bytes: [u8]) -> List<Link> {
+  if is_utf16(bytes) { fail stopped(path, :utf16) }
+
+  targets = local_targets(path, bytes)
+  missing = targets.filter(target => not @serves(target.path))
+  if not missing.is_empty() { fail Stopped { problems: describe(missing, path, bytes) } }
+
+  targets.filter_map(target => @link_to(target))
+}
+
+fn is_utf16(bytes: [u8]) -> Bool { bytes.be16(0) is some(0xfeff | 0xfffe) }
+
+// A reference that stays on the site, and the path that it leads to.
+data Target { reference: Reference, path: Text }
+
+fn local_targets(path: Str, bytes: [u8]) -> List<Target> {
+  found = match names.syntax_of(path) {
+    :html => pages.references_in(bytes, is_xml: false)
+    :xml => pages.references_in(bytes, is_xml: true)
+    :css => Findings { references: stylesheets.references_in(bytes) }
+    :opaque => Findings {}
+  }
+
+  here = Location.local(path)
+  base = if found.base is some(url) { here.follow(url.trim()) } else { here }
+  found.references.filter_map(reference => {
+    if reference.has_no_path() { return none }
+    :local(target) = base.follow(reference.url) else return none
+    Target { reference, path: target }
+  })
+}
+
+// As on most servers, /give may be give.html or the index of the folder give.
+fn Catalog.serves(self, path: Str) -> Bool {
+  folder = if path.is_empty() or path.ends_with("/") { "{path}" } else { "{path}/" }
+  @indexes.has(path)
+    or @indexes.has("{path}.html")
+    or @indexes.has("{folder}index.html")
+    or @indexes.has("{folder}index.htm")
+    or @indexes.has("{folder}index.php")
+    or matches_any(@routes, path)
+}
+
+fn Catalog.link_to(self, target: Target) -> Link? {
+  if not names.is_asset(target.path) { return none }
+  index = try @indexes.get(target.path)
+  Link { at: target.reference.stamp_at else panic("an asset's URL has a dot"), target: index }
+}
+
+// A pattern covers a whole path from the top of the site, and its `*` matches slashes too.
+pub fn matches_any(patterns: [Text], path: Str) -> Bool {
+  patterns.any(pattern => glob.matches_wildcard(pattern.trim_prefix("/"), path))
+}
+
+fn describe(missing: [Target], path: Str, bytes: [u8]) -> List<Problem> {
+  var found = List<Problem>(), line = 1, counted = 0
+  for target in missing {
+    line += bytes[counted..target.reference.at].count(byte => byte == '\n')
+    counted = target.reference.at
+    url = target.reference.url.utf8_lossy()
+    found.push(Problem { path, line, reason: :missing(url, target.path) })
+  }
+
+  found
+}

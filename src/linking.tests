@@ -1,0 +1,43 @@
+const paths: List<Text> = ["a.png", "css/a.png", "give/index.html", "thanks.html", "report.pdf"]
+
+fn catalog() -> Catalog {
+  var indexes = Map<Text, Size>()
+  for index, path in paths { indexes[path] = index }
+  Catalog { indexes, routes: ["/api/*"] }
+}
+
+fn assets_in(path: Str, text: Str) -> List<Text> {
+  catalog().links_in(path, text).map(link => paths[link.target])
+}
+
+test "a reference is followed from its own file, or from the page's base" {
+  expect assets_in("css/a.css", "url(a.png) url(../a.png)") == ["css/a.png", "a.png"]
+  expect assets_in("b.html", "<img src=a.png><base href=css/><a href=#top>") == ["css/a.png"]
+  expect assets_in("b.html", "<base href=//cdn.example><img src=/a.png>").is_empty()
+}
+
+test "pages, other files, routes and other sites are left as they are" {
+  url = each("give", "give/", "thanks", "thanks.html", "report.pdf", "api/v1/qr.png", "//b/c.png")
+  expect assets_in("b.html", "<a href='{url}'>").is_empty()
+}
+
+test "a reference to anything else is refused" {
+  url = each("b.png", "A.png", "a.png/", "css", "css/", "/", "thanks/", "old.html", "api")
+  expect assets_in("b.html", "<a href='{url}'>") fails Stopped { .. }
+}
+
+test "every missing file is reported, with its line" {
+  var messages = List<Text>()
+  _ = assets_in("css/a.css", "url(x.png)\nurl(a.png)\n\nurl(../y.png?2)") catch e {
+    messages = e.problems.map(problem => problem.message())
+  }
+
+  expect messages == [
+    `css/a.css:1: refers to "x.png", but the site has nothing at /css/x.png`,
+    `css/a.css:4: refers to "../y.png?2", but the site has nothing at /y.png`,
+  ]
+}
+
+test "a page in UTF-16 is refused" {
+  expect catalog().links_in("b.html", [0xff, 0xfe, '<', 0]) fails Stopped { .. }
+}

@@ -1,0 +1,24 @@
+// The reasons to stop a release that the site's author can do something about.
+
+pub data Problem { path: Text, line: Int? = none, reason: Reason }
+
+pub type Reason = missing(url: Text, target: Text) | utf16
+
+// A release that was stopped before anything was published.
+pub data Stopped { problems: List<Problem> }
+
+pub fn stopped(path: Str, take reason: Reason) -> Stopped {
+  Stopped { problems: [Problem { path, reason }] }
+}
+
+pub fn Problem.message(self) -> Text {
+  place = if @line is some(line) { "{@path}:{line}" } else { @path }
+  "{place}: {@reason.message()}"
+}
+
+fn Reason.message(self) -> Text {
+  match self {
+    :missing(url, target) => "refers to \"{url}\", but the site has nothing at /{target}"
+    :utf16 => "is in UTF-16, so its references can't be rewritten. Save it as UTF-8"
+  }
+}
