@@ -2,7 +2,7 @@
 
 pub data Problem { path: Text, line: Int? = none, reason: Reason }
 
-pub type Reason = missing(url: Text, target: Text) | utf16
+pub type Reason = missing(url: Text, target: Text) | utf16 | name_reused
 
 // A release that was stopped before anything was published.
 pub data Stopped { problems: List<Problem> }
@@ -20,5 +20,6 @@ fn Reason.message(self) -> Text {
   match self {
     :missing(url, target) => "refers to \"{url}\", but the site has nothing at /{target}"
     :utf16 => "is in UTF-16, so its references can't be rewritten. Save it as UTF-8"
+    :name_reused => "is already the published name of an asset with other bytes"
   }
 }

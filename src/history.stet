@@ -1,0 +1,117 @@
+// What a release holds, and what has to be remembered from the releases before it.
+import json { Json }
+import ./names { Digest }
+import ./problems { stopped }
+
+// - `stamped`: an asset under its checksum name.
+// - `plain_copy`: an asset under its own name.
+// - `fixed`: a page, or any other file that isn't an asset.
+pub type Role = stamped | plain_copy | fixed
+
+pub data Entry { role: Role, digest: Digest }
+
+// The files in a tree, by their paths.
+pub type Files = Map<Text, Entry>
+
+// - `own`: the files that were made from the site.
+// - `served`: those, and the assets that are carried along from the release before.
+// - `published`: every checksum name that any release has had.
+pub type Release {
+  pub readonly own: Files,
+  pub readonly served: Files,
+  pub readonly published: Map<Text, Digest>,
+}
+  // Whatever is served under a published name has the bytes that it was published with.
+  claim every name, entry in @served {
+    if @published.get(name) is some(digest) {
+      digest == entry.digest
+    } else {
+      entry.role != :stamped
+    }
+  }
+  claim every name, entry in @own { @served.get(name) == entry }
+
+pub Release is Json { is_saved = true }
+
+// What comes before the first release.
+pub fn Release.empty() -> Release { Release { own: Map(), served: Map(), published: Map() } }
+
+// Returns the release that follows this one, for a site that comes out as `own`.
+pub fn Release.next(self, own: Files) -> Release {
+  // No published name is forgotten, or given other bytes.
+  claim if succeeds {
+    every name, digest in @published { result.published.get(name) == digest }
+  }
+
+  claim if succeeds { result.own == own }
+
+  // A visitor who has one of this release's pages can still get each asset that it names.
+  claim if succeeds {
+    every name, entry in @own {
+      if entry.role == :stamped { result.served.get(name)?.digest == entry.digest }
+    }
+  }
+
+  // Running it again with the same site doesn't push the carried assets out.
+  claim if own == @own { succeeds and result.served == @served }
+
+  // It's refused only for reusing a name.
+  claim fails == any name, entry in own {
+    @published.get(name) is some(digest) and digest != entry.digest
+  }
+
+  if own == @own { return self }
+
+  Release { own, served: with_carried(own, @own), published: with_names_of(own, @published) }
+}
+
+fn with_names_of(own: Files, earlier: Map<Text, Digest>) -> Map<Text, Digest> {
+  claim fails
+    == any name, entry in own { earlier.get(name) is some(digest) and digest != entry.digest }
+  claim if succeeds {
+    every name, digest in earlier { result.get(name) == digest }
+  }
+
+  claim if succeeds {
+    every name, entry in own {
+      if entry.role == :stamped { result.has(name) }
+    }
+  }
+
+  claim if succeeds {
+    every name, digest in result {
+      earlier.get(name) == digest or own.get(name)?.digest == digest
+    }
+  }
+
+  var published = copy earlier
+  for name, entry in own {
+    invariant every known, digest in earlier { published.get(known) == digest }
+    invariant every known, digest in published {
+      earlier.get(known) == digest or own.get(known)?.digest == digest
+    }
+
+    if earlier.get(name) is some(digest) and digest != entry.digest {
+      fail stopped(name, :name_reused)
+    }
+
+    if entry.role == :stamped { published[name] = entry.digest }
+  }
+
+  published
+}
+
+fn with_carried(own: Files, previous: Files) -> Files {
+  claim every name, entry in own { result.get(name) == entry }
+  claim every name, entry in previous { entry.role == :fixed or result.has(name) }
+  claim every name, entry in result {
+    own.has(name) or (previous.get(name) == entry and entry.role != :fixed)
+  }
+
+  var served = copy own
+  for name, entry in previous {
+    if entry.role != :fixed and not own.has(name) { served[name] = entry }
+  }
+
+  served
+}
