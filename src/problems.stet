@@ -2,7 +2,14 @@
 
 pub data Problem { path: Text, line: Int? = none, reason: Reason }
 
-pub type Reason = missing(url: Text, target: Text) | utf16 | name_reused
+pub type Reason =
+  | missing(url: Text, target: Text)
+  | utf16
+  | name_reused
+  | not_a_file
+  | precompressed
+  | empty
+  | changed
 
 // A release that was stopped before anything was published.
 pub data Stopped { problems: List<Problem> }
@@ -21,5 +28,9 @@ fn Reason.message(self) -> Text {
     :missing(url, target) => "refers to \"{url}\", but the site has nothing at /{target}"
     :utf16 => "is in UTF-16, so its references can't be rewritten. Save it as UTF-8"
     :name_reused => "is already the published name of an asset with other bytes"
+    :not_a_file => "is a link, a pipe or a device. Only files and folders can be published"
+    :precompressed => "would be served with its old references. Let the server compress pages"
+    :empty => "has no files"
+    :changed => "changed while the release was being made"
   }
 }

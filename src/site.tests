@@ -1,0 +1,38 @@
+import file_details
+import system { FakeDisk }
+
+with Fs, Disk, FileInfo, FileControl = FakeDisk.new()
+
+fn put(path: Str, text: Str) { Fs.write_file("site/{path}", text) }
+fn read_site() -> Site { Site.read(io.Folder.open_to_read("site"), []) }
+
+fn refused_paths() -> List<Text> {
+  _ = read_site() catch Stopped(failure) { return failure.problems.map(problem => problem.path) }
+  []
+}
+
+test "every file is read, apart from version control's" {
+  for path in ["b/c.png", ".htaccess", "a.html", ".git/config", "b/.git"] { put(path, "") }
+  expect read_site().sources.map(source => source.path) == [".htaccess", "a.html", "b/c.png"]
+}
+
+test "the problems of all the files are reported together" {
+  put("a.html", "<img src=gone.png>")
+  put("a.html.gz", "")
+  put("unused.css", "url(gone.png)")
+  file_details.make_symlink("../secret", "site/link.txt")
+  expect refused_paths() == ["a.html", "a.html.gz", "link.txt", "unused.css"]
+}
+
+test "an empty site is refused" {
+  io.make_folders("site/empty")
+  expect refused_paths() == ["site"]
+}
+
+test "a file that's edited or added after the site was read is noticed" {
+  put("a.css", "old")
+  site = read_site()
+  site.fail_if_changed()
+  put(each("a.css", "b.css"), "newer")
+  expect site.fail_if_changed() fails Stopped { .. }
+}
