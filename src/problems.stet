@@ -10,6 +10,8 @@ pub type Reason =
   | precompressed
   | empty
   | changed
+  | bad_record(why: Text)
+  | cannot_swap
 
 // A release that was stopped before anything was published.
 pub data Stopped { problems: List<Problem> }
@@ -32,5 +34,7 @@ fn Reason.message(self) -> Text {
     :precompressed => "would be served with its old references. Let the server compress pages"
     :empty => "has no files"
     :changed => "changed while the release was being made"
+    :bad_record(why) => "can't be read, so the published names are unknown: {why}"
+    :cannot_swap => "is on a file system that can't exchange two folders in one step"
   }
 }

@@ -1,0 +1,100 @@
+// The output folder. A release is drafted in a spare folder there, and then changes places with
+// `current` in one system call, so its tree, its name map and its record all appear together.
+import io
+import json
+import sha256 { Sha256 }
+import ./history { Release }
+import ./names { Digest }
+import ./problems { stopped }
+
+const current = "current"
+
+// After a swap this holds the release before, which stays until the next draft, since a request
+// may be on its way into it.
+const spare = ".sitestamp-spare"
+
+// What a release's folder holds. Only the tree is for the web server.
+const tree = "site"
+const map_file = "names.json"
+const record_file = "release.json"
+
+// Other runs wait until this is dropped.
+pub type Output { folder: io.Folder, lock: io.Lock }
+
+pub fn Output.open(path: Path) -> Output {
+  folder = io.Folder.open_or_create(path)
+  lock = folder.lock()
+
+  // A run may have been killed just after its swap. If a power cut could still undo that, emptying
+  // the spare folder would empty the live one.
+  folder.sync()
+  Output { folder, lock }
+}
+
+// Returns none if nothing has been published here.
+pub fn Output.live_release(self) -> Release? {
+  if not @folder.exists(current) { return none }
+
+  path = "{current}/{record_file}"
+  json.decode_saved<Release>(@folder.read(path)) catch json.Error(e) {
+    fail stopped(@folder.name_of(path), :bad_record("{e}"))
+  }
+}
+
+pub fn Output.open_live_file(self, name: Str) -> io.File { @folder.open(live(name)) }
+
+fn live(name: Str) -> Text { "{current}/{tree}/{name}" }
+fn drafted(name: Str) -> Text { "{spare}/{tree}/{name}" }
+
+// Starts a draft that has everything but the tree's files.
+pub fn Output.begin_draft(self, release: Release, name_map: Map<Text, Text>) {
+  @folder.remove_tree(spare, durable: false)
+  @folder.make_folders("{spare}/{tree}", durable: false)
+
+  var made = Set<Text>()
+  for name, _ in release.served {
+    if names.folder_of(name) is some(parent) and not made.has(parent) {
+      @folder.make_folders(drafted(parent), durable: false)
+      made.add(parent)
+    }
+  }
+
+  @create("{spare}/{map_file}", "{json.pretty(json.encode(name_map))}\n")
+  @create("{spare}/{record_file}", "{json.encode(release)}\n")
+}
+
+pub fn Output.add_bytes(self, name: Str, bytes: [u8]) { @create(drafted(name), bytes) }
+
+// What's copied is hashed again, so a file that has changed can't go out under its old checksum.
+pub fn Output.add_copy(self, name: Str, source: io.File, digest: Digest) {
+  file = @folder.create_new(drafted(name), replacing: none)
+  var hash = Sha256.new()
+  source.read_with(chunk => {
+    hash.add(chunk)
+    file.add(chunk)
+  })
+
+  file.close()
+  if names.digest_of(hash.digest()) != digest { fail stopped(source.name, :changed) }
+}
+
+fn Output.create(self, path: Str, bytes: [u8]) {
+  file = @folder.create_new(path, replacing: none)
+  file.add(bytes)
+  file.close()
+}
+
+// The new release is live, but a power cut could bring the old one back.
+pub data NotDurable { cause: io.Error }
+
+pub fn Output.go_live(self) {
+  @folder.sync_tree(spare)
+  @folder.sync()
+  if not @folder.exists(current) {
+    @folder.rename_new(spare, current, durable: false)
+  } else if not @folder.swap(spare, current, durable: false) {
+    fail stopped(@folder.name, :cannot_swap)
+  }
+
+  @folder.sync() catch cause { fail NotDurable { cause } }
+}
