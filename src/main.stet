@@ -41,6 +41,7 @@ fn run(options: Options) {
   }
 
   summary = publishing.publish(source, Output.open(out), options.routes)
+  for note in summary.notes { say(note) }
   Console.print(summary.line())
 }
 

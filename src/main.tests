@@ -1,6 +1,9 @@
 // These tests run the real main on a simulated machine.
+import io
 import json
-import server/scenarios { CommandResult, read_file, remove_file, run_command, write_file }
+import server/scenarios {
+  CommandResult, main_host, read_file, remove_file, run_command, write_file,
+}
 
 const page = `<link rel=stylesheet href="css/main.css?v=1"><a href="/">Give</a>`
 
@@ -14,7 +17,13 @@ fn with_site(scene: fn()) {
   })
 }
 
-fn served(name: Str) -> Text? { read_file("out/current/site/{name}") }
+// `read_file` won't do here, as it knows a hard-linked file by only one of its names.
+fn served(name: Str) -> Text? {
+  io.Folder.open_to_read("out/current/site").read_text(name) catch e {
+    expect e.reason is :missing
+    return none
+  }
+}
 
 // Makes a release, and returns its name map.
 fn release(options: Str = "") -> Map<Text, Text> {
@@ -106,5 +115,53 @@ test "a wrong command line is refused" with scenarios {
   with_site(() => {
     expect run_command(each("site", "site site", "site site/out", "site/css site")).exit_code == 2
     expect run_command("nowhere out").stderr.starts_with("sitestamp: nowhere: no such file")
+  })
+}
+
+test "a live file that was edited is made again from the site" with scenarios {
+  with_site(() => {
+    logo = release()["logo.png"]
+    write_file("out/current/site/{logo}", "abd")
+    _ = release()
+    expect served(logo) == "abc"
+  })
+}
+
+test "an old asset that was edited stops the release until it's deleted" with scenarios {
+  with_site(() => {
+    logo = release()["logo.png"]
+    write_file("site/logo.png", "second")
+    write_file("out/current/site/{logo}", "abd")
+    refused = run_command("site out")
+    expect refused.exit_code == 1 and refused.stderr.contains("{logo}: was altered")
+
+    remove_file("out/current/site/{logo}")
+    accepted = run_command("site out")
+    expect accepted.exit_code == 0 and accepted.stderr.contains("{logo}: isn't carried along")
+  })
+}
+
+test "a file may become a folder" with scenarios {
+  with_site(() => {
+    write_file("site/news", "none")
+    _ = release()
+    remove_file("site/news")
+    write_file("site/news/index.html", "some")
+    _ = release()
+    expect served("news/index.html") == "some"
+  })
+}
+
+test "a disk with no hard links gets copies, and one that can't swap is refused" with scenarios {
+  with_site(() => {
+    main_host().edit_disk(disk => disk.supports_links = false)
+    logo = release()["logo.png"]
+    write_file("site/logo.png", "second")
+    _ = release()
+    expect served(logo) == "abc"
+
+    main_host().edit_disk(disk => disk.supports_swaps = false)
+    result = run_command("site out")
+    expect result.exit_code == 1 and result.stderr.contains("can't exchange two folders")
   })
 }

@@ -1,11 +1,13 @@
 // The output folder. A release is drafted in a spare folder there, and then changes places with
 // `current` in one system call, so its tree, its name map and its record all appear together.
+import file_details
 import io
 import json
 import sha256 { Sha256 }
 import ./history { Release }
 import ./names { Digest }
 import ./problems { stopped }
+import ./site { digest_file }
 
 const current = "current"
 
@@ -41,7 +43,17 @@ pub fn Output.live_release(self) -> Release? {
   }
 }
 
-pub fn Output.open_live_file(self, name: Str) -> io.File { @folder.open(live(name)) }
+// Reads the file itself, since someone may have edited it. Returns none if no file has that name.
+pub fn Output.live_digest(self, name: Str) -> Digest? {
+  file = @folder.open(live(name)) catch io.Error {
+    reason: :missing | :is_folder | :not_folder,
+    ..,
+  } {
+    return none
+  }
+
+  digest_file(file)
+}
 
 fn live(name: Str) -> Text { "{current}/{tree}/{name}" }
 fn drafted(name: Str) -> Text { "{spare}/{tree}/{name}" }
@@ -76,6 +88,15 @@ pub fn Output.add_copy(self, name: Str, source: io.File, digest: Digest) {
 
   file.close()
   if names.digest_of(hash.digest()) != digest { fail stopped(source.name, :changed) }
+}
+
+// A hard link takes no space and keeps the file's time, from which servers make their ETags. Some
+// disks have no links, and Linux may refuse one to a colleague's file.
+pub fn Output.add_live_file(self, name: Str, digest: Digest) {
+  file_details.make_hard_link_in(@folder, live(name), drafted(name)) catch e {
+    if e.reason is not :unsupported | :denied { fail e }
+    @add_copy(name, @folder.open(live(name)), digest)
+  }
 }
 
 fn Output.create(self, path: Str, bytes: [u8]) {

@@ -12,6 +12,7 @@ pub type Reason =
   | changed
   | bad_record(why: Text)
   | cannot_swap
+  | altered
 
 // A release that was stopped before anything was published.
 pub data Stopped { problems: List<Problem> }
@@ -36,5 +37,7 @@ fn Reason.message(self) -> Text {
     :changed => "changed while the release was being made"
     :bad_record(why) => "can't be read, so the published names are unknown: {why}"
     :cannot_swap => "is on a file system that can't exchange two folders in one step"
+    :altered =>
+      "was altered after it was published. Restore it in the live tree, or delete it there"
   }
 }

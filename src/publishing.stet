@@ -4,9 +4,11 @@ import ./history { Entry, Files, Release }
 import ./names
 import ./naming { Named }
 import ./output { Output }
+import ./problems { stopped }
 import ./site { Site }
 
-pub data Summary { release: Release, is_new: Bool }
+// `notes` are what the author should know, though it didn't stop the release.
+pub data Summary { release: Release, is_new: Bool, carried: Int, notes: List<Text> }
 
 pub fn publish(take source: io.Folder, out: Output, routes: [Text]) -> Summary {
   previous = out.live_release() else Release.empty()
@@ -15,20 +17,42 @@ pub fn publish(take source: io.Folder, out: Output, routes: [Text]) -> Summary {
   release = previous.next(own_files(files))
 
   out.begin_draft(release, name_map(files))
-  for file in files {
-    match file.rewritten {
-      some(bytes) => out.add_bytes(file.name, bytes)
-      none => out.add_copy(file.name, site.folder.open(file.path), file.digest)
-    }
-  }
-
-  for name, entry in release.served {
-    if not release.own.has(name) { out.add_copy(name, out.open_live_file(name), entry.digest) }
-  }
+  for file in files { add_own_file(out, site, file, file.name) }
+  lost = carry_along(out, release)
 
   site.fail_if_changed()
   out.go_live()
-  Summary { is_new: release.own != previous.own, release }
+  Summary {
+    is_new: release.own != previous.own,
+    carried: release.served.size - release.own.size - lost.size,
+    notes: lost.map(name => "{name}: isn't carried along, as it was deleted from the live tree"),
+    release,
+  }
+}
+
+fn add_own_file(out: Output, site: Site, file: Named, name: Str) {
+  if out.live_digest(name) == file.digest { return out.add_live_file(name, file.digest) }
+
+  match file.rewritten {
+    some(bytes) => out.add_bytes(name, bytes)
+    none => out.add_copy(name, site.folder.open(file.path), file.digest)
+  }
+}
+
+// Returns the assets that are gone. Stopping wouldn't bring them back.
+fn carry_along(out: Output, release: Release) -> List<Text> {
+  var lost = List<Text>()
+  for name, entry in release.served {
+    if release.own.has(name) { continue }
+
+    match out.live_digest(name) {
+      some(digest) if digest == entry.digest => out.add_live_file(name, digest)
+      some(_) => fail stopped(name, :altered)
+      none => lost.push(name)
+    }
+  }
+
+  lost
 }
 
 fn own_files(files: [Named]) -> Files {
@@ -53,8 +77,7 @@ fn name_map(files: [Named]) -> Map<Text, Text> {
 pub fn Summary.line(self) -> Text {
   assets = @release.own.count((_, entry) => entry.role == :stamped)
   others = @release.own.count((_, entry) => entry.role == :fixed)
-  carried = @release.served.size - @release.own.size
   verb = if @is_new { "released" } else { "unchanged" }
   "{verb}: {assets.with_noun("asset", "assets")}, {others.with_noun("other file", "other files")}, "
-    + "{carried} carried along"
+    + "{@carried} carried along"
 }

@@ -27,6 +27,14 @@ expect_text www/current/site/index.html "<img src=$logo>"
 expect_text www/current/names.json "\"logo.png\": \"$logo\""
 cmp site/logo.png "www/current/site/$logo"
 
+# A file that hasn't changed, or that's carried along, is still the same file.
+identity=$(stat -c '%i %y' "www/current/site/$logo")
+expect_exit 0 "$PROGRAM" site www
+printf def > site/logo.png
+expect_exit 0 "$PROGRAM" site www
+test "$(stat -c '%i %y' "www/current/site/$logo")" = "$identity"
+expect_text "www/current/site/$logo" abc
+
 # A named pipe is refused, and not waited for.
 mkfifo site/pipe.css
 expect_exit 1 "$PROGRAM" site www
