@@ -11,9 +11,12 @@ data Options {
   site: cli.File,      // the folder that you edit
   out: cli.File,       // the folder for releases: use the same one each time
   routes: List<Text>,  // paths that the server answers without a file, such as 'api/*'
+  kept: List<Text>,    // assets to publish under their own names too, such as 'email/*'
 }
 
-Options is cli.Cli { site as "SITE", out as "OUT", routes as "--route PATTERN" }
+Options is cli.Cli {
+  site as "SITE", out as "OUT", routes as "--route PATTERN", kept as "--keep PATTERN"
+}
 
 fn main() -> u8 {
   options = cli.read<Options>("sitestamp") catch e { return cli.report(e) }
@@ -40,7 +43,7 @@ fn run(options: Options) {
     fail cli.invalid("sitestamp", "neither SITE nor OUT may be inside the other")
   }
 
-  summary = publishing.publish(source, Output.open(out), options.routes)
+  summary = publishing.publish(source, Output.open(out), options.routes, options.kept)
   for note in summary.notes { say(note) }
   Console.print(summary.line())
 }

@@ -165,3 +165,42 @@ test "a disk with no hard links gets copies, and one that can't swap is refused"
     expect result.exit_code == 1 and result.stderr.contains("can't exchange two folders")
   })
 }
+
+test "an asset that a script names is published under that name too" with scenarios {
+  with_site(() => {
+    write_file("site/app.js", `import "./js/card.js"`)
+    write_file("site/js/card.js", "card()")
+    note = "sitestamp: js/card.js: is also published without a checksum, as app.js mentions it\n"
+    expect run_command("site out").stderr == note
+    expect run_command("site out").stderr == ""
+    expect served("js/card.js") == "card()"
+    expect served(release()["js/card.js"]) == "card()"
+
+    // The old script still needs it for one more release.
+    write_file("site/app.js", "")
+    remove_file("site/js/card.js")
+    _ = release()
+    expect served("js/card.js") == "card()"
+  })
+}
+
+test "so are the icons that browsers ask for, and whatever the author keeps" with scenarios {
+  with_site(() => {
+    write_file("site/favicon.ico", "icon")
+    name_map = release("--keep css/*")
+    expect served("favicon.ico") == "icon"
+    expect served("css/main.css") == "url(../{name_map["logo.png"]})"
+    expect release() == name_map
+  })
+}
+
+test "a plain copy can't put other bytes under a checksum name" with scenarios {
+  with_site(() => {
+    write_file("site/logo.ba7816bf8f01cfea.png", "abc")
+    _ = release("--keep logo.*")
+    write_file("site/logo.ba7816bf8f01cfea.png", "other")
+    write_file("site/logo.png", each("abc", "second"))
+    result = run_command("site out --keep logo.*")
+    expect result.exit_code == 1 and result.stderr.contains("is already the published name")
+  })
+}

@@ -39,10 +39,12 @@ pub fn syntax_of(path: Str) -> Syntax {
   }
 }
 
+pub fn is_asset(path: Str) -> Bool { is_asset_extension(extension(path)) }
+
 // Assets are listed, and not the rest, because renaming a file that we don't know, such as
 // robots.txt or donate.php, would break whatever asks for it by name.
-pub fn is_asset(path: Str) -> Bool {
-  match extension(path) {
+pub fn is_asset_extension(ending: Str) -> Bool {
+  match ending {
     "css" | "js" | "mjs" | "wasm" => true
     "png" | "apng" | "jpg" | "jpeg" | "gif" | "webp" | "avif" | "jxl" | "bmp" => true
     "svg" | "ico" | "cur" => true

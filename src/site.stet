@@ -2,14 +2,17 @@
 import io
 import sha256 { Sha256 }
 import ./linking { Catalog }
+import ./mentions { AssetNames }
 import ./names { Digest }
 import ./naming { Contents, Document, Source }
 import ./problems { Problem, Stopped, stopped }
 
-// `listing` is how the files looked just before they were read.
+// - `mentioned_by`: for each asset's file name that's used but not rewritten, a file that uses it.
+// - `listing`: how the files looked just before they were read.
 pub type Site {
   pub readonly folder: io.Folder,
   pub readonly sources: List<Source>,
+  pub readonly mentioned_by: Map<Text, Text>,
   listing: List<io.Entry>,
 }
 
@@ -21,18 +24,20 @@ pub fn Site.read(take folder: io.Folder, routes: [Text]) -> Site {
   var catalog = Catalog { indexes: Map(), routes }
   for index, entry in listing { catalog.indexes[entry.name] = index }
 
-  var sources = List<Source>(), found = List<Problem>()
+  assets = AssetNames.of(catalog.indexes.keys())
+  var sources = List<Source>(), mentioned_by = Map<Text, Text>(), found = List<Problem>()
   for entry in listing {
-    contents = read_contents(folder, entry, catalog) catch Stopped(failure) {
+    (contents, mentioned) = read_file(folder, entry, catalog, assets) catch Stopped(failure) {
       found.append(failure.problems)
       continue
     }
 
     sources.push(Source { path: entry.name, contents })
+    for name in mentioned { _ = mentioned_by.get_or_insert(name, entry.name) }
   }
 
   if not found.is_empty() { fail Stopped { problems: found } }
-  Site { folder, sources, listing }
+  Site { folder, sources, mentioned_by, listing }
 }
 
 // An edit that's saved during a run could pair a new page with an old stylesheet.
@@ -48,15 +53,26 @@ fn list_files(folder: io.Folder) -> List<io.Entry> {
 
 fn is_version_control(path: Str) -> Bool { names.file_name(path) is ".git" | ".hg" | ".svn" }
 
-fn read_contents(folder: io.Folder, entry: io.Entry, catalog: Catalog) -> Contents {
+// Also returns the assets' names that the file mentions.
+fn read_file(
+  folder: io.Folder,
+  entry: io.Entry,
+  catalog: Catalog,
+  assets: AssetNames,
+) -> (Contents, Set<Text>) {
   path = entry.name
   if entry.stat.kind != :file { fail stopped(path, :not_a_file) }
   if is_compressed_page(path) { fail stopped(path, :precompressed) }
-  if names.syntax_of(path) is :opaque { return :opaque(digest_file(folder.open(path))) }
+  if not mentions.is_searched(path) { return (:opaque(digest_file(folder.open(path))), Set()) }
 
   bytes = folder.read(path)
+  if names.syntax_of(path) is :opaque {
+    return (:opaque(names.digest_of(sha256.sha256(bytes))), assets.mentioned_in(path, bytes, []))
+  }
+
   links = catalog.links_in(path, bytes)
-  :document(Document { bytes, links })
+  mentioned = assets.mentioned_in(path, bytes, links)
+  (:document(Document { bytes, links }), mentioned)
 }
 
 // Some servers send index.html.gz in place of index.html.

@@ -1,0 +1,79 @@
+// Finds assets' names where they can't be rewritten, as in a script's import or a full URL. Such an
+// asset has to stay available under its own name too.
+//
+// A script can put any folder before a name, so only file names are compared. Finding too many
+// costs a spare copy, while finding too few would break the site.
+import ./names
+import ./naming { Link }
+import ./references { decode_name }
+
+// Whether a file is of a kind that may ask for others by name.
+pub fn is_searched(path: Str) -> Bool {
+  match names.extension(path) {
+    "js" | "mjs" | "json" | "webmanifest" | "xml" | "xsl" | "rss" | "atom" => true
+    "php" | "shtml" | "vtt" | "m3u8" | "gltf" => true
+    else => names.syntax_of(path) is not :opaque
+  }
+}
+
+// `longest` is the most bytes that one of the names can take when it's percent-encoded.
+pub type AssetNames { all: Set<Text>, longest: Int }
+
+pub fn AssetNames.of(paths: [Text]) -> AssetNames {
+  var all = Set<Text>(), longest = 0
+  for path in paths {
+    if not names.is_asset(path) { continue }
+    name = names.file_name(path)
+    all.add(name)
+    longest = max(longest, 3 * name.size)
+  }
+
+  AssetNames { all, longest }
+}
+
+// Returns the names that are in the file at `path`, other than in its `links`.
+pub fn AssetNames.mentioned_in(self, path: Str, bytes: [u8], links: [Link]) -> Set<Text> {
+  rewritten = Set.of(links.map(link => link.at))
+  var found = Set<Text>(), at = 0
+  while bytes[at..].find('.') is some(distance) {
+    dot = at + distance
+    at = bytes.skip(dot + 1, word_bytes)
+    if rewritten.has(dot) or not ends_asset_name(bytes, dot, at) { continue }
+
+    // A file's own name is usually just the title in its first comment.
+    is_quoted = bytes.get(at) is some('"' | '\'' | '`')
+    for name in @ending(bytes[..at]) {
+      if is_quoted or name != names.file_name(path) { found.add(name) }
+    }
+  }
+
+  found
+}
+
+const word_bytes = ascii_set_where(c => c is 'a'..='z' | 'A'..='Z' | '0'..='9' | '-' | '_')
+
+// Whether `dot..end` is an asset's extension, with no other after it as there is in app.js.map.
+fn ends_asset_name(bytes: [u8], dot: Size, end: Size) -> Bool {
+  goes_on = bytes.get(end) == '.' and bytes.get(end + 1) is some(next) and word_bytes.has(next)
+  not goes_on and names.is_asset_extension(bytes[dot + 1..end].utf8_lossy().lower_ascii())
+}
+
+// Returns the names that `text` ends with. There may be several, as a name can have spaces in it.
+fn AssetNames.ending(self, text: [u8]) -> List<Text> {
+  var found = List<Text>()
+  for start in reverse max(text.size - @longest, 0)..text.size {
+    if text[start] is '/' | '"' | '\n' { break }
+    if not may_precede_name(text[..start]) { continue }
+
+    name = decode_name(text[start..])
+    if @all.has(name) { found.push(name) }
+  }
+
+  found
+}
+
+// 2F is the end of an escaped slash, as in %2F or \u002F.
+fn may_precede_name(text: [u8]) -> Bool {
+  last = text.last() else return true
+  (last != '.' and not word_bytes.has(last)) or text.last_items(2).equals_no_case_ascii("2f")
+}

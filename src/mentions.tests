@@ -1,0 +1,32 @@
+fn mentioned(text: Str, links: [Link] = []) -> List<Text> {
+  assets = AssetNames.of(["js/app.js", "js/pay.js", "img/our logo.png", "index.html"])
+  assets.mentioned_in("js/app.js", text, links).keys()
+}
+
+test "an asset's name is found after any folder" {
+  text = each(
+    `import "./pay.js"`,
+    `load(base + 'pay.js?v=2')`,
+    `"https:\/\/a.example\/js\/pay.js"`,
+    `js\u002Fpay.js`,
+    "pay.js",
+  )
+
+  expect mentioned(text) == ["pay.js"]
+  expect mentioned(each("'our logo.png'", "/our%20logo.png")) == ["our logo.png"]
+}
+
+test "a part of a longer name isn't a mention, and nor is a page" {
+  expect mentioned(each("prepay.js", "a.pay.js", "pay.json", "pay.js.map", "index.html", "."))
+    .is_empty()
+}
+
+test "a reference that's rewritten isn't a mention" {
+  expect mentioned("pay.js", [Link { at: 3, target: 1 }]).is_empty()
+  expect mentioned("pay.js pay.js", [Link { at: 3, target: 1 }]) == ["pay.js"]
+}
+
+test "a file mentions itself only in quotes" {
+  expect mentioned("/* app.js v2 */").is_empty()
+  expect mentioned("new Worker('app.js')") == ["app.js"]
+}
