@@ -1,8 +1,9 @@
 // These tests run the real main on a simulated machine.
 import io
 import json
+import sim
 import server/scenarios {
-  CommandResult, main_host, read_file, remove_file, run_command, write_file,
+  CommandResult, main_host, power_loss, read_file, remove_file, run_command, write_file,
 }
 
 const page = `<link rel=stylesheet href="css/main.css?v=1"><a href="/">Give</a>`
@@ -202,5 +203,93 @@ test "a plain copy can't put other bytes under a checksum name" with scenarios {
     write_file("site/logo.png", each("abc", "second"))
     result = run_command("site out --keep logo.*")
     expect result.exit_code == 1 and result.stderr.contains("is already the published name")
+  })
+}
+
+// Returns the logo that a browser gets by way of this page's stylesheet.
+fn logo_seen_from(html: Str) -> Text? {
+  stylesheet = try served(try html.split('"').get(1)?.cut('?').0)
+  served(stylesheet.trim_prefix("url(../").trim_suffix(")"))
+}
+
+fn live_page() -> Text { served("index.html") else panic("there's no page") }
+
+test "whatever fails, visitors have a whole release, and a second run finishes" with scenarios {
+  set_time_limit(120s)
+  with_site(() => {
+    _ = release()
+    write_file("site/logo.png", "old")
+    _ = release()
+    old_page = live_page()
+    write_file("site/logo.png", "new")
+
+    var exit_code = 1
+    simulate(() => exit_code = run_command("site out").exit_code)
+    if each(false, true) { power_loss() }
+
+    logo = logo_seen_from(live_page())
+    expect logo == "new" or (logo == "old" and exit_code != 0)
+    if exit_code == 1 { expect logo == "old" }
+    expect logo_seen_from(old_page) == "old"
+
+    _ = release()
+    power_loss()
+    expect logo_seen_from(live_page()) == "new"
+    expect logo_seen_from(old_page) == "old"
+  })
+}
+
+test "a first release that's cut short can be run again" with scenarios {
+  set_time_limit(120s)
+  with_site(() => {
+    simulate(() => _ = run_command("site out"))
+    _ = release()
+    power_loss()
+    expect logo_seen_from(live_page()) == "abc"
+  })
+}
+
+// More than a release of this site makes.
+const most_operations = 400
+
+test "a release that starts during another waits, and carries its assets" with scenarios {
+  set_time_limit(120s)
+  with_site(() => {
+    operation = each(1..=most_operations)
+    (first, second) = sim.pause_at_file_operation(
+      operation,
+      1s,
+      () => run_command("site out"),
+      _ => {
+        write_file("other/index.html", "other")
+        run_command("other out")
+      },
+    )
+
+    if operation == most_operations { expect second is none }
+    expect first.exit_code == 0 and (second?.exit_code else 0) == 0
+    expect live_page() == "other" or logo_seen_from(live_page()) == "abc"
+    expect served("logo.ba7816bf8f01cfea.png") == "abc"
+  })
+}
+
+test "an asset that's edited during a release never goes out under the wrong name" with scenarios {
+  set_time_limit(120s)
+  with_site(() => {
+    (result, _) = sim.pause_at_file_operation(
+      each(1..=most_operations),
+      1s,
+      () => run_command("site out"),
+      _ => write_file("site/logo.png", "second"),
+    )
+
+    if result.exit_code == 0 {
+      expect (served("logo.ba7816bf8f01cfea.png"), served("logo.16367aacb67a4a01.png")) is (
+        some("abc"),
+        none,
+      ) | (none, some("second"))
+    } else {
+      expect result.stderr.contains("changed while") and not io.exists("out/current")
+    }
   })
 }
