@@ -44,11 +44,12 @@ fn local_targets(path: Str, bytes: [u8]) -> List<Target> {
   })
 }
 
-// As on most servers, /give may be give.html or the index of the folder give.
+// As on most servers, /give may be give.html or the index of the folder give. But a gallery's page
+// a.png.html doesn't stand in for its picture.
 fn Catalog.serves(self, path: Str) -> Bool {
   folder = if path.is_empty() or path.ends_with("/") { "{path}" } else { "{path}/" }
   @indexes.has(path)
-    or @indexes.has("{path}.html")
+    or (not names.is_asset(path) and @indexes.has("{path}.html"))
     or @indexes.has("{folder}index.html")
     or @indexes.has("{folder}index.htm")
     or @indexes.has("{folder}index.php")

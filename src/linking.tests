@@ -1,4 +1,6 @@
-const paths: List<Text> = ["a.png", "css/a.png", "give/index.html", "thanks.html", "report.pdf"]
+const paths: List<Text> = [
+  "a.png", "css/a.png", "give/index.html", "thanks.html", "report.pdf", "b.png.html",
+]
 
 fn catalog() -> Catalog {
   var indexes = Map<Text, Size>()
