@@ -13,6 +13,20 @@ pub data Catalog { indexes: Map<Text, Size>, routes: List<Text> = [] }
 
 // Returns the file's references to assets, or fails with all of those that lead to nothing.
 pub fn Catalog.links_in(self, path: Str, bytes: [u8]) -> List<Link> {
+  claim fails
+    == (is_utf16(bytes) or any target in local_targets(path, bytes) { not @serves(target.path) })
+
+  // No reference to an asset is left with its old name.
+  claim if succeeds {
+    every target in local_targets(path, bytes) {
+      if names.is_asset(target.path) and @indexes.get(target.path) is some(index) {
+        any link in result {
+          link.target == index and target.reference.stamp_at == link.at
+        }
+      }
+    }
+  }
+
   if is_utf16(bytes) { fail stopped(path, :utf16) }
 
   targets = local_targets(path, bytes)

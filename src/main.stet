@@ -2,9 +2,11 @@
 import cli
 import io
 import system
+import ./history { Release }
 import ./output { NotDurable, Output }
 import ./problems { Stopped }
 import ./publishing
+import ./site { Site }
 
 // Copies the website in SITE to OUT/current/site, with a checksum in each asset's name.
 data Options {
@@ -17,6 +19,14 @@ data Options {
 Options is cli.Cli {
   site as "SITE", out as "OUT", routes as "--route PATTERN", kept as "--keep PATTERN"
 }
+
+// Nothing goes live unless its references and its names have passed their checks.
+claim before Output.go_live(_) {
+  Site.read returned _ and Release.next returned _ and Site.fail_if_changed returned _
+}
+
+claim never uses io.Folder.swap except [Output.go_live]
+claim never uses io.Folder.rename_new except [Output.go_live]
 
 fn main() -> u8 {
   options = cli.read<Options>("sitestamp") catch e { return cli.report(e) }

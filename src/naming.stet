@@ -79,8 +79,16 @@ fn digest_loop(sources: [Source], members: [Int], stamps: [Stamp]) -> Digest {
 }
 
 fn rewrite(document: Document, stamps: [Stamp]) -> List<u8> {
+  claim result == with_stamps(document.bytes, document.links, stamps)
+
   var output = List<u8>(), copied = 0
-  for link in document.links {
+  for done, link in document.links {
+    invariant 0 <= copied <= document.bytes.size
+    invariant every end in copied..=document.bytes.size {
+      output + document.bytes[copied..end]
+        == with_stamps(document.bytes[..end], document.links[..done], stamps)
+    }
+
     output.extend(document.bytes[copied..link.at])
     output.push('.')
     output.extend(stamps[link.target])
@@ -89,4 +97,14 @@ fn rewrite(document: Document, stamps: [Stamp]) -> List<u8> {
 
   output.extend(document.bytes[copied..])
   output
+}
+
+// The same bytes, with a dot and its target's stamp put in at each link.
+spec fn with_stamps(bytes: [u8], links: [Link], stamps: [Stamp]) -> [u8] {
+  last = links.last() else return bytes
+  if last.at > bytes.size or last.target >= stamps.size { return bytes }
+  with_stamps(bytes[..last.at], links[..links.size - 1], stamps)
+    + ['.']
+    + stamps[last.target].bytes
+    + bytes[last.at..]
 }

@@ -109,6 +109,9 @@ fn Output.create(self, path: Str, bytes: [u8]) {
 pub data NotDurable { cause: io.Error }
 
 pub fn Output.go_live(self) {
+  claim before io.Folder.swap(_, _, _, _) { io.Folder.sync_tree(path: spare) returned _ }
+  claim before io.Folder.rename_new(_, _, _, _, _) { io.Folder.sync_tree(path: spare) returned _ }
+
   @folder.sync_tree(spare)
   @folder.sync()
   if not @folder.exists(current) {

@@ -15,7 +15,7 @@ pub type Reason =
   | altered
 
 // A release that was stopped before anything was published.
-pub data Stopped { problems: List<Problem> }
+pub data Stopped { problems: List<Problem> } where problems.size > 0
 
 pub fn stopped(path: Str, take reason: Reason) -> Stopped {
   Stopped { problems: [Problem { path, reason }] }

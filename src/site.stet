@@ -18,6 +18,8 @@ pub type Site {
 
 // Fails with the problems of all the files, so that their author can mend them in one go.
 pub fn Site.read(take folder: io.Folder, routes: [Text]) -> Site {
+  claim if succeeds { Catalog.links_in never failed }
+
   listing = list_files(folder)
   if listing.is_empty() { fail stopped(folder.name, :empty) }
 
