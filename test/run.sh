@@ -35,6 +35,13 @@ expect_exit 0 "$PROGRAM" site www
 test "$(stat -c '%i %y' "www/current/site/$logo")" = "$identity"
 expect_text "www/current/site/$logo" abc
 
+# Neither a file's name nor a page has to be UTF-8.
+printf abc > "site/$(printf 'caf\351.png')"
+printf '\351<img src=caf%%E9.png>' > site/latin.html
+expect_exit 0 "$PROGRAM" site www
+printf '\351<img src=caf%%E9.ba7816bf8f01cfea.png>' | cmp - www/current/site/latin.html
+test -f "www/current/site/$(printf 'caf\351.ba7816bf8f01cfea.png')"
+
 # A named pipe is refused, and not waited for.
 mkfifo site/pipe.css
 expect_exit 1 "$PROGRAM" site www

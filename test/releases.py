@@ -1,0 +1,126 @@
+#!/usr/bin/env python3
+"""Runs the built program on a real disk, and reads its output with Python's own parsers."""
+import html.parser
+import json
+import os
+import pathlib
+import random
+import re
+import subprocess
+import time
+import urllib.parse
+
+PROGRAM = os.environ["PROGRAM"]
+SITE = pathlib.Path("site")
+LIVE = pathlib.Path("www/current/site")
+
+
+def write(path, text):
+    (SITE / path).parent.mkdir(parents=True, exist_ok=True)
+    (SITE / path).write_bytes(text.encode())
+
+
+def start():
+    return subprocess.Popen([PROGRAM, "site", "www"], stdout=subprocess.DEVNULL)
+
+
+def release():
+    assert start().wait() == 0
+    return json.loads((LIVE.parent / "names.json").read_bytes())
+
+
+def urls_in(name, text):
+    if name.endswith(".css"):
+        return re.findall(r"url\((.*?)\)", text)
+    found = []
+    parser = html.parser.HTMLParser()
+    parser.handle_starttag = lambda _, pairs: found.extend(v for k, v in pairs if k == "href")
+    parser.feed(text)
+    return found
+
+
+def browse(page):
+    """Returns all that a visitor with this page gets from the live tree. Nothing may be missing."""
+    fetched, waiting = {}, [("index.html", page)]
+    while waiting:
+        name, contents = waiting.pop()
+        for url in urls_in(name, contents.decode()):
+            full = urllib.parse.urljoin("http://site.example/" + urllib.parse.quote(name), url)
+            target = urllib.parse.unquote(urllib.parse.urlsplit(full).path[1:])
+            if target not in fetched:
+                fetched[target] = (LIVE / target).read_bytes()
+                waiting.append((target, fetched[target]))
+    return fetched
+
+
+def live_page():
+    return (LIVE / "index.html").read_bytes()
+
+
+def random_edits():
+    """Edits a tangle of stylesheets many times, and checks the rules after each release."""
+    rng = random.Random(1)
+    sheets = [f"{rng.choice(['', 'a/', 'a/b c/', 'd#/'])}{n} %.css" for n in range(16)]
+    imports = {}
+
+    def edit(sheet, version):
+        imports[sheet] = rng.sample(sheets, rng.randrange(4))
+        folder = os.path.dirname(sheet) or "."
+        urls = [rng.choice(["/" + to, os.path.relpath(to, folder)]) for to in imports[sheet]]
+        rules = "".join(f"@import url({urllib.parse.quote(url)}?v=1.0);" for url in urls)
+        write(sheet, f"/* {version} */{rules}")
+
+    for sheet in sheets:
+        edit(sheet, "first")
+    write("index.html", "".join(f"<link href='{urllib.parse.quote(s)}'>" for s in sheets))
+    names, published = release(), {}
+    for version in range(30):
+        old_names, old_page = names, live_page()
+        old_files = browse(old_page)
+        changed = rng.choice(sheets)
+        edit(changed, version)
+        names = release()
+
+        affected = {changed}
+        for _ in sheets:
+            affected |= {sheet for sheet in sheets if affected & set(imports[sheet])}
+        assert {sheet for sheet in sheets if names[sheet] != old_names[sheet]} == affected
+        assert browse(old_page) == old_files
+
+        files = browse(live_page())
+        assert set(files) == set(names.values())
+        for sheet, name in names.items():
+            assert published.setdefault(name, files[name]) == files[name]
+            assert re.sub(rb"\.[0-9a-f]{16}", b"", files[name]) == (SITE / sheet).read_bytes()
+
+
+def rival_runs():
+    """Browses while three runs compete, one of which is killed."""
+    for version in range(10):
+        old_page = live_page()
+        write("index.html", "<link href=main.css>")
+        write("main.css", f"/* {version} */")
+        victim, *others = start(), start(), start()
+        time.sleep(version / 1000)
+        victim.kill()
+        victim.wait()
+        while any(run.poll() is None for run in others):
+            browse(live_page())
+        assert [run.wait() for run in others] == [0, 0]
+        assert list(browse(live_page()).values()) == [f"/* {version} */".encode()]
+        browse(old_page)
+
+
+def long_chain_and_loop():
+    """A chain of 5,000 stylesheets leads into a loop of 5,000 more."""
+    write("index.html", "<link href=big/0.css>")
+    for n in range(10_000):
+        write(f"big/{n}.css", f"@import url({n + 1 if n < 9_999 else 5_000}.css);")
+    names = release()
+    assert len(browse(live_page())) == 10_000
+    assert len({names[f"big/{n}.css"].split(".")[1] for n in range(10_000)}) == 5_001
+
+
+random_edits()
+rival_runs()
+long_chain_and_loop()
