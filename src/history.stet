@@ -86,11 +86,6 @@ fn with_names_of(own: Files, earlier: Map<Text, Digest>) -> Map<Text, Digest> {
 
   var published = copy earlier
   for name, entry in own {
-    invariant every known, digest in earlier { published.get(known) == digest }
-    invariant every known, digest in published {
-      earlier.get(known) == digest or own.get(known)?.digest == digest
-    }
-
     if earlier.get(name) is some(digest) and digest != entry.digest {
       fail stopped(name, :name_reused)
     }

@@ -83,7 +83,6 @@ fn rewrite(document: Document, stamps: [Stamp]) -> List<u8> {
 
   var output = List<u8>(), copied = 0
   for done, link in document.links {
-    invariant 0 <= copied <= document.bytes.size
     invariant every end in copied..=document.bytes.size {
       output + document.bytes[copied..end]
         == with_stamps(document.bytes[..end], document.links[..done], stamps)
