@@ -39,10 +39,10 @@ Both may be repeated. A pattern is a whole path from the top of the site, and it
 Proved:
 - The record never forgets a published name, and never lists it with another SHA-256. A release that would do so is refused.
 - The record lists all of the previous release's checksum names to be served, and repeating a release drops none of them.
-- Nothing goes live if a reference that was found leads to nothing, and each one that leads to an asset is marked for that asset's checksum. Finding references, and working out where they lead, are only tested.
+- Nothing goes live if a reference that was found leads to nothing, and each one that leads to an asset is marked for that asset's checksum. Finding references, and working out which file answers each, are only tested.
 - Rewriting a file inserts the checksums at those marks, and changes no other byte.
 - The draft is synced to the disk before it's swapped in.
 
 Checked on every run: each file that's copied or reused has the SHA-256 that the record gives it, and the site's files kept their sizes and times during the run. The program has no permission to write outside the output folder.
 
-Only tested: that a change renames exactly the assets that depend on it, loops included; that the tree on the disk matches the record; finding names in scripts; and that a kill, a power cut, a failing disk or a second run leaves one whole release.
+Only tested: that a change renames exactly the assets that depend on it, loops included; that each run starts from the last one's record, and writes the tree that its own lists; finding names in scripts; and that a kill, a power cut, a failing disk or a second run leaves one whole release.
