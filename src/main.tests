@@ -1,4 +1,5 @@
 // These tests run the real main on a simulated machine.
+import file_details
 import io
 import json
 import sim
@@ -290,6 +291,33 @@ test "an asset that's edited during a release never goes out under the wrong nam
       ) | (none, some("second"))
     } else {
       expect result.stderr.contains("changed while") and not io.exists("out/current")
+    }
+  })
+}
+
+// As `cp -p` may, this leaves nothing but the bytes to show that the file has changed.
+fn edit_unseen(path: Path, text: Str) {
+  before = io.stat(path) else panic("there's no such file")
+  io.open_to_write(path).write_at(0, text)
+  file_details.set_times(path, before.modified, before.modified)
+  expect io.stat(path) == before
+}
+
+test "nor does one whose edit keeps its size and its time" with scenarios {
+  set_time_limit(120s)
+  with_site(() => {
+    (result, _) = sim.pause_at_file_operation(
+      each(1..=most_operations),
+      1s,
+      () => run_command("site out"),
+      _ => edit_unseen("site/logo.png", "def"),
+    )
+
+    if result.exit_code == 0 {
+      logos = (served("logo.ba7816bf8f01cfea.png"), served("logo.cb8379ac2098aa16.png"))
+      expect logos is (some("abc"), none) | (none, some("def"))
+    } else {
+      expect result.stderr.contains("logo.png: changed while") and not io.exists("out/current")
     }
   })
 }
