@@ -23,6 +23,18 @@ test "pages, other files, routes and other sites are left as they are" {
   expect assets_in("b.html", "<a href='{url}'>").is_empty()
 }
 
+test "a folder is answered by any of its index pages" {
+  index = each("index.html", "index.htm", "index.php")
+  site = Catalog { indexes: Map.of_pairs([("{index}", 0), ("give/{index}", 1)]) }
+  expect site.links_in("b.html", "<a href=/><a href=give><a href=give/>").is_empty()
+}
+
+test "each kind of document is read by its own rules" {
+  markup = `<title/><image href="a.png"/>`  // In HTML, that title never ends.
+  expect assets_in(each("b.svg", "b.xhtml"), markup) == ["a.png"]
+  expect assets_in(each("b.html", "b.htm"), "<img src=css/a.png>{markup}") == ["css/a.png"]
+}
+
 test "a reference to anything else is refused" {
   url = each("b.png", "A.png", "a.png/", "css", "css/", "/", "thanks/", "old.html", "api")
   expect assets_in("b.html", "<a href='{url}'>") fails Stopped { .. }
@@ -42,4 +54,5 @@ test "every missing file is reported, with its line" {
 
 test "a page in UTF-16 is refused" {
   expect catalog().links_in("b.html", [0xff, 0xfe, '<', 0]) fails Stopped { .. }
+  expect catalog().links_in("b.css", [0xfe, 0xff, 0, 'a']) fails Stopped { .. }
 }

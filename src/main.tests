@@ -196,6 +196,37 @@ test "so are the icons that browsers ask for, and whatever the author keeps" wit
   })
 }
 
+test "each name that's asked for without a reference is kept, at the top only" with scenarios {
+  with_site(() => {
+    path = each(
+      "favicon.ico",
+      "apple-touch-icon.png",
+      "apple-touch-icon-180x180-precomposed.png",
+      ".well-known/bimi/logo.svg",
+    )
+
+    write_file("site/{path}", "icon")
+    write_file("site/old/{path}", "icon")
+    expect served(release()[path]) == "icon"
+    expect served(path) == "icon"
+    expect served("old/{path}") is none
+  })
+}
+
+test "each kind of file that may ask for an asset by name is searched" with scenarios {
+  with_site(() => {
+    kinds =
+      "js mjs json webmanifest xml xsl rss atom php shtml vtt m3u8 gltf html htm xhtml svg css"
+    for kind in kinds.words() {
+      write_file("site/user.{kind}", "\"for-{kind}.png\"")
+      write_file("site/for-{kind}.png", kind)
+    }
+
+    _ = release()
+    for kind in kinds.words() { expect served("for-{kind}.png") == kind }
+  })
+}
+
 test "a plain copy can't put other bytes under a checksum name" with scenarios {
   with_site(() => {
     write_file("site/logo.ba7816bf8f01cfea.png", "abc")

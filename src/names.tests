@@ -2,6 +2,17 @@ test "styles, scripts, pictures, fonts and media are assets" {
   expect is_asset(each("a.css", "js/app.min.js", "LOGO.PNG", "v1.2/f.woff2", ".hidden.svg"))
 }
 
+test "no kind of asset is dropped from the list" {
+  endings = each(
+    "css js mjs wasm",
+    "png apng jpg jpeg gif webp avif jxl bmp svg ico cur",
+    "woff woff2 ttf otf eot",
+    "mp3 m4a ogg opus wav flac mp4 webm ogv vtt",
+  )
+
+  for ending in endings.words() { expect is_asset("a.{ending}") }
+}
+
 test "pages, and files that are asked for by name, are not" {
   expect not is_asset(each("index.html", "robots.txt", "CNAME", "a.pdf", "a/.css", "a.css/b"))
 }

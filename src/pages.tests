@@ -8,9 +8,38 @@ test "URL attributes are found with any quotes and case" {
   expect urls_in(`<noscript><a href="q&amp;a.html?x&copy=1"></noscript>`) == ["q&a.html?x&copy=1"]
 }
 
+test "each attribute that holds a URL is read, but only on its own elements" {
+  (attribute, elements) = each(
+    ("href", "a area link script use image feImage pattern textPath"),
+    ("xlink:href", "a script use image feImage pattern textPath"),
+    ("src", "img script iframe frame embed audio video source track input"),
+    ("poster", "video"),
+    ("data", "object"),
+    ("background", "body table tr td th"),
+    ("srcset", "img source"),
+    ("imagesrcset", "link"),
+  )
+
+  is_xml = each(false, true)
+  for element in elements.words() {
+    expect urls_in("<{element} {attribute}='a.png'/>", is_xml) == ["a.png"]
+  }
+
+  expect urls_in("<my-card {attribute}='a.png'/>", is_xml).is_empty()
+}
+
+test "each attribute that holds CSS is read" {
+  attributes = "style fill stroke filter mask cursor clip-path marker-start marker-mid marker-end"
+  for attribute in attributes.words() {
+    expect urls_in("<path {attribute}='url(a.svg#b)'/>") == ["a.svg#b"]
+  }
+}
+
 test "each candidate in a srcset is found" {
   expect urls_in(`<img srcset=" a.png 1x,b,c.png 2x , d.png, data:,e">`)
     == ["a.png", "b,c.png", "d.png", "data:,e"]
+  expect urls_in("<{each("source srcset", "link imagesrcset")}='a.png 1x,b.png 2x'>")
+    == ["a.png", "b.png"]
 }
 
 test "styles in a page are read as CSS" {
@@ -38,6 +67,11 @@ test "what only looks like a reference is passed over" {
   )
 
   expect urls_in("{markup}<img src=real.png src=repeat.png>") == ["real.png"]
+}
+
+test "an element that holds only text has no tags in it" {
+  element = each("script", "style", "textarea", "title", "xmp", "iframe", "noembed", "noframes")
+  expect urls_in("<{element}><img src=a.png></{element}><img src=real.png>") == ["real.png"]
 }
 
 test "the first base counts" {

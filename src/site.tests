@@ -12,7 +12,10 @@ fn refused_paths() -> List<Text> {
 }
 
 test "every file is read, apart from version control's" {
-  for path in ["b/c.png", ".htaccess", "a.html", ".git/config", "b/.git"] { put(path, "") }
+  for path in ["b/c.png", ".htaccess", "a.html", ".git/config", "b/.git", ".hg/a", ".svn/a"] {
+    put(path, "")
+  }
+
   expect read_site().sources.map(source => source.path) == [".htaccess", "a.html", "b/c.png"]
 }
 
@@ -22,6 +25,13 @@ test "the problems of all the files are reported together" {
   put("unused.css", "url(gone.png)")
   file_details.make_symlink("../secret", "site/link.txt")
   expect refused_paths() == ["a.html", "a.html.gz", "link.txt", "unused.css"]
+}
+
+test "a compressed page is refused, but not any other compressed file" {
+  ending = each("gz", "br", "zst")
+  put("a.html.{ending}", "")
+  put("a.tar.{ending}", "")
+  expect refused_paths() == ["a.html.{ending}"]
 }
 
 test "an empty site is refused" {

@@ -14,6 +14,7 @@ test "@import and image-set() take plain strings" {
     == ["a.css", "b.css", "c.css"]
   expect urls_in(`a{b:image-set("1.avif" type("image/avif"), "2.png" 2x);content:"3.png"}`)
     == ["1.avif", "2.png"]
+  expect urls_in(`a{b:-webkit-image-set("1.png" 1x);c:src("2.png")}`) == ["1.png", "2.png"]
 }
 
 test "what only looks like a reference is passed over" {
@@ -36,6 +37,7 @@ test "escapes are decoded, and the stamp goes before the whole of one" {
   expect urls_in(css) == ["café(1).png"]
   expect references_in(css)[0].stamp_at == css.find_bytes(`\2e`)
   expect urls_in("url('a\\\r\nb.png')") == ["ab.png"]
+  expect urls_in("url(\\{each("0", "d800", "110000")} .png)") == ["\u{fffd}.png"]
 }
 
 test "damaged CSS still gives references that are in order" (edits: List<(u8, u8)>, size: u8) {
