@@ -18,7 +18,7 @@
 - Every page, stylesheet and SVG is checked, even one that nothing uses, and so are links between pages. A form's `action` isn't.
 - A reference to `give` is satisfied by `give.html`, or by `index.html`, `index.htm` or `index.php` in the folder `give`. Case matters.
 - `favicon.ico`, `apple-touch-icon*.png` and the assets in `.well-known/` are always published under their own names too.
-- A mention that can't be rewritten counts for every asset with that file name, in any folder. The note about it is printed when that copy is new or has changed.
+- A mention that can't be rewritten counts for every asset with that file name, in any folder, even if it's escaped as in a URL, JSON or HTML. The note about it is printed when that copy is new or has changed.
 - `.git`, `.hg`, `.svn` and empty folders are left out. Other hidden files are published.
 - These stop a release: an empty site; a symbolic link, a pipe or a device in it; a page or a stylesheet in UTF-16; a compressed page such as `index.html.gz`; and a change to the site during the run.
 - The output's file system has to be able to exchange two folders, which NFS can't. Runs with the same output take turns.

@@ -3,6 +3,8 @@
 //
 // A script can put any folder before a name, so only file names are compared. Finding too many
 // costs a spare copy, while finding too few would break the site.
+import html
+import json
 import ./names
 import ./naming { Link }
 import ./references { decode_name }
@@ -16,7 +18,7 @@ pub fn is_searched(path: Str) -> Bool {
   }
 }
 
-// `longest` is the most bytes that one of the names can take when it's percent-encoded.
+// `longest` is the most bytes that one of the names can take when each is escaped, as in \u0026.
 pub type AssetNames { all: Set<Text>, longest: Int }
 
 pub fn AssetNames.of(paths: [Text]) -> AssetNames {
@@ -25,7 +27,7 @@ pub fn AssetNames.of(paths: [Text]) -> AssetNames {
     if not names.is_asset(path) { continue }
     name = names.file_name(path)
     all.add(name)
-    longest = max(longest, 3 * name.size)
+    longest = max(longest, 6 * name.size)
   }
 
   AssetNames { all, longest }
@@ -67,9 +69,22 @@ fn AssetNames.ending(self, text: [u8]) -> List<Text> {
 
     name = decode_name(text[start..])
     if @all.has(name) { found.push(name) }
+    if unescaped(text[start..]).map(url => decode_name(url)) is some(other) and @all.has(other) {
+      found.push(other)
+    }
   }
 
   found
+}
+
+// Undoes the escapes of a string, as in caf\u00e9.png, or of markup, as in q&amp;a.png. Returns
+// none if it has neither kind.
+fn unescaped(written: [u8]) -> Text? {
+  if written.has('\\') {
+    return json.unquote("\"{(try written.utf8()).replace(`\'`, "'")}\"")
+  }
+
+  if written.has('&') { html.unescape(try written.utf8()) } else { none }
 }
 
 // 2F is the end of an escaped slash, as in %2F or \u002F.

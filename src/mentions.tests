@@ -16,6 +16,20 @@ test "an asset's name is found after any folder" {
   expect mentioned(each("'our logo.png'", "/our%20logo.png")) == ["our logo.png"]
 }
 
+test "a name is found as JSON, a script or markup would escape it" {
+  (written, name) = each(
+    (`caf\u00e9.png`, "café.png"),
+    (`\u0026\u0020\u0026.png`, "& &.png"),
+    (`\ud83d\udc96.png`, "\u{1f496}.png"),
+    (`ann\'s.png`, "ann's.png"),
+    ("q&amp;a%202.png", "q&a 2.png"),
+    ("caf&#233;.png", "café.png"),
+  )
+
+  text = "{each("", "https://a.example/")}{written}"
+  expect AssetNames.of(["img/{name}"]).mentioned_in("a.json", text, []).keys() == ["{name}"]
+}
+
 test "a part of a longer name isn't a mention, and nor is a page" {
   expect mentioned(each("prepay.js", "a.pay.js", "pay.json", "pay.js.map", "index.html", "."))
     .is_empty()
