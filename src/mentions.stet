@@ -43,9 +43,9 @@ pub fn AssetNames.mentioned_in(self, path: Str, bytes: [u8], links: [Link]) -> S
     if rewritten.has(dot) or not ends_asset_name(bytes, dot, at) { continue }
 
     // A file's own name is usually just the title in its first comment.
-    is_quoted = bytes.get(at) is some('"' | '\'' | '`')
+    ends_url = bytes.get(at) is some('"' | '\'' | '`' | '\\' | '?' | '#' | ')')
     for name in @ending(bytes[..at]) {
-      if is_quoted or name != names.file_name(path) { found.add(name) }
+      if ends_url or name != names.file_name(path) { found.add(name) }
     }
   }
 

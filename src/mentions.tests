@@ -44,3 +44,14 @@ test "a file mentions itself only in quotes" {
   expect mentioned("/* app.js v2 */").is_empty()
   expect mentioned("new Worker('app.js')") == ["app.js"]
 }
+
+test "or in a URL, which may lead to another file with the same name" {
+  text = each(
+    `import "../lib/app.js?v=2"`,
+    `import "../lib/app.js#main"`,
+    `"<script src=\"/lib/app.js\">"`,
+    "url(https://a.example/lib/app.js)",
+  )
+
+  expect mentioned(text) == ["app.js"]
+}
