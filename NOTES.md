@@ -15,7 +15,7 @@
 6. My files come out as I wrote them, apart from the checksums in their references, and my own copy of the site is never touched.
 
 ## Other rules
-- Every page, stylesheet and SVG is checked, even one that nothing uses, and so are links between pages. A form's `action` isn't.
+- Every page, stylesheet and SVG is checked, even one that nothing uses, and so are links between pages. A form's `action` isn't, and nor is a frame's `srcdoc` if it has a `<base>` of its own.
 - A reference to `give` is satisfied by `give.html`, or by `index.html`, `index.htm` or `index.php` in the folder `give`. Case matters.
 - `favicon.ico`, `apple-touch-icon*.png` and the assets in `.well-known/` are always published under their own names too.
 - A mention that can't be rewritten counts for every asset with that file name, in any folder, even if it's escaped as in a URL, JSON or HTML. The note about it is printed when that copy is new or has changed.

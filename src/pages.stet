@@ -18,6 +18,7 @@ type Reader {
   is_xml: Bool,
   at: Size = 0,
   open_svgs: Size = 0,
+  open_templates: Size = 0,
   findings: Findings = Findings {},
 }
 
@@ -72,6 +73,7 @@ fn Reader.without_prefix(self, name: Str) -> Text {
 fn Reader.end_tag(edit self) {
   tag = @read_tag(@at + 2) else return
   if tag.name == "svg" and @open_svgs > 0 { @open_svgs -= 1 }
+  if tag.name == "template" and @open_templates > 0 { @open_templates -= 1 }
 }
 
 fn Reader.start_tag(edit self) {
@@ -83,6 +85,7 @@ fn Reader.start_tag(edit self) {
   start = @at
   match tag.name {
     "svg" => @open_svgs += 1
+    "template" => @open_templates += 1
     "style" => {
       @at = scan.raw_text_end(@page, start, tag.full_name)
       @read_style_element(start, @at)
@@ -105,26 +108,28 @@ fn Reader.read_style_element(edit self, start: Size, end: Size) {
   @findings.references.append(found)
 }
 
-type Meaning = url | srcset | css | base | meta_content
+type Meaning = url | srcset | css | page | base | meta_content
 
 // Elements are listed because on others, such as a custom one, `src` needn't be a URL.
 table meaning_of(element: Str, attribute: Str) -> Meaning? {
-  "a" or "area" or "link" or "script" or "?xml-stylesheet" | "href" or "xlink:href" => :url
-  "use" or "image" or "feimage" or "pattern" or "textpath" | "href" or "xlink:href" => :url
-  "img" or "script" or "iframe" or "frame" or "embed" | "src"                       => :url
-  "audio" or "video" or "source" or "track" or "input" | "src"                      => :url
-  "video"                                   | "poster"                              => :url
-  "object"                                  | "data"                                => :url
-  "body" or "table" or "tr" or "td" or "th" | "background"                          => :url
-  "img" or "source"                         | "srcset"                              => :srcset
-  "link"                                    | "imagesrcset"                         => :srcset
-  "base"                                    | "href"                                => :base
-  "meta"                                    | "content"                             => :meta_content
-  _                                         | "style" or "fill" or "stroke"         => :css
-  _                                         | "filter" or "mask" or "cursor"        => :css
-  _                                         | "clip-path" or "marker-start"         => :css
-  _                                         | "marker-mid" or "marker-end"          => :css
-  _                                         | _                                     => none
+  "a" or "area" or "link" or "script" or "?xml-stylesheet" | "href" or "xlink:href"    => :url
+  "use" or "image" or "feimage" or "pattern" or "textpath" | "href" or "xlink:href"    => :url
+  "lineargradient" or "radialgradient" or "filter" or "mpath" | "href" or "xlink:href" => :url
+  "img" or "script" or "iframe" or "frame" or "embed" | "src"                          => :url
+  "audio" or "video" or "source" or "track" or "input" | "src"                         => :url
+  "video"                                   | "poster"                                 => :url
+  "object"                                  | "data"                                   => :url
+  "body" or "table" or "tr" or "td" or "th" | "background"                             => :url
+  "img" or "source"                         | "srcset"                                 => :srcset
+  "link"                                    | "imagesrcset"                            => :srcset
+  "iframe"                                  | "srcdoc"                                 => :page
+  "base"                                    | "href"                                   => :base
+  "meta"                                    | "content"                                => :meta_content
+  _                                         | "style" or "fill" or "stroke"            => :css
+  _                                         | "filter" or "mask" or "cursor"           => :css
+  _                                         | "clip-path" or "marker-start"            => :css
+  _                                         | "marker-mid" or "marker-end"             => :css
+  _                                         | _                                        => none
 }
 
 fn Reader.read_attribute(edit self, tag: Tag, attribute: scan.Attribute) {
@@ -134,7 +139,8 @@ fn Reader.read_attribute(edit self, tag: Tag, attribute: scan.Attribute) {
     :url => if value.reference() is some(found) { @findings.references.push(found) }
     :srcset => @findings.references.append(srcset_references(value))
     :css => @findings.references.append(css_references(value))
-    :base => if @findings.base is none { @findings.base = value.bytes }
+    :page => @findings.references.append(inner_page_references(value))
+    :base => if @findings.base is none and @open_templates == 0 { @findings.base = value.bytes }
     :meta_content => if @is_refresh(tag) and refresh_reference(value) is some(found) {
       @findings.references.push(found)
     }
@@ -166,6 +172,14 @@ fn unescape(page: [u8], start: Size, end: Size) -> Decoded {
 
 fn css_references(css: Decoded) -> List<Reference> {
   stylesheets.references_in(css.bytes).map(reference => reference.moved(at => css.offsets[at]))
+}
+
+// A frame's own markup shares the base of the page around it. If it has a <base> of its own, its
+// URLs are left as mentions.
+fn inner_page_references(page: Decoded) -> List<Reference> {
+  found = references_in(page.bytes, is_xml: false)
+  if found.base is not none { return [] }
+  found.references.map(reference => reference.moved(at => page.offsets[at]))
 }
 
 const spaces = ascii_set(" \t\n\r\u{c}")

@@ -12,6 +12,8 @@ test "each attribute that holds a URL is read, but only on its own elements" {
   (attribute, elements) = each(
     ("href", "a area link script use image feImage pattern textPath"),
     ("xlink:href", "a script use image feImage pattern textPath"),
+    ("href", "linearGradient radialGradient filter mpath"),
+    ("xlink:href", "linearGradient radialGradient filter mpath"),
     ("src", "img script iframe frame embed audio video source track input"),
     ("poster", "video"),
     ("data", "object"),
@@ -77,6 +79,18 @@ test "an element that holds only text has no tags in it" {
 test "the first base counts" {
   expect references_in("<base target=a><base href=/b/><base href=/c/>", false)
     == Findings { base: copy "/b/".bytes }
+}
+
+test "a base in a template doesn't" {
+  expect references_in("<template><base href=//a.example></template><base href=/b/>", false)
+    == Findings { base: copy "/b/".bytes }
+}
+
+test "a frame's own markup is read, unless it has another base" {
+  page = `<iframe srcdoc="<img src=&quot;a.png&quot;>" src=b.html></iframe>`
+  expect urls_in(page) == ["a.png", "b.html"]
+  expect references_in(page, false).references[0].stamp_at == page.find_bytes(".png")
+  expect urls_in(`<iframe srcdoc="<base href=//a.example><img src=a.png>">`).is_empty()
 }
 
 test "SVG follows XML's rules, in a page or on its own" {
