@@ -27,6 +27,14 @@ pub fn Catalog.links_in(self, path: Str, bytes: [u8]) -> List<Link> {
     }
   }
 
+  // Nothing else is marked for a stamp, and no reference is marked twice.
+  claim if succeeds {
+    wanted = local_targets(path, bytes).filter(target => @has_asset(target.path))
+    result.size == wanted.size and every nth, link in result {
+      wanted[nth].reference.stamp_at == link.at and @indexes.get(wanted[nth].path) == link.target
+    }
+  }
+
   if is_utf16(bytes) { fail stopped(path, :utf16) }
 
   targets = local_targets(path, bytes)
@@ -35,6 +43,8 @@ pub fn Catalog.links_in(self, path: Str, bytes: [u8]) -> List<Link> {
 
   targets.filter_map(target => @link_to(target))
 }
+
+spec fn Catalog.has_asset(self, path: Text) -> Bool { names.is_asset(path) and @indexes.has(path) }
 
 fn is_utf16(bytes: [u8]) -> Bool { bytes.be16(0) is some(0xfeff | 0xfffe) }
 
