@@ -11,6 +11,16 @@ import ./stylesheets
 // server answers without a file.
 pub data Catalog { indexes: Map<Text, Size>, routes: List<Text> = [] }
 
+pub fn Catalog.of(paths: [Text], routes: [Text]) -> Catalog {
+  claim result.routes == routes
+  claim every path in paths { result.indexes.has(path) }
+  claim every path, index in result.indexes { paths.get(index) == path }
+
+  var indexes = Map<Text, Size>()
+  for index, path in paths { indexes[path] = index }
+  Catalog { indexes, routes }
+}
+
 // Returns the file's references to assets, or fails with all of those that lead to nothing.
 pub fn Catalog.links_in(self, path: Str, bytes: [u8]) -> List<Link> {
   claim fails

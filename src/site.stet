@@ -20,15 +20,23 @@ pub type Site {
 pub fn Site.read(take folder: io.Folder, routes: [Text]) -> Site {
   claim if succeeds { Catalog.links_in never failed }
 
+  // Every page, stylesheet and SVG has been checked, against the very files that are returned.
+  claim if succeeds {
+    catalog = Catalog.of(result.sources.map(source => source.path), routes)
+    every source in result.sources { is_checked(source.path, source.contents, catalog) }
+  }
+
   listing = list_files(folder)
   if listing.is_empty() { fail stopped(folder.name, :empty) }
 
-  var catalog = Catalog { indexes: Map(), routes }
-  for index, entry in listing { catalog.indexes[entry.name] = index }
-
-  assets = AssetNames.of(catalog.indexes.keys())
+  paths = listing.map(entry => entry.name)
+  catalog = Catalog.of(paths, routes)
+  assets = AssetNames.of(paths)
   var sources = List<Source>(), mentioned_by = Map<Text, Text>(), found = List<Problem>()
-  for entry in listing {
+  for done, entry in listing {
+    invariant if found.is_empty() { sources.map(source => source.path) == paths[..done] }
+    invariant every source in sources { is_checked(source.path, source.contents, catalog) }
+
     (contents, mentioned) = read_file(folder, entry, catalog, assets) catch Stopped(failure) {
       found.append(failure.problems)
       continue
@@ -40,6 +48,14 @@ pub fn Site.read(take folder: io.Folder, routes: [Text]) -> Site {
 
   if not found.is_empty() { fail Stopped { problems: found } }
   Site { folder, sources, mentioned_by, listing }
+}
+
+spec fn is_checked(path: Text, contents: Contents, catalog: Catalog) -> Bool {
+  match contents {
+    :opaque(_) => names.syntax_of(path) is :opaque
+    :document(document) =>
+      catalog.links_in(path, document.bytes) returns links and links == document.links
+  }
 }
 
 // An edit that's saved during a run could pair a new page with an old stylesheet.
@@ -62,6 +78,8 @@ fn read_file(
   catalog: Catalog,
   assets: AssetNames,
 ) -> (Contents, Set<Text>) {
+  claim if succeeds { is_checked(entry.name, result.0, catalog) }
+
   path = entry.name
   if entry.stat.kind != :file { fail stopped(path, :not_a_file) }
   if is_compressed_page(path) { fail stopped(path, :precompressed) }
