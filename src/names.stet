@@ -1,5 +1,6 @@
 // What a file's name says about it, and the stamp: the checksum that goes into an asset's name.
 import codec
+import sha256
 
 // Sixteen hex digits: the first 64 bits of a SHA-256.
 pub type Stamp = Text where it.size == 16
@@ -9,6 +10,8 @@ pub type Digest = Text where it.size == 64
 
 pub fn digest_of(hash: [u8; 32]) -> Digest { codec.hex(hash) }
 pub fn stamp_of(digest: Digest) -> Stamp { digest[..16] }
+
+pub spec fn sha256_in_hex(bytes: [u8]) -> Digest { codec.hex_of(sha256.sha256_of(bytes)) }
 
 // How a file's references are written. Those in an `opaque` file are never rewritten.
 pub type Syntax = html | xml | css | opaque

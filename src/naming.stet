@@ -23,6 +23,31 @@ const pending: Stamp = "????????????????"
 // Returns the sources in the same order. An asset's name depends only on the paths and bytes of
 // the assets that it leads to, itself included.
 pub fn name_all(sources: [Source]) -> List<Named> {
+  claim result.size == sources.size
+  claim every index, file in result { file.path == sources[index].path }
+
+  // An asset's name and every reference to it get the same stamp. No other file is renamed.
+  claim every index, file in result {
+    if names.is_asset(file.path) {
+      file.name == names.stamped(file.path, stamp_all(sources)[index])
+    } else {
+      file.name == file.path
+    }
+  }
+
+  claim every index, file in result {
+    match sources[index].contents {
+      :opaque(digest) => file.rewritten is none and file.digest == digest
+      :document(document) => file.rewritten is some(bytes)
+        and bytes == with_stamps(document.bytes, document.links, stamp_all(sources))
+    }
+  }
+
+  // A document's digest is that of the bytes that are published, and not of those that were read.
+  claim every file in result {
+    if file.rewritten is some(bytes) { file.digest == names.sha256_in_hex(bytes) }
+  }
+
   stamps = stamp_all(sources)
   List.filled_by(sources.size, index => {
     path = sources[index].path
