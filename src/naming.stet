@@ -1,6 +1,6 @@
 // Chooses each asset's stamp, and writes the stamps into the references.
-import graph
-import sha256 { Sha256 }
+import sha256
+import ./grouping { Group, groups_in }
 import ./names { Digest, Stamp }
 
 // A reference to the asset whose index is `target`. Its stamp goes in at the offset `at`.
@@ -13,6 +13,10 @@ pub data Document { bytes: List<u8>, links: List<Link> }
 pub type Contents = document(Document) | opaque(Digest)
 
 pub data Source { path: Text, contents: Contents }
+
+pub fn Source.links(self) -> [Link] {
+  if @contents is :document(document) { document.links } else { [] }
+}
 
 // A source as it's published. `rewritten` is none if its bytes are the source's own.
 pub data Named { path: Text, name: Text, digest: Digest, rewritten: List<u8>? }
@@ -63,23 +67,10 @@ pub fn name_all(sources: [Source]) -> List<Named> {
 }
 
 fn stamp_all(sources: [Source]) -> List<Stamp> {
-  needs = graph.Graph.of(sources, (edges, source) => {
-    if source.contents is :document(document) {
-      for link in document.links { edges.add(link.target) }
-    }
-  })
-
-  // Each group comes after all the groups that it refers to.
-  groups = needs.strongly_connected_components()
   var stamps: List<Stamp> = List.filled(sources.size, pending)
-  for members in groups.to_lists() {
-    digest = if needs.is_on_cycle(groups, members[0]) {
-      digest_loop(sources, members, stamps)
-    } else {
-      digest_file(sources[members[0]], stamps)
-    }
-
-    for member in members { stamps[member] = names.stamp_of(digest) }
+  for group in groups_in(sources) {
+    stamp = names.stamp_of(digest_group(sources, group, stamps))
+    for member in group.members { stamps[member] = stamp }
   }
 
   stamps
@@ -93,14 +84,16 @@ fn digest_file(source: Source, stamps: [Stamp]) -> Digest {
 }
 
 // No file in a loop can hold a checksum of its own final bytes, so the members share one that
-// covers them all. They're sorted, since the order that they were found in depends on other files.
-fn digest_loop(sources: [Source], members: [Int], stamps: [Stamp]) -> Digest {
-  var hash = Sha256.new()
-  for member in members.sorted_by(index => sources[index].path[..]) {
-    hash.add("{sources[member].path}\0{digest_file(sources[member], stamps)}\n")
+// covers them all.
+fn digest_group(sources: [Source], group: Group, stamps: [Stamp]) -> Digest {
+  if not group.is_loop { return digest_file(sources[group.members[0]], stamps) }
+
+  var listing = ""
+  for member in group.members {
+    listing.add("{sources[member].path}\0{digest_file(sources[member], stamps)}\n")
   }
 
-  names.digest_of(hash.digest())
+  names.digest_of(sha256.sha256(listing))
 }
 
 fn rewrite(document: Document, stamps: [Stamp]) -> List<u8> {

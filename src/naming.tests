@@ -35,6 +35,11 @@ test "a loop shares one stamp, which its neighbors don't" {
   expect Set.of(named.map(stamp_in)).size == 3
 }
 
+// A later version that hashed loops another way would rename them all.
+test "a loop's stamp is of its members' paths and digests" {
+  expect stamp_in(name_all([sheet(0, "", [1]), sheet(1, "", [0])])[0]) == "c74df05a759cab0c"
+}
+
 const node_count = 6
 type Node = Int where 0 <= it < node_count
 
