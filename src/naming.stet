@@ -1,7 +1,9 @@
 // Chooses each asset's stamp, and writes the stamps into the references.
 import sha256
-import ./grouping { Group, groups_in }
+import ./grouping { Group, are_groups_of, groups_in, has_each_file_once, path_at, rank, targets }
 import ./names { Digest, Stamp }
+
+part proofs/naming
 
 // A reference to the asset whose index is `target`. Its stamp goes in at the offset `at`.
 pub data Link { at: Size, target: Size }
@@ -66,18 +68,51 @@ pub fn name_all(sources: [Source]) -> List<Named> {
   })
 }
 
+// The files in a loop share a stamp. Any other file's is the start of its published digest.
+pub proof fn stamps_are_checksums(sources: [Source], file: Size) {
+  require name_all(sources) returns _, stamp_all(sources) returns _
+  require file < sources.size, are_groups_of(sources, groups_in(sources))
+
+  spec groups = groups_in(sources)
+  spec stamps = stamp_all(sources)
+  spec group = groups[rank(groups, file)]
+  claim every member in group.members { stamps[member] == stamps[file] }
+  claim group.is_loop or stamps[file] == first_digits(name_all(sources)[file].digest)
+
+  stamps_are_final(sources, groups, groups.size)
+  prove stamps == stamps_after(sources, groups, groups.size)
+  prove name_all(sources)[file].digest == file_digest(sources, file, stamps)
+  if not group.is_loop { lone_stamp(sources, groups, file) }
+}
+
 fn stamp_all(sources: [Source]) -> List<Stamp> {
+  claim result == stamps_after(sources, groups_in(sources), groups_in(sources).size)
+
+  groups = groups_in(sources)
   var stamps: List<Stamp> = List.filled(sources.size, pending)
-  for group in groups_in(sources) {
+  for done, group in groups {
+    invariant stamps == stamps_after(sources, groups, done)
+
     stamp = names.stamp_of(digest_group(sources, group, stamps))
-    for member in group.members { stamps[member] = stamp }
+    spec earlier = stamps
+    prove stamp == first_digits(group_digest(sources, group, earlier))
+    for nth, member in group.members {
+      invariant stamps.size == sources.size
+      invariant every file in 0..sources.size {
+        stamps[file] == if group.members[..nth].has(file) { stamp } else { earlier[file] }
+      }
+
+      stamps[member] = stamp
+    }
   }
 
   stamps
 }
 
-fn digest_file(source: Source, stamps: [Stamp]) -> Digest {
-  match source.contents {
+fn digest_file(sources: [Source], file: Int, stamps: [Stamp]) -> Digest {
+  claim result == file_digest(sources, file, stamps)
+
+  match sources[file].contents {
     :opaque(digest) => digest
     :document(document) => names.digest_of(sha256.sha256(rewrite(document, stamps)))
   }
@@ -86,11 +121,15 @@ fn digest_file(source: Source, stamps: [Stamp]) -> Digest {
 // No file in a loop can hold a checksum of its own final bytes, so the members share one that
 // covers them all.
 fn digest_group(sources: [Source], group: Group, stamps: [Stamp]) -> Digest {
-  if not group.is_loop { return digest_file(sources[group.members[0]], stamps) }
+  claim result == group_digest(sources, group, stamps)
+
+  if not group.is_loop { return digest_file(sources, group.members[0], stamps) }
 
   var listing = ""
-  for member in group.members {
-    listing.add("{sources[member].path}\0{digest_file(sources[member], stamps)}\n")
+  for done, member in group.members {
+    invariant listing.bytes == listing_of(sources, group.members[..done], stamps)
+
+    listing.add("{sources[member].path}\0{digest_file(sources, member, stamps)}\n")
   }
 
   names.digest_of(sha256.sha256(listing))
