@@ -1,9 +1,12 @@
 // Chooses each asset's stamp, and writes the stamps into the references.
 import sha256
-import ./grouping { Group, are_groups_of, groups_in, has_each_file_once, path_at, rank, targets }
+import ./grouping {
+  Group, are_groups_of, groups_in, has_distinct_paths, has_each_file_once, index_of, leads_to,
+  path_at, rank, targets,
+}
 import ./names { Digest, Stamp }
 
-part proofs/naming
+part renaming, proofs/naming, proofs/renaming
 
 // A reference to the asset whose index is `target`. Its stamp goes in at the offset `at`.
 pub data Link { at: Size, target: Size }

@@ -81,6 +81,23 @@ test "a change renames exactly the assets that depend on it" (
   }
 }
 
+// The search for loops starts at the first file, so the page decides where it enters each.
+test "a new page renames nothing, whichever assets it uses" (
+  edges: List<(Node, Node)>,
+  used: List<Node>,
+) {
+  var sources = site_of(edges, none)
+  before = name_all(sources)
+  sources.insert(0, Source { ..sheet(0, "", used.map(node => Int(node))), path: "index.html" })
+  for edit source in sources {
+    if edit source.contents is :document(document) {
+      for edit link in document.links { link.target += 1 }
+    }
+  }
+
+  expect name_all(sources)[1..] == before
+}
+
 test "each reference is rewritten to its target's new name" (edges: List<(Node, Node)>) {
   named = name_all(site_of(edges, none))
   for index, file in named {
