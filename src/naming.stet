@@ -48,6 +48,7 @@ pub fn name_all(sources: [Source]) -> List<Named> {
     match sources[index].contents {
       :opaque(digest) => file.rewritten is none and file.digest == digest
       :document(document) => file.rewritten is some(bytes)
+        and links_fit(document.bytes, document.links, sources.size)
         and bytes == with_stamps(document.bytes, document.links, stamp_all(sources))
     }
   }
@@ -140,6 +141,7 @@ fn digest_group(sources: [Source], group: Group, stamps: [Stamp]) -> Digest {
 
 fn rewrite(document: Document, stamps: [Stamp]) -> List<u8> {
   claim result == with_stamps(document.bytes, document.links, stamps)
+  claim links_fit(document.bytes, document.links, stamps.size)
 
   var output = List<u8>(), copied = 0
   for done, link in document.links {
@@ -166,4 +168,13 @@ spec fn with_stamps(bytes: [u8], links: [Link], stamps: [Stamp]) -> [u8] {
     + ['.']
     + stamps[last.target].bytes
     + bytes[last.at..]
+}
+
+// Whether the links are in order and in range, so that `with_stamps` leaves none of them out.
+spec fn links_fit(bytes: [u8], links: [Link], file_count: Int) -> Bool {
+  every nth, link in links {
+    link.at <= bytes.size
+      and link.target < file_count
+      and every k in 0..nth { links[k].at <= link.at }
+  }
 }

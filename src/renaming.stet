@@ -28,6 +28,36 @@ pub proof fn untouched_files_keep_their_names(
   overlap.same_outcome(index_of(earlier, path))
 }
 
+// When an asset is renamed, each file that refers to it is published with other bytes, even in a
+// loop. `Release.next` then won't let that file keep a checksum name.
+pub proof fn a_new_name_changes_its_users(
+  earlier: [Source],
+  i: Size,
+  later: [Source],
+  j: Size,
+  nth: Size,
+) {
+  require name_all(earlier) returns _, stamp_all(earlier) returns _
+  require name_all(later) returns _, stamp_all(later) returns _
+  require is_same_file(earlier, i, later, j), nth < targets(earlier, i).size
+
+  spec old_name = name_all(earlier).get(targets(earlier, i)[nth])?.name
+  spec new_name = name_all(later).get(targets(later, j)[nth])?.name
+  claim if old_name != new_name {
+    name_all(earlier)[i].rewritten != name_all(later)[j].rewritten
+  }
+
+  if earlier[i].contents is :document(first) and later[j].contents is :document(second) {
+    prove first.links[nth].target == targets(earlier, i)[nth]
+    prove second.links[nth].target == targets(later, j)[nth]
+    prove name_all(earlier)[i].rewritten is not none
+      and links_fit(first.bytes, first.links, earlier.size)
+    prove name_all(later)[j].rewritten is not none
+      and links_fit(second.bytes, second.links, later.size)
+    stamps_show(first.bytes, first.links, stamp_all(earlier), second.links, stamp_all(later), nth)
+  }
+}
+
 // Whether each of these files is the same in both sites, and refers only to others among them.
 pub spec fn agree_on(a: [Source], b: [Source], paths: Set<Text>) -> Bool {
   every path in paths {

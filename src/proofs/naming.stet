@@ -135,3 +135,41 @@ proof fn same_rewriting(bytes: [u8], a: [Link], a_stamps: [Stamp], b: [Link], b_
     same_rewriting(bytes[..last.at], a[..a.size - 1], a_stamps, b[..b.size - 1], b_stamps)
   }
 }
+
+// Each stamp can be read back from the rewritten bytes.
+proof fn stamps_show(
+  bytes: [u8],
+  a: [Link],
+  a_stamps: [Stamp],
+  b: [Link],
+  b_stamps: [Stamp],
+  nth: Int,
+) {
+  require links_fit(bytes, a, a_stamps.size), links_fit(bytes, b, b_stamps.size)
+  require a.size == b.size, 0 <= nth < a.size, every k, link in a { link.at == b[k].at }
+  decreases a.size
+  claim if with_stamps(bytes, a, a_stamps) == with_stamps(bytes, b, b_stamps) {
+    a_stamps[a[nth].target] == b_stamps[b[nth].target]
+  }
+
+  last = a.size - 1
+  start = bytes[..a[last].at]
+  if nth < last {
+    stamps_show(start, a[..last], a_stamps, b[..last], b_stamps, nth)
+  }
+
+  same_parts(
+    with_stamps(start, a[..last], a_stamps),
+    a_stamps[a[last].target].bytes,
+    with_stamps(start, b[..last], b_stamps),
+    b_stamps[b[last].target].bytes,
+    bytes[a[last].at..],
+  )
+}
+
+proof fn same_parts(a: [u8], a_stamp: [u8], b: [u8], b_stamp: [u8], rest: [u8]) {
+  require a_stamp.size == b_stamp.size
+  claim if a + ['.'] + a_stamp + rest == b + ['.'] + b_stamp + rest {
+    a == b and a_stamp == b_stamp
+  }
+}
