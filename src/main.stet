@@ -3,6 +3,7 @@ import cli
 import io
 import system
 import ./history { Release }
+import ./naming
 import ./output { NotDurable, Output }
 import ./problems { Stopped }
 import ./publishing
@@ -23,6 +24,30 @@ Options is cli.Cli {
 // Nothing goes live unless its references and its names have passed their checks.
 claim before Output.go_live(_) {
   Site.read returned _ and Release.next returned _ and Site.fail_if_changed returned _
+}
+
+// The record that goes live is the one that follows the live record, for the site that was read.
+claim before naming.name_all(sources) {
+  any Site.read(_, _) returned site { identical(site.sources, sources) }
+}
+
+claim before Release.next(previous, _) {
+  last Output.live_release returned live and identical(previous, live else Release.empty())
+}
+
+claim before Output.begin_draft(_, drafted, _) {
+  last Release.next returned release and identical(release, drafted)
+}
+
+claim before Output.go_live(_) { last Output.begin_draft returned _ }
+
+// So no run makes the output folder forget a published name, or list it with other bytes.
+claim before Output.begin_draft(_, drafted, _) {
+  every Output.live_release(_) returned found {
+    if found is some(live) {
+      every name, digest in live.published { drafted.published.get(name) == digest }
+    }
+  }
 }
 
 claim never uses io.Folder.swap except [Output.go_live]

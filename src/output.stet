@@ -35,6 +35,16 @@ pub fn Output.open(path: Path) -> Output {
 
 // Returns none if nothing has been published here.
 pub fn Output.live_release(self) -> Release? {
+  // A record that's missing or damaged is never taken for a fresh start.
+  claim if succeeds and result is none { io.Folder.exists(path: current) returned false }
+  claim if succeeds and result is some(release) {
+    any io.Folder.read(_, path, _) returned saved {
+      path == "{current}/{record_file}"
+        and json.decode_saved<Release>(saved) returns decoded
+        and decoded == release
+    }
+  }
+
   if not @folder.exists(current) { return none }
 
   path = "{current}/{record_file}"
@@ -60,6 +70,12 @@ fn drafted(name: Str) -> Text { "{spare}/{tree}/{name}" }
 
 // Starts a draft that has everything but the tree's files.
 pub fn Output.begin_draft(self, release: Release, name_map: Map<Text, Text>) {
+  claim if succeeds {
+    any Output.create(_, path, bytes) returned _ {
+      path == "{spare}/{record_file}" and bytes == "{json.encode(release)}\n".bytes
+    }
+  }
+
   @folder.remove_tree(spare, durable: false)
   @folder.make_folders("{spare}/{tree}", durable: false)
 
