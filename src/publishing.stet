@@ -12,17 +12,35 @@ import ./site { Site }
 pub data Summary { release: Release, is_new: Bool, carried: Int, notes: List<Text> }
 
 pub fn publish(take source: io.Folder, out: Output, routes: [Text], kept: [Text]) -> Summary {
+  // The record lists each of the site's files under its new name.
+  claim before Release.next(_, own) {
+    last naming.name_all returned files and lists_just(files, own)
+  }
+
+  // Each file is drafted with the digest that the record gives it.
+  claim before Output.add_bytes(_, name, bytes) { is_recorded(name, names.sha256_in_hex(bytes)) }
+  claim before Output.add_copy(_, name, _, digest) { is_recorded(name, digest) }
+  claim before Output.add_live_file(_, name, digest) {
+    is_recorded(name, digest)
+      and last Output.live_digest(name: name) returned found
+      and found == digest
+  }
+
+  // None is left out, unless it's an old asset that had been deleted from the live tree.
+  claim before Output.go_live(_) {
+    last Release.next returned release and every name, _ in release.served {
+      is_drafted(name)
+        or (not release.own.has(name) and Output.live_digest(name: name) returned none)
+    }
+  }
+
   previous = out.live_release() else Release.empty()
   site = Site.read(source, routes)
   files = naming.name_all(site.sources)
   release = previous.next(own_files(files, site, kept))
 
   out.begin_draft(release, name_map(files))
-  for file in files {
-    add_own_file(out, site, file, file.name)
-    if release.own.get(file.path)?.role == :plain_copy { add_own_file(out, site, file, file.path) }
-  }
-
+  add_own_files(out, site, files, release.own)
   lost = carry_along(out, release)
 
   site.fail_if_changed()
@@ -36,7 +54,66 @@ pub fn publish(take source: io.Folder, out: Output, routes: [Text], kept: [Text]
   }
 }
 
+// Whether `own` lists each of the files, and nothing else but plain copies of them.
+spec fn lists_just(files: [Named], own: Files) -> Bool {
+  (every file in files { is_listed(file, own) })
+    and (every file in files {
+      if own.get(file.path) is some(entry) and entry.role == :plain_copy {
+        entry.digest == file.digest
+      }
+    })
+    and every name, entry in own { has_source(files, name, entry.role) }
+}
+
+spec fn is_listed(file: Named, own: Files) -> Bool {
+  own.get(file.name) is some(entry)
+    and entry.digest == file.digest
+    and entry.role == if names.is_asset(file.path) { :stamped } else { :fixed }
+}
+
+spec fn has_source(files: [Named], name: Text, role: history.Role) -> Bool {
+  opaque
+
+  any file in files {
+    name == if role == :plain_copy { file.path } else { file.name }
+  }
+}
+
+spec fn is_recorded(name: Str, digest: Str) -> Bool {
+  last Release.next returned release and release.served.get(name)?.digest == digest
+}
+
+spec fn is_drafted(name: Str) -> Bool {
+  Output.add_bytes(name: name) returned _
+    or Output.add_copy(name: name) returned _
+    or Output.add_live_file(name: name) returned _
+}
+
+fn add_own_files(out: Output, site: Site, files: [Named], own: Files) {
+  proved require lists_just(files, own)
+  claim if succeeds {
+    every name, _ in own { is_drafted(name) }
+  }
+
+  for done, file in files {
+    invariant every added in files[..done] {
+      is_drafted(added.name)
+        and (own.get(added.path)?.role != :plain_copy or is_drafted(added.path))
+    }
+
+    add_own_file(out, site, file, file.name)
+    if own.get(file.path)?.role == :plain_copy { add_own_file(out, site, file, file.path) }
+  }
+}
+
 fn add_own_file(out: Output, site: Site, file: Named, name: Str) {
+  claim before Output.add_bytes(_, added, bytes) {
+    added == name and file.rewritten is some(own) and own == bytes
+  }
+
+  claim before Output.add_copy(_, added, _, digest) { added == name and digest == file.digest }
+  claim before Output.add_live_file(_, added, digest) { added == name and digest == file.digest }
+
   if out.live_digest(name) == file.digest { return out.add_live_file(name, file.digest) }
 
   match file.rewritten {
@@ -47,6 +124,12 @@ fn add_own_file(out: Output, site: Site, file: Named, name: Str) {
 
 // Returns the assets that are gone. Stopping wouldn't bring them back.
 fn carry_along(out: Output, release: Release) -> List<Text> {
+  claim if succeeds {
+    every name, _ in release.served {
+      release.own.has(name) or is_drafted(name) or Output.live_digest(name: name) returned none
+    }
+  }
+
   var lost = List<Text>()
   for name, entry in release.served {
     if release.own.has(name) { continue }
@@ -62,14 +145,35 @@ fn carry_along(out: Output, release: Release) -> List<Text> {
 }
 
 fn own_files(files: [Named], site: Site, kept: [Text]) -> Files {
+  claim if succeeds { lists_just(files, result) }
+
   var own: Files = Map()
-  for file in files {
+  for done, file in files {
+    invariant every k in 0..done { is_listed(files[k], own) }
+    invariant every name, entry in own {
+      entry.role != :plain_copy and has_source(files, name, entry.role)
+    }
+
     role: history.Role = if names.is_asset(file.path) { :stamped } else { :fixed }
+    prove has_source(files, file.name, role)
+    if own.has(file.name) { panic("files with different paths get different names") }
     own[file.name] = Entry { role, digest: file.digest }
   }
 
-  for file in files {
+  for done, file in files {
+    invariant every name, entry in own {
+      entry.role != :plain_copy or needs_plain_copy(name, site, kept)
+    }
+
+    invariant every seen in files[..done] {
+      if needs_plain_copy(seen.path, site, kept) { own.get(seen.path)?.digest == seen.digest }
+    }
+
+    invariant every listed in files { is_listed(listed, own) }
+    invariant every name, entry in own { has_source(files, name, entry.role) }
+
     if not needs_plain_copy(file.path, site, kept) { continue }
+    prove has_source(files, file.path, :plain_copy)
 
     // The site may have a file whose own name is another's checksum name.
     entry = own.get_or_insert(file.path, Entry { role: :plain_copy, digest: file.digest })
