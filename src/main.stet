@@ -1,10 +1,11 @@
 // sitestamp SITE OUT
 import cli
+import file_details
 import io
 import system
 import ./history { Release }
 import ./naming
-import ./output { NotDurable, Output }
+import ./output { NotDurable, Output, is_in_draft }
 import ./problems { Stopped }
 import ./publishing
 import ./site { Site }
@@ -49,6 +50,30 @@ claim before Output.begin_draft(_, drafted, _) {
     }
   }
 }
+
+// Only the swap changes the live release. All else is written to the draft, before that's synced.
+spec fn may_write(path: Str) -> Bool { is_in_draft(path) and not Output.go_live called }
+
+claim before io.Folder.remove_tree(path: path) { may_write(path) }
+claim before io.Folder.make_folders(path: path) { may_write(path) }
+claim before io.Folder.create_new(path: path) { may_write(path) }
+claim before file_details.make_hard_link_in(at: path) { may_write(path) }
+
+claim never uses files except [
+  files.read,
+  io.Folder.open_or_create,
+  io.Folder.lock,
+  io.Folder.sync,
+  io.Folder.sync_tree,
+  io.Folder.remove_tree,
+  io.Folder.make_folders,
+  io.Folder.create_new,
+  io.File.add,
+  io.File.close,
+  file_details.make_hard_link_in,
+  io.Folder.swap,
+  io.Folder.rename_new,
+]
 
 claim never uses io.Folder.swap except [Output.go_live]
 claim never uses io.Folder.rename_new except [Output.go_live]

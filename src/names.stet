@@ -11,7 +11,11 @@ pub type Digest = Text where it.size == 64
 pub fn digest_of(hash: [u8; 32]) -> Digest { codec.hex(hash) }
 pub fn stamp_of(digest: Digest) -> Stamp { digest[..16] }
 
-pub spec fn sha256_in_hex(bytes: [u8]) -> Digest { codec.hex_of(sha256.sha256_of(bytes)) }
+pub spec fn sha256_in_hex(bytes: [u8]) -> Digest {
+  opaque
+
+  codec.hex_of(sha256.sha256_of(bytes))
+}
 
 // How a file's references are written. Those in an `opaque` file are never rewritten.
 pub type Syntax = html | xml | css | opaque

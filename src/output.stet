@@ -68,6 +68,8 @@ pub fn Output.live_digest(self, name: Str) -> Digest? {
 fn live(name: Str) -> Text { "{current}/{tree}/{name}" }
 fn drafted(name: Str) -> Text { "{spare}/{tree}/{name}" }
 
+pub spec fn is_in_draft(path: Str) -> Bool { path == spare or path.starts_with("{spare}/") }
+
 // Starts a draft that has everything but the tree's files.
 pub fn Output.begin_draft(self, release: Release, name_map: Map<Text, Text>) {
   claim if succeeds {
@@ -95,6 +97,8 @@ pub fn Output.add_bytes(self, name: Str, bytes: [u8]) { @create(drafted(name), b
 
 // What's copied is hashed again, so a file that has changed can't go out under its old checksum.
 pub fn Output.add_copy(self, name: Str, source: io.File, digest: Digest) {
+  claim if succeeds { last names.digest_of returned copied and copied == digest }
+
   file = @folder.create_new(drafted(name), replacing: none)
   var hash = Sha256.new()
   source.read_with(chunk => {

@@ -21,9 +21,7 @@ pub fn publish(take source: io.Folder, out: Output, routes: [Text], kept: [Text]
   claim before Output.add_bytes(_, name, bytes) { is_recorded(name, names.sha256_in_hex(bytes)) }
   claim before Output.add_copy(_, name, _, digest) { is_recorded(name, digest) }
   claim before Output.add_live_file(_, name, digest) {
-    is_recorded(name, digest)
-      and last Output.live_digest(name: name) returned found
-      and found == digest
+    is_recorded(name, digest) and is_live(name, digest)
   }
 
   // None is left out, unless it's an old asset that had been deleted from the live tree.
@@ -56,6 +54,8 @@ pub fn publish(take source: io.Folder, out: Output, routes: [Text], kept: [Text]
 
 // Whether `own` lists each of the files, and nothing else but plain copies of them.
 spec fn lists_just(files: [Named], own: Files) -> Bool {
+  opaque
+
   (every file in files { is_listed(file, own) })
     and (every file in files {
       if own.get(file.path) is some(entry) and entry.role == :plain_copy {
@@ -80,7 +80,15 @@ spec fn has_source(files: [Named], name: Text, role: history.Role) -> Bool {
 }
 
 spec fn is_recorded(name: Str, digest: Str) -> Bool {
-  last Release.next returned release and release.served.get(name)?.digest == digest
+  last Release.next returned release and has_digest(release.served, name, digest)
+}
+
+spec fn has_digest(files: Files, name: Str, digest: Str) -> Bool {
+  files.get(name) is some(entry) and entry.digest == digest
+}
+
+spec fn is_live(name: Str, digest: Str) -> Bool {
+  last Output.live_digest(name: name) returned found and found == digest
 }
 
 spec fn is_drafted(name: Str) -> Bool {
@@ -91,6 +99,19 @@ spec fn is_drafted(name: Str) -> Bool {
 
 fn add_own_files(out: Output, site: Site, files: [Named], own: Files) {
   proved require lists_just(files, own)
+  proved require every file in files {
+    if file.rewritten is some(bytes) { file.digest == names.sha256_in_hex(bytes) }
+  }
+
+  claim before Output.add_bytes(_, name, bytes) {
+    has_digest(own, name, names.sha256_in_hex(bytes))
+  }
+
+  claim before Output.add_copy(_, name, _, digest) { has_digest(own, name, digest) }
+  claim before Output.add_live_file(_, name, digest) {
+    has_digest(own, name, digest) and is_live(name, digest)
+  }
+
   claim if succeeds {
     every name, _ in own { is_drafted(name) }
   }
@@ -112,7 +133,9 @@ fn add_own_file(out: Output, site: Site, file: Named, name: Str) {
   }
 
   claim before Output.add_copy(_, added, _, digest) { added == name and digest == file.digest }
-  claim before Output.add_live_file(_, added, digest) { added == name and digest == file.digest }
+  claim before Output.add_live_file(_, added, digest) {
+    added == name and digest == file.digest and is_live(added, digest)
+  }
 
   if out.live_digest(name) == file.digest { return out.add_live_file(name, file.digest) }
 
@@ -124,6 +147,11 @@ fn add_own_file(out: Output, site: Site, file: Named, name: Str) {
 
 // Returns the assets that are gone. Stopping wouldn't bring them back.
 fn carry_along(out: Output, release: Release) -> List<Text> {
+  claim before Output.add_copy(_, name, _, digest) { has_digest(release.served, name, digest) }
+  claim before Output.add_live_file(_, name, digest) {
+    has_digest(release.served, name, digest) and is_live(name, digest)
+  }
+
   claim if succeeds {
     every name, _ in release.served {
       release.own.has(name) or is_drafted(name) or Output.live_digest(name: name) returned none
