@@ -56,3 +56,44 @@ test "a page in UTF-16 is refused" {
   expect catalog().links_in("b.html", [0xff, 0xfe, '<', 0]) fails Stopped { .. }
   expect catalog().links_in("b.css", [0xfe, 0xff, 0, 'a']) fails Stopped { .. }
 }
+
+const samples: List<Text> = [
+  `<img srcset="a.png 1x,css/a%2Epng" src=' a&#46;png?v=1.2'><a href=thanks.html title=a.png>`,
+  `<p style="b:url(&quot;\61\2e png&quot;)"><style>b{c:url(a\.png)}/* url(a.png) */</style>`,
+  `<svg><style>b{c:url(&#97;&period;png)}</style><use href="a.png#b.c"/><![CDATA[a.png]]></svg>`,
+  `<iframe srcdoc="&lt;img src=a&amp;#46;png>"></iframe><base href=css/>`,
+  `<meta http-equiv=refresh content="1.5;url='./a.png'"><script>"a.png"</script>`,
+]
+
+const damage = `<>"'\&#;%./ =()a`
+
+test "each stamp leads a reference to the stamped file, and disturbs no other" (
+  edits: List<(u8, u8)>,
+  edit_count: u8,
+) {
+  stamp = "0123456789abcdef"
+  site = Catalog { ..catalog(), routes: ["*"] }
+  for sample in samples {
+    var bytes = copy sample.bytes
+    for (at, byte) in edits.first_items(edit_count % 4) {
+      bytes.insert(Int(at) % bytes.size, damage[Int(byte) % damage.size])
+    }
+
+    for path in ["b.html", "b.svg", "b.css"] {
+      var stamped = copy bytes
+      for link in reverse site.links_in(path, bytes) {
+        stamped = concat([stamped[..link.at], ".{stamp}", stamped[link.at..]])
+      }
+
+      expected = local_targets(path, bytes).map(target => match target.path {
+        "a.png" => "a.{stamp}.png"
+        "css/a.png" => "css/a.{stamp}.png"
+        else => target.path
+      })
+
+      expect local_targets(path, stamped).map(target => target.path) == expected
+    }
+  }
+}
+
+expect samples.map(sample => assets_in("b.html", sample).size) == [3, 2, 2, 1, 1]

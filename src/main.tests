@@ -1,7 +1,9 @@
 // These tests run the real main on a simulated machine.
+import codec
 import file_details
 import io
 import json
+import sha256
 import sim
 import server/scenarios {
   CommandResult, main_host, power_loss, read_file, remove_file, run_command, write_file,
@@ -235,6 +237,65 @@ test "a plain copy can't put other bytes under a checksum name" with scenarios {
     write_file("site/logo.png", each("abc", "second"))
     result = run_command("site out --keep logo.*")
     expect result.exit_code == 1 and result.stderr.contains("is already the published name")
+  })
+}
+
+type Change = edit_logo(Bool) | edit_page(Bool) | keep_script(Bool) | lose_logo | repeat
+type Changes = List<Change> where it.size <= 6
+
+fn tree_at(path: Path) -> Map<Text, Text> {
+  folder = io.Folder.open_to_read(path)
+  files = folder.walk(enter: _ => true).filter(entry => entry.stat.kind == :file)
+  Map.of(files, entry => (entry.name, folder.read_text(entry.name)))
+}
+
+fn stamp_for(text: Str) -> Text { codec.hex(sha256.sha256(text))[..16] }
+
+data ModelSite { logo: Text = "abc", page: Text = page, has_script: Bool = true }
+
+// The whole tree for this site, worked out from the README alone.
+fn ModelSite.tree(self) -> Map<Text, Text> {
+  logo = "logo.{stamp_for(@logo)}.png"
+  css = "url(../{logo})"
+  var tree = Map<Text, Text>()
+  tree["index.html"] = @page.replace("main.css", "main.{stamp_for(css)}.css")
+  tree["css/main.{stamp_for(css)}.css"] = css
+  tree[logo] = @logo
+  if @has_script { tree["app.{stamp_for("pay()")}.js"] = "pay()" }
+  tree
+}
+
+test "the live tree is exactly this release and the last one's assets" (changes: Changes)
+    with scenarios {
+  set_time_limit(120s)
+  with_site(() => {
+    var model = ModelSite {}, expected = model.tree()
+    _ = release()
+    for change in changes {
+      before = model.tree()
+      match change {
+        :edit_logo(is_new) => model.logo = if is_new { "new" } else { "abc" }
+        :edit_page(is_new) => model.page = if is_new { "{page}!" } else { page }
+        :keep_script(has_script) => model.has_script = has_script
+        :lose_logo | :repeat => {}
+      }
+
+      write_file("site/logo.png", model.logo)
+      write_file("site/index.html", model.page)
+      write_file("site/app.js", "pay()")
+      if not model.has_script { remove_file("site/app.js") }
+      if change == :lose_logo { remove_file("site/logo.png") }
+
+      if model.tree() != before {
+        expected = before
+        for name, text in model.tree() { expected[name] = text }
+      }
+
+      written = tree_at("site")
+      expect run_command("site out").exit_code == if change == :lose_logo { 1 } else { 0 }
+      expect tree_at("out/current/site") == expected
+      expect tree_at("site") == written
+    }
   })
 }
 
