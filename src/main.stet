@@ -96,6 +96,8 @@ fn main() -> u8 {
 }
 
 fn run(options: Options) {
+  claim if succeeds { Output.go_live returned _ }
+
   site = options.site.path()
   out = options.out.path()
   source = io.Folder.open_to_read(site)

@@ -132,6 +132,20 @@ pub fn Output.go_live(self) {
   claim before io.Folder.swap(_, _, _, _) { io.Folder.sync_tree(path: spare) returned _ }
   claim before io.Folder.rename_new(_, _, _, _, _) { io.Folder.sync_tree(path: spare) returned _ }
 
+  // It returns only once the draft is live, and that has been synced too.
+  claim if succeeds {
+    io.Folder.swap(from: spare, to: current) returned true
+      or io.Folder.rename_new(from: spare, to: current) returned _
+  }
+
+  claim if succeeds {
+    after io.Folder.swap(_, _, _, _) returned _ { io.Folder.sync returned _ }
+  }
+
+  claim if succeeds {
+    after io.Folder.rename_new(_, _, _, _, _) returned _ { io.Folder.sync returned _ }
+  }
+
   @folder.sync_tree(spare)
   @folder.sync()
   if not @folder.exists(current) {

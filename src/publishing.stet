@@ -231,6 +231,11 @@ fn plain_copy_notes(site: Site, previous: Release, release: Release) -> List<Tex
 }
 
 fn name_map(files: [Named]) -> Map<Text, Text> {
+  claim every file in files { result.has(file.path) == names.is_asset(file.path) }
+  claim every path, name in result {
+    any file in files { file.path == path and file.name == name }
+  }
+
   var map = Map<Text, Text>()
   for file in files {
     if names.is_asset(file.path) { map[file.path] = file.name }
