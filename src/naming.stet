@@ -84,8 +84,6 @@ pub proof fn stamps_are_checksums(sources: [Source], file: Size) {
   claim group.is_loop or stamps[file] == first_digits(name_all(sources)[file].digest)
 
   stamps_are_final(sources, groups, groups.size)
-  prove stamps == stamps_after(sources, groups, groups.size)
-  prove name_all(sources)[file].digest == file_digest(sources, file, stamps)
   if not group.is_loop { lone_stamp(sources, groups, file) }
 }
 
@@ -101,7 +99,6 @@ fn stamp_all(sources: [Source]) -> List<Stamp> {
     spec earlier = stamps
     prove stamp == first_digits(group_digest(sources, group, earlier))
     for nth, member in group.members {
-      invariant stamps.size == sources.size
       invariant every file in 0..sources.size {
         stamps[file] == if group.members[..nth].has(file) { stamp } else { earlier[file] }
       }
@@ -145,6 +142,7 @@ fn rewrite(document: Document, stamps: [Stamp]) -> List<u8> {
 
   var output = List<u8>(), copied = 0
   for done, link in document.links {
+    // The output so far is right for the links that are done, wherever the file might end.
     invariant every end in copied..=document.bytes.size {
       output + document.bytes[copied..end]
         == with_stamps(document.bytes[..end], document.links[..done], stamps)

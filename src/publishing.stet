@@ -183,7 +183,6 @@ fn own_files(files: [Named], site: Site, kept: [Text]) -> Files {
     }
 
     role: history.Role = if names.is_asset(file.path) { :stamped } else { :fixed }
-    prove has_source(files, file.name, role)
     if own.has(file.name) { panic("files with different paths get different names") }
     own[file.name] = Entry { role, digest: file.digest }
   }
@@ -201,7 +200,6 @@ fn own_files(files: [Named], site: Site, kept: [Text]) -> Files {
     invariant every name, entry in own { has_source(files, name, entry.role) }
 
     if not needs_plain_copy(file.path, site, kept) { continue }
-    prove has_source(files, file.path, :plain_copy)
 
     // The site may have a file whose own name is another's checksum name.
     entry = own.get_or_insert(file.path, Entry { role: :plain_copy, digest: file.digest })

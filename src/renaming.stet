@@ -49,7 +49,6 @@ pub proof fn a_new_name_changes_its_users(
 
   if earlier[i].contents is :document(first) and later[j].contents is :document(second) {
     prove first.links[nth].target == targets(earlier, i)[nth]
-    prove second.links[nth].target == targets(later, j)[nth]
     prove name_all(earlier)[i].rewritten is not none
       and links_fit(first.bytes, first.links, earlier.size)
     prove name_all(later)[j].rewritten is not none

@@ -79,11 +79,6 @@ proof fn lone_stamp(sources: [Source], groups: [Group], file: Int) {
   turn = rank(groups, file)
   stamps_are_final(sources, groups, groups.size)
   stamps_are_final(sources, groups, turn)
-  prove groups[turn].members == [file]
-  prove every target in targets(sources, file) {
-    0 <= target < sources.size and rank(groups, target) < turn
-  }
-
   same_digest(sources, file, stamps_after(sources, groups, turn), sources, file, stamps)
 }
 
@@ -114,10 +109,6 @@ proof fn same_digest(
   claim file_digest(a, i, a_stamps) == file_digest(b, j, b_stamps)
 
   if a[i].contents is :document(first) and b[j].contents is :document(second) {
-    prove every nth, link in first.links {
-      link.target == targets(a, i)[nth] and second.links[nth].target == targets(b, j)[nth]
-    }
-
     same_rewriting(first.bytes, first.links, a_stamps, second.links, b_stamps)
   }
 }
@@ -156,20 +147,5 @@ proof fn stamps_show(
   start = bytes[..a[last].at]
   if nth < last {
     stamps_show(start, a[..last], a_stamps, b[..last], b_stamps, nth)
-  }
-
-  same_parts(
-    with_stamps(start, a[..last], a_stamps),
-    a_stamps[a[last].target].bytes,
-    with_stamps(start, b[..last], b_stamps),
-    b_stamps[b[last].target].bytes,
-    bytes[a[last].at..],
-  )
-}
-
-proof fn same_parts(a: [u8], a_stamp: [u8], b: [u8], b_stamp: [u8], rest: [u8]) {
-  require a_stamp.size == b_stamp.size
-  claim if a + ['.'] + a_stamp + rest == b + ['.'] + b_stamp + rest {
-    a == b and a_stamp == b_stamp
   }
 }

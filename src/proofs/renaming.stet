@@ -35,6 +35,7 @@ spec fn is_grouped(sources: [Source], groups: [Group]) -> Bool {
   has_distinct_paths(sources) and are_groups_of(sources, groups)
 }
 
+// What `is_grouped` says of one file.
 proof fn place_of(sources: [Source], groups: [Group], file: Int) {
   require is_grouped(sources, groups), 0 <= file < sources.size
 
@@ -53,6 +54,7 @@ proof fn place_of(sources: [Source], groups: [Group], file: Int) {
   claim groups[nth].is_loop == any target in targets(sources, file) { rank(groups, target) == nth }
 }
 
+// What `holds` says of one file.
 proof fn Overlap.twin_of(self, file: Int) {
   require @holds(), is_among(@a, file, @paths)
 
@@ -75,9 +77,6 @@ proof fn Overlap.twin_of(self, file: Int) {
 proof fn Overlap.is_mutual(self) {
   require @holds()
   claim @swapped().holds()
-
-  prove agree_on(@a, @b, @paths)
-  prove agree_on(@b, @a, @paths)
 }
 
 proof fn leads_to_no_later_group(
@@ -91,7 +90,6 @@ proof fn leads_to_no_later_group(
   decreases steps
   claim rank(groups, to) <= rank(groups, from)
 
-  place_of(sources, groups, from)
   if from != to
       and targets(sources, from).first_where(next => leads_to(sources, next, to, steps - 1))
         is some(next) {
@@ -108,10 +106,10 @@ proof fn Overlap.same_route(self, from: Int, to: Int, steps: Int) {
   if from != to
       and targets(@a, from).find_where(next => leads_to(@a, next, to, steps - 1)) is some(nth) {
     @same_route(targets(@a, from)[nth], to, steps - 1)
-    prove leads_to(@b, targets(@b, @twin(from))[nth], @twin(to), steps - 1)
   }
 }
 
+// Two files in a group lead to each other. So do their twins, and so neither's group is the later.
 proof fn Overlap.stay_together(self, file: Int, member: Int) {
   require @holds(), is_among(@a, file, @paths)
   require 0 <= member < @a.size, rank(@a_groups, member) == rank(@a_groups, file)
@@ -119,15 +117,10 @@ proof fn Overlap.stay_together(self, file: Int, member: Int) {
   claim path_at(@b, @twin(member)) == path_at(@a, member)
   claim rank(@b_groups, @twin(member)) == rank(@b_groups, @twin(file))
 
-  @twin_of(file)
-  place_of(@a, @a_groups, file)
   steps = @a_groups[rank(@a_groups, file)].members.size - 1
   prove leads_to(@a, file, member, steps) and leads_to(@a, member, file, steps)
   @same_route(file, member, steps)
-  @same_route(member, file, steps)
-  @twin_of(member)
   leads_to_no_later_group(@b, @b_groups, @twin(file), @twin(member), steps)
-  leads_to_no_later_group(@b, @b_groups, @twin(member), @twin(file), steps)
 }
 
 spec fn paths_in(sources: [Source], group: Group) -> [Text] {
@@ -144,7 +137,6 @@ proof fn Overlap.group_is_kept(self, file: Int) {
   claim if a_group.is_loop { b_group.is_loop }
 
   @twin_of(file)
-  place_of(@a, @a_groups, file)
   place_of(@b, @b_groups, @twin(file))
   prove every member in a_group.members {
     is_among(@a, member, @paths) and paths_in(@b, b_group).has(path_at(@a, member))
@@ -156,10 +148,10 @@ proof fn Overlap.group_is_kept(self, file: Int) {
   if targets(@a, file).find_where(target => rank(@a_groups, target) == rank(@a_groups, file))
       is some(nth) {
     @stay_together(file, targets(@a, file)[nth])
-    prove rank(@b_groups, targets(@b, @twin(file))[nth]) == rank(@b_groups, @twin(file))
   }
 }
 
+// Each of the two groups has all of the other's paths, and both are sorted.
 proof fn Overlap.same_group(self, file: Int) {
   require @holds(), is_among(@a, file, @paths)
   require rank(@a_groups, file) < @a_groups.size, rank(@b_groups, @twin(file)) < @b_groups.size
@@ -176,37 +168,6 @@ proof fn Overlap.same_group(self, file: Int) {
   @group_is_kept(file)
   @swapped().group_is_kept(@twin(file))
   same_members_sorted(paths_in(@a, a_group), paths_in(@b, b_group), (x, y) => x < y)
-  prove every nth, member in a_group.members {
-    is_among(@a, member, @paths) and b_group.members[nth] == @twin(member)
-  } by {
-    place_of(@a, @a_groups, file)
-    place_of(@b, @b_groups, @twin(file))
-    prove paths_in(@a, a_group)[nth] == paths_in(@b, b_group)[nth]
-    place_of(@b, @b_groups, b_group.members[nth])
-  }
-}
-
-proof fn same_listing(
-  a: [Source],
-  a_members: [Int],
-  a_stamps: [Stamp],
-  b: [Source],
-  b_members: [Int],
-  b_stamps: [Stamp],
-) {
-  require a_members.size == b_members.size
-  require every nth, member in a_members {
-    path_at(a, member) == path_at(b, b_members[nth])
-      and file_digest(a, member, a_stamps) == file_digest(b, b_members[nth], b_stamps)
-  }
-
-  decreases a_members.size
-  claim listing_of(a, a_members, a_stamps) == listing_of(b, b_members, b_stamps)
-
-  rest = a_members.size - 1
-  if rest >= 0 {
-    same_listing(a, a_members[..rest], a_stamps, b, b_members[..rest], b_stamps)
-  }
 }
 
 // Whether the files in the first `done` groups of `a` get the stamps that their twins do.
@@ -234,9 +195,7 @@ proof fn Overlap.same_digest_in_turn(self, file: Int) {
   prove every nth, target in targets(@a, file) {
     a_stamps.get(target) == b_stamps.get(targets(@b, other)[nth])
   } by {
-    place_of(@a, @a_groups, file)
     place_of(@b, @b_groups, other)
-    @twin_of(target)
     stamp_in_turn(@a, @a_groups, rank(@a_groups, file), target)
     stamp_in_turn(@b, @b_groups, rank(@b_groups, other), targets(@b, other)[nth])
     if rank(@a_groups, target) == rank(@a_groups, file) {
@@ -258,8 +217,6 @@ proof fn stamp_in_turn(sources: [Source], groups: [Group], done: Int, file: Int)
     } else {
       pending
     }
-
-  stamps_are_final(sources, groups, done)
 }
 
 proof fn Overlap.same_stamp(self, file: Int) {
@@ -270,7 +227,6 @@ proof fn Overlap.same_stamp(self, file: Int) {
   spec b_turn = rank(@b_groups, @twin(file))
   claim group_stamp(@a, @a_groups, a_turn) == group_stamp(@b, @b_groups, b_turn)
 
-  @twin_of(file)
   place_of(@a, @a_groups, file)
   place_of(@b, @b_groups, @twin(file))
   @same_group(file)
@@ -284,10 +240,6 @@ proof fn Overlap.same_stamp(self, file: Int) {
   } by {
     @same_digest_in_turn(member)
   }
-
-  same_listing(@a, a_members, a_stamps, @b, b_members, b_stamps)
-  prove group_digest(@a, @a_groups[a_turn], a_stamps)
-    == group_digest(@b, @b_groups[b_turn], b_stamps)
 }
 
 proof fn Overlap.same_stamps(self, done: Int) {
@@ -313,9 +265,6 @@ proof fn Overlap.same_final_stamp(self, file: Int) {
   claim stamps_after(@a, @a_groups, @a_groups.size).get(file)
     == stamps_after(@b, @b_groups, @b_groups.size).get(@twin(file))
 
-  @twin_of(file)
-  place_of(@a, @a_groups, file)
-  place_of(@b, @b_groups, @twin(file))
   @same_stamps(@a_groups.size)
   stamp_in_turn(@a, @a_groups, @a_groups.size, file)
   stamp_in_turn(@b, @b_groups, @b_groups.size, @twin(file))
@@ -336,14 +285,6 @@ proof fn Overlap.same_outcome(self, file: Int) {
   @twin_of(file)
   @same_final_stamp(file)
   if @a[file].contents is :document(first) and @b[other].contents is :document(second) {
-    prove every nth, link in first.links {
-      a_stamps.get(link.target) == b_stamps.get(second.links[nth].target)
-    } by {
-      prove link.target == targets(@a, file)[nth]
-        and second.links[nth].target == targets(@b, other)[nth]
-      @same_final_stamp(link.target)
-    }
-
     same_rewriting(first.bytes, first.links, a_stamps, second.links, b_stamps)
   }
 }
