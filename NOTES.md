@@ -23,6 +23,6 @@
 - These stop a release: an empty site; a symbolic link, a pipe or a device in it; a page or a stylesheet in UTF-16; a compressed page such as `index.html.gz`; and a change to the site during the run.
 - The output's file system has to be able to exchange two folders, which NFS can't. Runs with the same output take turns.
 - A new file gets its permissions from the umask. An unchanged one keeps its live time and permissions, where hard links work.
-- The next release undoes edits and additions to the live tree. If an asset that's to be carried was edited there, the release stops. If it was deleted, the release goes on with a note.
+- The next release undoes edits and additions to the live tree. If an asset that's to be carried was edited there, the release stops. If it was deleted, the release goes on with a note. A live file that can't be read, or was replaced by a link, stops a release that would serve its name.
 - A file can't take the name of a folder that still has carried assets in it. Release once without either.
 - `.sitestamp-spare` in the output folder holds the last tree or an unfinished draft, and may be deleted between runs.

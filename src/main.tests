@@ -145,7 +145,24 @@ test "an old asset that was edited stops the release until it's deleted" with sc
   })
 }
 
-test "a file may become a folder" with scenarios {
+test "an old asset that can't be read isn't taken for a deleted one" with scenarios {
+  with_site(() => {
+    path: Path = "out/current/site/{release()["logo.png"]}"
+    old_page = live_page()
+    write_file("site/logo.png", "second")
+    if each(false, true) {
+      file_details.chmod(path, 0)
+    } else {
+      io.remove(path)
+      file_details.make_symlink("index.html", path)
+    }
+
+    expect run_command("site out").exit_code == 1
+    expect live_page() == old_page
+  })
+}
+
+test "a file may become a folder, and then a file again" with scenarios {
   with_site(() => {
     write_file("site/news", "none")
     _ = release()
@@ -153,6 +170,11 @@ test "a file may become a folder" with scenarios {
     write_file("site/news/index.html", "some")
     _ = release()
     expect served("news/index.html") == "some"
+
+    io.remove_tree("site/news")
+    write_file("site/news", "none")
+    _ = release()
+    expect served("news") == "none"
   })
 }
 
@@ -179,6 +201,12 @@ test "an asset that a script names is published under that name too" with scenar
     expect run_command("site out").stderr == ""
     expect served("js/card.js") == "card()"
     expect served(release()["js/card.js"]) == "card()"
+
+    for contents in ["changed()", "card()"] {
+      write_file("site/js/card.js", contents)
+      expect run_command("site out").stderr == note
+      expect served("js/card.js") == contents
+    }
 
     // The old script still needs it for one more release.
     write_file("site/app.js", "")

@@ -30,6 +30,10 @@ test "a name is found as JSON, a script or markup would escape it" {
   expect AssetNames.of(["img/{name}"]).mentioned_in("a.json", text, []).keys() == ["{name}"]
 }
 
+test "an extension may be in capitals" {
+  expect AssetNames.of(["GALA.JPG"]).mentioned_in("a.js", "'GALA.JPG'", []).keys() == ["GALA.JPG"]
+}
+
 test "a part of a longer name isn't a mention, and nor is a page" {
   expect mentioned(each("prepay.js", "a.pay.js", "pay.json", "pay.js.map", "index.html", "."))
     .is_empty()

@@ -24,6 +24,11 @@ const record_file = "release.json"
 pub type Output { folder: io.Folder, lock: io.Lock }
 
 pub fn Output.open(path: Path) -> Output {
+  claim if succeeds { io.Folder.lock(shared: false) returned _ }
+  claim if succeeds {
+    after io.Folder.lock(_, _, _) returned _ { io.Folder.sync returned _ }
+  }
+
   folder = io.Folder.open_or_create(path)
   lock = folder.lock()
 
@@ -131,6 +136,7 @@ pub data NotDurable { cause: io.Error }
 pub fn Output.go_live(self) {
   claim before io.Folder.swap(_, _, _, _) { io.Folder.sync_tree(path: spare) returned _ }
   claim before io.Folder.rename_new(_, _, _, _, _) { io.Folder.sync_tree(path: spare) returned _ }
+  claim before io.Folder.swap(_, _, _, _) { io.Folder.sync returned _ }
 
   // It returns only once the draft is live, and that has been synced too.
   claim if succeeds {

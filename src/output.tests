@@ -24,6 +24,15 @@ test "so is a live file that has to be copied, for want of hard links" {
   expect out.add_live_file("a.1.png", digest_of_abc) fails problems.Stopped { .. }
 }
 
+test "a live file is copied if Linux refuses a link to it" {
+  out = with_empty_draft()
+  Fs.write_file("out/current/site/a.1.png", "abc")
+  FileControl.link_in.answer_next(:failed(:denied))
+  out.add_live_file("a.1.png", digest_of_abc)
+  expect FileControl.link_in.calls.size == 1
+  expect io.read_text("out/.sitestamp-spare/site/a.1.png") == "abc"
+}
+
 test "a file of many chunks is copied whole, and checked to its last byte" {
   out = with_empty_draft()
   var film = List.filled_by(300_000, at => u8(at % 251))

@@ -6,6 +6,7 @@ test "a relative URL starts in its file's folder, and a rooted one at the top" {
   expect from_page(each("/a.png", "../../../../a.png", `..\%2e%2E\a.png`)) == :local("a.png")
   expect from_page("/img//a.png") == :local("img/a.png")
   expect from_page("/12:30.png") == :local("12:30.png")
+  expect from_page("12:30.png") == :local("news/2027/12:30.png")
   expect from_page(each("#top", "?page=2")) == :local("news/2027/gala.html")
 }
 
