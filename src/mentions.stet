@@ -18,19 +18,26 @@ pub fn is_searched(path: Str) -> Bool {
   }
 }
 
-// `longest` is the most bytes that one of the names can take when each is escaped, as in \u0026.
-pub type AssetNames { all: Set<Text>, longest: Int }
+// - `tails`: what follows each separator in a name, as logo.png does in `our logo.png`.
+// - `longest`: the most bytes that a name can take when each is escaped, as in \u0026.
+pub type AssetNames { all: Set<Text>, tails: Set<Text>, longest: Int }
+
+// These are common in prose and in code, and are never part of an escape.
+const separators = ascii_set(" (),=+:")
 
 pub fn AssetNames.of(paths: [Text]) -> AssetNames {
-  var all = Set<Text>(), longest = 0
+  var all = Set<Text>(), tails = Set<Text>(), longest = 0
   for path in paths {
     if not names.is_asset(path) { continue }
     name = names.file_name(path)
     all.add(name)
     longest = max(longest, 6 * name.size)
+    for at, byte in name.bytes {
+      if separators.has(byte) { tails.add(name[at + 1..]) }
+    }
   }
 
-  AssetNames { all, longest }
+  AssetNames { all, tails, longest }
 }
 
 // Returns the names that are in the file at `path`, other than in its `links`.
@@ -67,11 +74,13 @@ fn AssetNames.ending(self, text: [u8]) -> List<Text> {
     if text[start] is '/' | '"' | '\n' { break }
     if not may_precede_name(text[..start]) { continue }
 
-    name = decode_name(text[start..])
-    if @all.has(name) { found.push(name) }
-    if unescaped(text[start..]).map(url => decode_name(url)) is some(other) and @all.has(other) {
-      found.push(other)
-    }
+    var readings: List<Text> = [decode_name(text[start..])]
+    if unescaped(text[start..]) is some(url) { readings.push(decode_name(url)) }
+    found.append(readings.filter(name => @all.has(name)))
+
+    // Decoding is slow, so stop as soon as no longer name could end this way.
+    follows_separator = start > 0 and separators.has(text[start - 1])
+    if follows_separator and not readings.any(tail => @tails.has(tail)) { break }
   }
 
   found

@@ -30,6 +30,20 @@ test "a name is found as JSON, a script or markup would escape it" {
   expect AssetNames.of(["img/{name}"]).mentioned_in("a.json", text, []).keys() == ["{name}"]
 }
 
+const name_parts: List<Text> = ["a", " ", "(", ")", ",", "=", "+", ":", "&", "'", "é", "."]
+
+test "any name is found in a sentence, however it's escaped" (parts: List<u8>) {
+  name = "x{parts.map(part => name_parts[Int(part) % name_parts.size]).join("")}.png"
+  written = each(
+    name,
+    name.percent_encode(),
+    name.replace("&", "&amp;").replace("é", "&eacute;").replace("'", "&#39;"),
+    name.replace("&", `\u0026`).replace("é", `\u00e9`).replace("'", `\'`),
+  )
+
+  expect AssetNames.of([name]).mentioned_in("a.json", "see ({written}) here", []).keys() == [name]
+}
+
 test "an extension may be in capitals" {
   expect AssetNames.of(["GALA.JPG"]).mentioned_in("a.js", "'GALA.JPG'", []).keys() == ["GALA.JPG"]
 }
