@@ -36,13 +36,29 @@ Scripts, JSON, PHP and full URLs aren't rewritten. If an asset's file name appea
 Both may be repeated. A pattern is a whole path from the top of the site, and its `*` matches slashes too.
 
 ## What's proved and what's tested
-Proved:
-- The record never forgets a published name, and never lists it with another SHA-256. A release that would do so is refused.
-- The record lists all of the previous release's checksum names to be served, and repeating a release drops none of them.
-- Nothing goes live if a reference that was found leads to nothing, and each one that leads to an asset is marked for that asset's checksum. Finding references, and working out which file answers each, are only tested.
-- Rewriting a file inserts the checksums at those marks, and changes no other byte.
-- The draft is synced to the disk before it's swapped in.
+Each promise below says what's proved, and then where the proof stops.
 
-Checked on every run: each file that's copied or reused has the SHA-256 that the record gives it, and the site's files kept their sizes and times during the run. The program has no permission to write outside the output folder.
+**A published name never gets other bytes.**
+- Proved: each run starts from the live record, and the record that it works out is the one that goes live. That never forgets a published name, or lists it with another SHA-256. A release that would is refused. A rewritten file is listed with the SHA-256 of the bytes that are written.
+- Checked on every run: each file that's copied or reused has the SHA-256 that the record gives it. That no file skips this check is proved, but the reading and hashing are only tested, and so is reading a record back as it was written.
 
-Only tested: that a change renames exactly the assets that depend on it, loops included; that each run starts from the last one's record, and writes the tree that its own lists; finding names in scripts; and that a kill, a power cut, a failing disk or a second run leaves one whole release.
+**A change renames exactly the assets that depend on it.**
+- Proved: an asset keeps its name and its bytes if neither it nor anything that it leads to has changed, whatever else is edited, added or removed. A loop shares one checksum, and any other asset's is the start of its published SHA-256. These proofs suppose that the files have different paths, and that the loops were found and ordered correctly. Finding them is only tested, on every way to link three files, and on random ways to link six.
+- Proved: when an asset is renamed, each unedited file that refers to it comes out with other bytes. Unless SHA-256 itself collides, such an asset is therefore renamed too, or the release is refused. That a changed loop is renamed, and not refused, is only tested.
+
+**A missing file stops the release.**
+- Proved: every page, stylesheet and SVG that's read is checked against the site's own list of files, and nothing goes live if a reference that was found leads to nothing.
+- Only tested: listing and reading the files, telling their kinds apart, finding references, and working out which file answers each.
+
+**The previous release's assets stay.**
+- Proved: the record lists all of the previous release's checksum names to be served, and repeating a release drops none of them. Every file that it lists is put in the draft, except an old asset that wasn't found in the live tree.
+- Only tested: finding names in scripts, choosing the assets that keep their own names too, and carrying those copies along.
+
+**Visitors see one whole release.**
+- Proved: apart from making the output folder and the swap itself, files and folders are made and removed only in the draft. It's synced to the disk before it's swapped in, and a release only succeeds once the swap has been synced too.
+- Only tested: that this leaves one whole release after a kill, a power cut, a failing disk or a second run, and the exit codes.
+
+**Your files come out as you wrote them.**
+- Proved: each reference that was found to an asset is marked once, and nothing else is. Rewriting inserts the checksum from that asset's name at each mark, and changes no other byte. No other kind of file is renamed.
+- Only tested: that the mark is at the right place in its URL, however that's spelled, and what's written to names.json.
+- Checked on every run: the site's files kept their sizes and times during the run. The program has no permission to write outside the output folder.
