@@ -42,6 +42,15 @@ expect_exit 0 "$PROGRAM" site www
 printf '\351<img src=caf%%E9.ba7816bf8f01cfea.png>' | cmp - www/current/site/latin.html
 test -f "www/current/site/$(printf 'caf\351.ba7816bf8f01cfea.png')"
 
+# The exit code says that the release is live, even if the summary can't be printed.
+expect_exit 0 sh -c '"$PROGRAM" site www > /dev/full'
+expect_text err "the release is live"
+expect_exit 0 python3 -c '
+import os, subprocess
+reader, writer = os.pipe()
+os.close(reader)
+subprocess.run([os.environ["PROGRAM"], "site", "www"], stdout=writer, check=True)'
+
 # A named pipe is refused, and not waited for.
 mkfifo site/pipe.css
 expect_exit 1 "$PROGRAM" site www
