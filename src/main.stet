@@ -107,7 +107,9 @@ fn run(options: Options) {
 
   summary = publishing.publish(source, Output.open(out), options.routes, options.kept)
   for note in summary.notes { say(note) }
-  Console.print(summary.line())
+  io.write_stdout("{summary.line()}\n") catch e {
+    say("the release is live, but its summary was lost: {e.unquoted()}")
+  }
 }
 
 fn report_stop(messages: [Text]) -> u8 {
