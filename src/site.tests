@@ -1,4 +1,5 @@
 import file_details
+import gzip
 import system { FakeDisk }
 
 with Fs, Disk, FileInfo, FileControl = FakeDisk.new()
@@ -45,4 +46,16 @@ test "a file that's edited or added after the site was read is noticed" {
   site.fail_if_changed()
   put(each("a.css", "b.css"), "newer")
   expect site.fail_if_changed() fails Stopped { .. }
+}
+
+test "a picture that a server's include names is noticed" {
+  put("header.inc", "<img src=logo.png>")
+  put("logo.png", "")
+  expect read_site().mentioned_by.get("logo.png") == "header.inc"
+}
+
+test "so is one that a compressed SVG names" {
+  Fs.write_file("site/map.svgz", gzip.compress(`<svg><image href="logo.png"/></svg>`))
+  put("logo.png", "")
+  expect read_site().mentioned_by.get("logo.png") == "map.svgz"
 }
