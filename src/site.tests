@@ -1,6 +1,7 @@
 import file_details
 import gzip
 import system { FakeDisk }
+import zstd
 
 with Fs, Disk, FileInfo, FileControl = FakeDisk.new()
 
@@ -58,4 +59,38 @@ test "so is one that a compressed SVG names" {
   Fs.write_file("site/map.svgz", gzip.compress(`<svg><image href="logo.png"/></svg>`))
   put("logo.png", "")
   expect read_site().mentioned_by.get("logo.png") == "map.svgz"
+}
+
+fn in_utf16(text: Str, is_big_endian: Bool) -> List<u8> {
+  var units = List<u16>(), bytes = List<u8>()
+  units.extend_utf16("\u{feff}{text}")
+  for unit in units {
+    if is_big_endian { bytes.put_be16(unit) } else { bytes.put_le16(unit) }
+  }
+
+  bytes
+}
+
+test "any text is searched, whatever it's called and however it's stored" (
+  letters: List<u8>,
+  padding: u16,
+) {
+  var name = "user"
+  for nth, letter in letters.first_items(8) {
+    if nth == 0 { name.push('.') }
+    name.push_char(Char('a' + letter % 26))
+  }
+
+  text = "{" ".repeat(padding)}'logo.png'"
+  (path, bytes) = match each(0..5) {
+    0 => (name, concat([text]))
+    1 => ("{name}.js", in_utf16(text, each(false, true)))
+    2 => ("{name}.js", concat(["\0{text}"]))
+    3 => ("{name}.{each("svgz", "css.gz", "xhtml.GZ")}", gzip.compress(text))
+    else => ("{name}.js.zst", zstd.compress(text))
+  }
+
+  Fs.write_file("site/{path}", bytes)
+  put("logo.png", "")
+  expect read_site().mentioned_by.get("logo.png") == path
 }
