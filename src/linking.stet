@@ -6,6 +6,7 @@ import ./pages { Findings }
 import ./problems { Problem, Stopped, stopped }
 import ./references { Location, Reference }
 import ./stylesheets
+import ./texts { is_utf16 }
 
 // `indexes` numbers the site's files by their paths. `routes` are patterns for the paths that the
 // server answers without a file.
@@ -55,8 +56,6 @@ pub fn Catalog.links_in(self, path: Str, bytes: [u8]) -> List<Link> {
 }
 
 spec fn Catalog.has_asset(self, path: Text) -> Bool { names.is_asset(path) and @indexes.has(path) }
-
-fn is_utf16(bytes: [u8]) -> Bool { bytes.be16(0) is some(0xfeff | 0xfffe) }
 
 // A reference that stays on the site, and the path that it leads to.
 data Target { reference: Reference, path: Text }

@@ -9,15 +9,6 @@ import ./names
 import ./naming { Link }
 import ./references { decode_name }
 
-// Whether a file is of a kind that may ask for others by name.
-pub fn is_searched(path: Str) -> Bool {
-  match names.extension(path) {
-    "js" | "mjs" | "json" | "webmanifest" | "xml" | "xsl" | "rss" | "atom" => true
-    "php" | "shtml" | "vtt" | "m3u8" | "gltf" => true
-    else => names.syntax_of(path) is not :opaque
-  }
-}
-
 // - `tails`: what follows each separator in a name, as logo.png does in `our logo.png`.
 // - `longest`: the most bytes that a name can take when each is escaped, as in \u0026.
 pub type AssetNames { all: Set<Text>, tails: Set<Text>, longest: Int }

@@ -6,6 +6,7 @@ import ./mentions { AssetNames }
 import ./names { Digest }
 import ./naming { Contents, Document, Source }
 import ./problems { Problem, Stopped, stopped }
+import ./texts
 
 // - `mentioned_by`: for each asset's file name that's used but not rewritten, a file that uses it.
 // - `listing`: how the files looked just before they were read.
@@ -83,16 +84,26 @@ fn read_file(
   path = entry.name
   if entry.stat.kind != :file { fail stopped(path, :not_a_file) }
   if is_compressed_page(path) { fail stopped(path, :precompressed) }
-  if not mentions.is_searched(path) { return (:opaque(digest_file(folder.open(path))), Set()) }
+  if not texts.is_named_as_text(path) {
+    file = folder.open(path)
+    if not texts.looks_like_text(sample_of(file)) { return (:opaque(digest_file(file)), Set()) }
+  }
 
   bytes = folder.read(path)
   if names.syntax_of(path) is :opaque {
-    return (:opaque(names.digest_of(sha256.sha256(bytes))), assets.mentioned_in(path, bytes, []))
+    digest = names.digest_of(sha256.sha256(bytes))
+    return (:opaque(digest), assets.mentioned_in(path, texts.text_of(path, bytes), []))
   }
 
   links = catalog.links_in(path, bytes)
   mentioned = assets.mentioned_in(path, bytes, links)
   (:document(Document { bytes, links }), mentioned)
+}
+
+fn sample_of(file: io.File) -> List<u8> {
+  var sample = List<u8>()
+  file.read_with(max_bytes: texts.sample_size, chunk => sample.extend(chunk))
+  sample
 }
 
 // Some servers send index.html.gz in place of index.html.

@@ -94,3 +94,10 @@ test "any text is searched, whatever it's called and however it's stored" (
   put("logo.png", "")
   expect read_site().mentioned_by.get("logo.png") == path
 }
+
+test "a binary file isn't searched, and one that can't be decompressed stops nothing" {
+  put("press.zip", "PK\0 'logo.png'")
+  put("a.js.{each("gz", "zst")}", "damaged")
+  put("logo.png", "")
+  expect read_site().mentioned_by.is_empty()
+}
