@@ -73,3 +73,8 @@ test "or in a URL, which may lead to another file with the same name" {
 
   expect mentioned(text) == ["app.js"]
 }
+
+test "a name is found as a bundler, a stylesheet or a query writes it" {
+  text = each(`"caf\xE9.png"`, `url(//a.example/caf\e9 .png)`, "?u=a%3Dcaf%C3%A9.png")
+  expect AssetNames.of(["café.png"]).mentioned_in("a.js", text, []).keys() == ["café.png"]
+}

@@ -121,6 +121,16 @@ def long_chain_and_loop():
     assert len({names[f"big/{n}.css"].split(".")[1] for n in range(10_000)}) == 5_001
 
 
+def many_names_on_a_line():
+    """One long name in the site mustn't slow the search for all the others."""
+    write("x" * 200 + ".png", "")
+    write("é.png", "")
+    write("gallery.js", "é.png|" * 100_000)
+    subprocess.run([PROGRAM, "site", "www"], capture_output=True, check=True, timeout=50)
+    assert (LIVE / "é.png").exists()
+
+
 random_edits()
 rival_runs()
+many_names_on_a_line()
 long_chain_and_loop()
