@@ -78,3 +78,51 @@ test "a name is found as a bundler, a stylesheet or a query writes it" {
   text = each(`"caf\xE9.png"`, `url(//a.example/caf\e9 .png)`, "?u=a%3Dcaf%C3%A9.png")
   expect AssetNames.of(["café.png"]).mentioned_in("a.js", text, []).keys() == ["café.png"]
 }
+
+type Spelling = plain | percent | entity | json | hex | braces | css
+
+fn Spelling.write(self, character: Char) -> Text {
+  code = Int(character)
+  match self {
+    :plain => "{character}"
+    :percent => "{character}".bytes.map(byte => "%{Int(byte).hex(2)}").join("")
+    :entity => "&#{code};"
+    :json => "\\u{code.hex(4)}"
+    :hex => "\\x{code.hex(2)}"
+    :braces => "\\u\{{code.hex(1)}}"
+    :css => "\\{code.hex(1)} "
+  }
+}
+
+// Escapes the characters that the bits of `chosen` pick.
+fn Spelling.escape(self, text: Str, chosen: u64) -> Text {
+  var written = ""
+  for nth, character in text.char_list() {
+    spelling = if ((chosen >> (nth % 64)) & 1) == 1 { self } else { Spelling.plain }
+    written.add(spelling.write(character))
+  }
+
+  written
+}
+
+test "any character in a name or beside it may be escaped, and then escaped again" (
+  parts: List<u8>,
+  inner: u64,
+  outer: u64,
+) {
+  name = "x{parts.first_items(9).map(part => name_parts[Int(part) % name_parts.size]).join("")}.png"
+  assets = AssetNames.of([name])
+  for text in ["src=\"{name}\"", "a\n{name}\nb", "img/{name}?v"] {
+    for first in Spelling.all {
+      for second in Spelling.all {
+        written = second.escape(first.escape(text, inner), outer)
+        expect assets.mentioned_in("a.js", written, []).keys() == [name]
+      }
+    }
+  }
+}
+
+test "a file may be in Latin-1" {
+  text = concat(["'caf", [0xe9], ".png'"])
+  expect AssetNames.of(["café.png"]).mentioned_in("a.php", text, []).keys() == ["café.png"]
+}
