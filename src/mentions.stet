@@ -3,92 +3,90 @@
 //
 // A script can put any folder before a name, so only file names are compared. Finding too many
 // costs a spare copy, while finding too few would break the site.
-import html
-import json
+import system
+import ./escapes
 import ./names
 import ./naming { Link }
-import ./references { decode_name }
 
-// - `tails`: what follows each separator in a name, as logo.png does in `our logo.png`.
-// - `longest`: the most bytes that a name can take when each is escaped, as in \u0026.
-pub type AssetNames { all: Set<Text>, tails: Set<Text>, longest: Int }
-
-// These are common in prose and in code, and are never part of an escape.
-const separators = ascii_set(" (),=+:")
-
-pub fn AssetNames.of(paths: [Text]) -> AssetNames {
-  var all = Set<Text>(), tails = Set<Text>(), longest = 0
-  for path in paths {
-    if not names.is_asset(path) { continue }
-    name = names.file_name(path)
-    all.add(name)
-    longest = max(longest, 6 * name.size)
-    for at, byte in name.bytes {
-      if separators.has(byte) { tails.add(name[at + 1..]) }
-    }
-  }
-
-  AssetNames { all, tails, longest }
-}
-
-// Returns the names that are in the file at `path`, other than in its `links`.
-pub fn AssetNames.mentioned_in(self, path: Str, bytes: [u8], links: [Link]) -> Set<Text> {
-  rewritten = Set.of(links.map(link => link.at))
-  var found = Set<Text>(), at = 0
-  while bytes[at..].find('.') is some(distance) {
-    dot = at + distance
-    at = bytes.skip(dot + 1, word_bytes)
-    if rewritten.has(dot) or not ends_asset_name(bytes, dot, at) { continue }
-
-    // A file's own name is usually just the title in its first comment.
-    ends_url = bytes.get(at) is some('"' | '\'' | '`' | '\\' | '?' | '#' | ')')
-    for name in @ending(bytes[..at]) {
-      if ends_url or name != names.file_name(path) { found.add(name) }
-    }
-  }
-
-  found
-}
+// `tails` has what follows each byte of a name that isn't in a word, as `png` and `logo.png` do in
+// `our logo.png`.
+pub type AssetNames { all: Set<List<u8>>, tails: Set<List<u8>> }
 
 const word_bytes = ascii_set_where(c => c is 'a'..='z' | 'A'..='Z' | '0'..='9' | '-' | '_')
 
-// Whether `dot..end` is an asset's extension, with no other after it as there is in app.js.map.
-fn ends_asset_name(bytes: [u8], dot: Size, end: Size) -> Bool {
-  goes_on = bytes.get(end) == '.' and bytes.get(end + 1) is some(next) and word_bytes.has(next)
-  not goes_on and names.is_asset_extension(bytes[dot + 1..end].utf8_lossy().lower_ascii())
+pub fn AssetNames.of(paths: [Text]) -> AssetNames {
+  var all = Set<List<u8>>(), tails = Set<List<u8>>()
+  for path in paths {
+    if not names.is_asset(path) { continue }
+    name = system.encode_file_name(names.file_name(path)) else panic("it came from a listing")
+    all.add(name)
+    for at, byte in name {
+      if not word_bytes.has(byte) { tails.add(name[at + 1..]) }
+    }
+  }
+
+  AssetNames { all, tails }
+}
+
+// No name or escape runs past one of these, so what's between them can be decoded by itself.
+const piece_ends = ascii_set("/\"\n")
+
+// As for a URL in markup in a script's string.
+const most_layers = 3
+
+// Returns the names that are in the file at `path`, other than in its `links`.
+pub fn AssetNames.mentioned_in(self, path: Str, bytes: [u8], links: [Link]) -> Set<Text> {
+  var text = copy bytes
+  for link in links { text[link.at] = '/' }  // Without its dot, a link names nothing.
+
+  var search = Search { assets: self, own_name: names.file_name(path) }, start = 0
+  while start < text.size {
+    end = if text[start..].find_in(piece_ends) is some(last) { start + last + 1 } else { text.size }
+    search.read(text[start..end], most_layers)
+    start = end
+  }
+
+  take search.found
+}
+
+type Search { assets: read AssetNames, own_name: Str, found: Set<Text> = Set() }
+
+// Searches the text as it's written, and under that many layers of escapes.
+fn Search.read(edit self, text: [u8], layers: Size) {
+  @read_plainly(text)
+  if layers == 0 { return }
+  for reading in escapes.readings(text) { @read(reading, layers - 1) }
+}
+
+fn Search.read_plainly(edit self, text: [u8]) {
+  var at = 0
+  while text[at..].find('.') is some(distance) {
+    at = text.skip(at + distance + 1, word_bytes)
+    if has_extension_at(text, at) { continue }  // app.js.map doesn't name app.js.
+
+    // A file's own name is usually just the title in its first comment.
+    ends_url = text.get(at) is some('"' | '\'' | '`' | '\\' | '?' | '#' | ')')
+    for name in @assets.ending(text[..at]) {
+      if ends_url or name != @own_name { @found.add(name) }
+    }
+  }
+}
+
+fn has_extension_at(text: [u8], at: Size) -> Bool {
+  text.get(at) == '.' and text.get(at + 1) is some(next) and word_bytes.has(next)
 }
 
 // Returns the names that `text` ends with. There may be several, as a name can have spaces in it.
 fn AssetNames.ending(self, text: [u8]) -> List<Text> {
   var found = List<Text>()
-  for start in reverse max(text.size - @longest, 0)..text.size {
-    if text[start] is '/' | '"' | '\n' { break }
-    if not may_precede_name(text[..start]) { continue }
+  for start in reverse 0..text.size {
+    before = text.get(start - 1)
+    if before is some(byte) and word_bytes.has(byte) { continue }
 
-    var readings: List<Text> = [decode_name(text[start..])]
-    if unescaped(text[start..]) is some(url) { readings.push(decode_name(url)) }
-    found.append(readings.filter(name => @all.has(name)))
-
-    // Decoding is slow, so stop as soon as no longer name could end this way.
-    follows_separator = start > 0 and separators.has(text[start - 1])
-    if follows_separator and not readings.any(tail => @tails.has(tail)) { break }
+    tail = text[start..]
+    if before != '.' and @all.has(tail) { found.push(system.decode_file_name(tail)) }
+    if not @tails.has(tail) { break }
   }
 
   found
-}
-
-// Undoes the escapes of a string, as in caf\u00e9.png, or of markup, as in q&amp;a.png. Returns
-// none if it has neither kind.
-fn unescaped(written: [u8]) -> Text? {
-  if written.has('\\') {
-    return json.unquote("\"{(try written.utf8()).replace(`\'`, "'")}\"")
-  }
-
-  if written.has('&') { html.unescape(try written.utf8()) } else { none }
-}
-
-// 2F is the end of an escaped slash, as in %2F or \u002F.
-fn may_precede_name(text: [u8]) -> Bool {
-  last = text.last() else return true
-  (last != '.' and not word_bytes.has(last)) or text.last_items(2).equals_no_case_ascii("2f")
 }

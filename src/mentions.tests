@@ -94,12 +94,13 @@ fn Spelling.write(self, character: Char) -> Text {
   }
 }
 
-// Escapes the characters that the bits of `chosen` pick.
+// Escapes the characters that the bits of `chosen` pick, and any that would begin an escape.
 fn Spelling.escape(self, text: Str, chosen: u64) -> Text {
   var written = ""
   for nth, character in text.char_list() {
-    spelling = if ((chosen >> (nth % 64)) & 1) == 1 { self } else { Spelling.plain }
-    written.add(spelling.write(character))
+    escaped = @write(character)
+    is_escaped = ((chosen >> (nth % 64)) & 1) == 1 or escaped.starts_with("{character}")
+    written.add(if is_escaped { escaped } else { "{character}" })
   }
 
   written

@@ -92,7 +92,7 @@ fn has_scheme(url: [u8]) -> Bool {
 
 // Decodes one segment of a URL's path to a file's name. A stray % stands for itself, and %2F stays
 // as it is, since it doesn't separate names.
-pub fn decode_name(written: [u8]) -> Text {
+fn decode_name(written: [u8]) -> Text {
   var name = List<u8>(), at = 0
   while at < written.size {
     if escaped_byte(written[at..]) is some(byte) and byte != '/' {
@@ -107,7 +107,7 @@ pub fn decode_name(written: [u8]) -> Text {
   system.decode_file_name(name)
 }
 
-fn escaped_byte(text: [u8]) -> u8? {
+pub fn escaped_byte(text: [u8]) -> u8? {
   if not text.starts_with("%") { return none }
   digits = try text.slice(1, 3)
   u8(try digits.parse_digits(16))
