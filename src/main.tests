@@ -441,3 +441,15 @@ test "nor does one whose edit keeps its size and its time" with scenarios {
     }
   })
 }
+
+// This is the SHA-384 of css/main.css as it's written, from Python's hashlib.
+const written_hash = "sha384-5J4jX5hcQp5XdAoqUGA4JJp4UTVnpDmsbZRH5VMwYrlL2Q2p5OClWCx6BbcGIPyQ"
+
+test "a stylesheet that its page's integrity would block stops the release" with scenarios {
+  with_site(() => {
+    write_file("site/index.html", "\n<link href=css/main.css integrity='{written_hash}'>")
+    result = run_command("site out")
+    expect result.exit_code == 1 and not io.exists("out/current")
+    expect result.stderr.starts_with("sitestamp: index.html:2: ")
+  })
+}
