@@ -1,6 +1,7 @@
 // These tests run the real main on a simulated machine.
 import codec
 import file_details
+import hashes
 import io
 import json
 import sha256
@@ -451,5 +452,40 @@ test "a stylesheet that its page's integrity would block stops the release" with
     result = run_command("site out")
     expect result.exit_code == 1 and not io.exists("out/current")
     expect result.stderr.starts_with("sitestamp: index.html:2: ")
+  })
+}
+
+data Hash { strength: Strength, is_of_published: Bool }
+type Strength = Int where 0 <= it <= 2
+type Hashes = List<Hash> where it.size <= 3
+
+fn Hash.written(self, text: Str) -> Text {
+  match @strength {
+    0 => "sha256-{codec.base64(sha256.sha256(text))}"
+    1 => "sha384-{codec.base64(hashes.sha384(text))}?option"
+    else => "sha512-{codec.base64(hashes.sha512(text))}"
+  }
+}
+
+test "a release goes live just if a browser would accept its hashes" (listed: Hashes)
+    with scenarios {
+  set_time_limit(120s)
+  with_site(() => {
+    var value = "unknown-abc"
+    for hash in listed {
+      logo = if hash.is_of_published { "logo.ba7816bf8f01cfea.png" } else { "logo.png" }
+      value.add(" {hash.written("url(../{logo})")}")
+    }
+
+    link = "<link integrity='{value}' href='/css/main.css?v=1'/>"
+    (path, text) = each(("a/b.xhtml", link), ("b.html", "<iframe srcdoc=\"{link}\"></iframe>"))
+    write_file("site/{path}", text)
+
+    // A browser tries only the hashes of the strongest kind that's listed.
+    is_accepted = listed.is_empty() or listed.any(hash => {
+      hash.is_of_published and listed.all(other => other.strength <= hash.strength)
+    })
+
+    expect run_command("site out").exit_code == if is_accepted { 0 } else { 1 }
   })
 }
