@@ -50,7 +50,13 @@ pub fn Catalog.links_in(self, path: Str, bytes: [u8]) -> List<Link> {
 
   targets = local_targets(path, bytes)
   missing = targets.filter(target => not @serves(target.path))
-  if not missing.is_empty() { fail Stopped { problems: describe(missing, path, bytes) } }
+  if not missing.is_empty() {
+    fail Stopped {
+      problems: describe(missing, path, bytes, target => {
+        :missing(target.reference.url.utf8_lossy(), target.path)
+      }),
+    }
+  }
 
   targets.filter_map(target => @link_to(target))
 }
@@ -58,9 +64,9 @@ pub fn Catalog.links_in(self, path: Str, bytes: [u8]) -> List<Link> {
 spec fn Catalog.has_asset(self, path: Text) -> Bool { names.is_asset(path) and @indexes.has(path) }
 
 // A reference that stays on the site, and the path that it leads to.
-data Target { reference: Reference, path: Text }
+pub data Target { reference: Reference, path: Text }
 
-fn local_targets(path: Str, bytes: [u8]) -> List<Target> {
+pub fn local_targets(path: Str, bytes: [u8]) -> List<Target> {
   found = match names.syntax_of(path) {
     :html => pages.references_in(bytes, is_xml: false)
     :xml => pages.references_in(bytes, is_xml: true)
@@ -100,13 +106,19 @@ pub fn matches_any(patterns: [Text], path: Str) -> Bool {
   patterns.any(pattern => glob.matches_wildcard(pattern.trim_prefix("/"), path))
 }
 
-fn describe(missing: [Target], path: Str, bytes: [u8]) -> List<Problem> {
+// Returns a problem, with its line, for each of the file's targets that has a reason.
+pub fn describe(
+  targets: [Target],
+  path: Str,
+  bytes: [u8],
+  reason_for: fn(Target) -> problems.Reason?,
+) -> List<Problem> {
   var found = List<Problem>(), line = 1, counted = 0
-  for target in missing {
+  for target in targets {
+    reason = reason_for(target) else continue
     line += bytes[counted..target.reference.at].count(byte => byte == '\n')
     counted = target.reference.at
-    url = target.reference.url.utf8_lossy()
-    found.push(Problem { path, line, reason: :missing(url, target.path) })
+    found.push(Problem { path, line, reason })
   }
 
   found

@@ -4,6 +4,7 @@ import file_details
 import io
 import system
 import ./history { Release }
+import ./integrity
 import ./naming
 import ./output { NotDurable, Output, is_in_draft }
 import ./problems { Stopped }
@@ -26,6 +27,8 @@ Options is cli.Cli {
 claim before Output.go_live(_) {
   Site.read returned _ and Release.next returned _ and Site.fail_if_changed returned _
 }
+
+claim before Output.go_live(_) { integrity.fail_if_blocked returned _ }
 
 // The record that goes live is the one that follows the live record, for the site that was read.
 claim before naming.name_all(sources) {

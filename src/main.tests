@@ -452,6 +452,10 @@ test "a stylesheet that its page's integrity would block stops the release" with
     result = run_command("site out")
     expect result.exit_code == 1 and not io.exists("out/current")
     expect result.stderr.starts_with("sitestamp: index.html:2: ")
+
+    hash = result.stderr.words().first_where(word => word.starts_with("sha384-"))
+    write_file("site/index.html", "<link href=css/main.css integrity='{hash else written_hash}'>")
+    _ = release()
   })
 }
 

@@ -136,7 +136,9 @@ fn Reader.read_attribute(edit self, tag: Tag, attribute: scan.Attribute) {
   meaning = meaning_of(tag.name, @name_of(attribute)) else return
   value = unescape(@page, attribute.value_start, attribute.value_end)
   match meaning {
-    :url => if value.reference() is some(found) { @findings.references.push(found) }
+    :url => if value.reference() is some(found) {
+      @findings.references.push(Reference { ..found, integrity: @value_of(tag, "integrity") })
+    }
     :srcset => @findings.references.append(srcset_references(value))
     :css => @findings.references.append(css_references(value))
     :page => @findings.references.append(inner_page_references(value))
@@ -148,10 +150,13 @@ fn Reader.read_attribute(edit self, tag: Tag, attribute: scan.Attribute) {
 }
 
 fn Reader.is_refresh(self, tag: Tag) -> Bool {
-  tag.attributes.any(attribute => {
-    @name_of(attribute) == "http-equiv"
-      and @page[attribute.value_start..attribute.value_end].equals_no_case_ascii("refresh")
-  })
+  @value_of(tag, "http-equiv").equals_no_case_ascii("refresh")
+}
+
+// It's empty if the tag has no such attribute.
+fn Reader.value_of(self, tag: Tag, name: Str) -> Text {
+  found = tag.attributes.first_where(attribute => @name_of(attribute) == name) else return ""
+  unescape(@page, found.value_start, found.value_end).bytes.utf8_lossy()
 }
 
 // Decodes the character references, such as `&amp;`, in part of a page.

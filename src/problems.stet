@@ -4,6 +4,7 @@ pub data Problem { path: Text, line: Int? = none, reason: Reason }
 
 pub type Reason =
   | missing(url: Text, target: Text)
+  | blocked(target: Text, hash: Text)
   | utf16
   | name_reused
   | not_a_file
@@ -29,6 +30,8 @@ pub fn Problem.message(self) -> Text {
 fn Reason.message(self) -> Text {
   match self {
     :missing(url, target) => "refers to \"{url}\", but the site has nothing at /{target}"
+    :blocked(target, hash) =>
+      "has an integrity that would block {target}. As it's published, that needs {hash}"
     :utf16 => "is in UTF-16, so its references can't be rewritten. Save it as UTF-8"
     :name_reused => "is already the published name of an asset with other bytes"
     :not_a_file => "is a link, a pipe or a device. Only files and folders can be published"

@@ -1,6 +1,7 @@
 // The steps of a release, from the author's folder to the live one.
 import io
 import ./history { Entry, Files, Release }
+import ./integrity
 import ./linking { matches_any }
 import ./names
 import ./naming { Named }
@@ -35,6 +36,7 @@ pub fn publish(take source: io.Folder, out: Output, routes: [Text], kept: [Text]
   previous = out.live_release() else Release.empty()
   site = Site.read(source, routes)
   files = naming.name_all(site.sources)
+  integrity.fail_if_blocked(files)
   release = previous.next(own_files(files, site, kept))
 
   out.begin_draft(release, name_map(files))

@@ -15,7 +15,8 @@ pub fn Decoded.add(edit self, bytes: [u8], offset: Size) {
 }
 
 // `at` is where the URL begins in its file, and `stamp_at` is where its path's last dot does.
-pub data Reference { url: List<u8>, at: Size, stamp_at: Size? }
+// `integrity` lists the hashes that a browser will accept for the file.
+pub data Reference { url: List<u8>, at: Size, stamp_at: Size?, integrity: Text = "" }
 
 // Reads `start..end` as a URL, without the spaces that a browser drops. It's none if that's blank.
 pub fn Decoded.reference_in(self, start: Size, end: Size) -> Reference? {
@@ -34,7 +35,7 @@ pub fn Decoded.reference(self) -> Reference? { @reference_in(0, @bytes.size) }
 
 // For a reference that was found in a part of a file, such as a style attribute.
 pub fn Reference.moved(self, to_file: fn(Size) -> Size) -> Reference {
-  Reference { url: @url, at: to_file(@at), stamp_at: @stamp_at.map(at => to_file(at)) }
+  Reference { ..self, at: to_file(@at), stamp_at: @stamp_at.map(at => to_file(at)) }
 }
 
 const path_end = ascii_set("?#")
