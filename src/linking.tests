@@ -98,3 +98,8 @@ test "each stamp leads a reference to the stamped file, and disturbs no other" (
 }
 
 expect samples.map(sample => assets_in("b.html", sample).size) == [3, 2, 2, 1, 1]
+
+test "a gallery's folder doesn't hide that its picture is missing" {
+  site = Catalog.of(["gala.jpg/index.html"], [])
+  expect site.links_in("b.html", "<img src=gala.jpg>") fails Stopped { .. }
+}
