@@ -103,3 +103,49 @@ test "a gallery's folder doesn't hide that its picture is missing" {
   site = Catalog.of(["gala.jpg/index.html"], [])
   expect site.links_in("b.html", "<img src=gala.jpg>") fails Stopped { .. }
 }
+
+test "a page answers under another name only where a browser could use a page" {
+  (url, file) = each(
+    ("x", "x.html"),
+    ("x.bin", "x.bin.html"),
+    ("x/", "x/index.htm"),
+    ("x.js", "x.js/index.html"),
+  )
+
+  site = Catalog.of(["{file}"], [])
+  for markup in [
+    "<a href='@'>",
+    "<area href='@'>",
+    "<iframe src='@'>",
+    "<frame src='@'>",
+    "<embed src='@'>",
+    "<object data='@'>",
+    "<link rel=canonical href='@'>",
+    "<meta http-equiv=refresh content='0;@'>",
+  ] {
+    expect site.links_in("b.html", markup.replace("@", url)).is_empty()
+  }
+
+  for markup in [
+    "<img src='@'>",
+    "<img srcset='@ 2x'>",
+    "<script src='@'>",
+    "<video poster='@'>",
+    "<source src='@'>",
+    "<link rel='alternate StyleSheet' href='@'>",
+    "<link href='@' rel=icon>",
+    "<p style='a:url(@)'>",
+    "<style>a\{b:url(@)}</style>",
+    "<td background='@'>",
+    "<image href='@'>",
+  ] {
+    expect site.links_in("b.html", markup.replace("@", url)) fails Stopped { .. }
+
+    // A program may answer with anything.
+    expect Catalog.of(["x/index.php"], []).links_in("b.html", markup.replace("@", "x/")).is_empty()
+  }
+}
+
+test "a shape may be a part of a page" {
+  expect assets_in("thanks.html", "<use href=/thanks#a fill=url(/thanks#b)>").is_empty()
+}
