@@ -25,7 +25,7 @@ pub fn Catalog.of(paths: [Text], routes: [Text]) -> Catalog {
 // Returns the file's references to assets, or fails with all of those that lead to nothing.
 pub fn Catalog.links_in(self, path: Str, bytes: [u8]) -> List<Link> {
   claim fails
-    == (is_utf16(bytes) or any target in local_targets(path, bytes) { not @serves(target.path) })
+    == (is_utf16(bytes) or any target in local_targets(path, bytes) { not @serves(target) })
 
   // No reference to an asset is left with its old name.
   claim if succeeds {
@@ -49,7 +49,7 @@ pub fn Catalog.links_in(self, path: Str, bytes: [u8]) -> List<Link> {
   if is_utf16(bytes) { fail stopped(path, :utf16) }
 
   targets = local_targets(path, bytes)
-  missing = targets.filter(target => not @serves(target.path))
+  missing = targets.filter(target => not @serves(target))
   if not missing.is_empty() {
     fail Stopped {
       problems: describe(missing, path, bytes, target => {
@@ -83,16 +83,27 @@ pub fn local_targets(path: Str, bytes: [u8]) -> List<Target> {
   })
 }
 
+fn Catalog.serves(self, target: Target) -> Bool {
+  path = target.path
+  may_be_page = target.reference.may_be_page
+    or (target.reference.url.has('#') and not names.is_asset(path))  // It may be a shape in one.
+  @indexes.has(path)
+    or @has_in_folder(path, "index.php")
+    or (may_be_page and @has_page_for(path))
+    or matches_any(@routes, path)
+}
+
 // As on most servers, /give may be give.html or the index of the folder give. But a gallery's page
 // a.png.html doesn't stand in for its picture.
-fn Catalog.serves(self, path: Str) -> Bool {
-  folder = if path.is_empty() or path.ends_with("/") { "{path}" } else { "{path}/" }
-  @indexes.has(path)
-    or (not names.is_asset(path) and @indexes.has("{path}.html"))
-    or @indexes.has("{folder}index.html")
-    or @indexes.has("{folder}index.htm")
-    or @indexes.has("{folder}index.php")
-    or matches_any(@routes, path)
+fn Catalog.has_page_for(self, path: Str) -> Bool {
+  (not names.is_asset(path) and @indexes.has("{path}.html"))
+    or @has_in_folder(path, "index.html")
+    or @has_in_folder(path, "index.htm")
+}
+
+fn Catalog.has_in_folder(self, folder: Str, name: Str) -> Bool {
+  slash = if folder.is_empty() or folder.ends_with("/") { "" } else { "/" }
+  @indexes.has("{folder}{slash}{name}")
 }
 
 fn Catalog.link_to(self, target: Target) -> Link? {

@@ -137,16 +137,28 @@ fn Reader.read_attribute(edit self, tag: Tag, attribute: scan.Attribute) {
   value = unescape(@page, attribute.value_start, attribute.value_end)
   match meaning {
     :url => if value.reference() is some(found) {
-      @findings.references.push(Reference { ..found, integrity: @value_of(tag, "integrity") })
+      integrity = @value_of(tag, "integrity")
+      @findings.references.push(Reference { ..found, may_be_page: @may_use_page(tag), integrity })
     }
     :srcset => @findings.references.append(srcset_references(value))
     :css => @findings.references.append(css_references(value))
     :page => @findings.references.append(inner_page_references(value))
     :base => if @findings.base is none and @open_templates == 0 { @findings.base = value.bytes }
     :meta_content => if @is_refresh(tag) and refresh_reference(value) is some(found) {
-      @findings.references.push(found)
+      @findings.references.push(Reference { ..found, may_be_page: true })
     }
   }
+}
+
+fn Reader.may_use_page(self, tag: Tag) -> Bool {
+  if tag.name != "link" {
+    return tag.name is "a" | "area" | "iframe" | "frame" | "embed" | "object"
+  }
+
+  kinds = @value_of(tag, "rel").lower_ascii()
+  not kinds.words().any(kind => {
+    kind is "stylesheet" | "icon" | "apple-touch-icon" | "manifest" | "modulepreload"
+  })
 }
 
 fn Reader.is_refresh(self, tag: Tag) -> Bool {

@@ -14,9 +14,16 @@ pub fn Decoded.add(edit self, bytes: [u8], offset: Size) {
   @offsets.grow_by(bytes.size, offset)
 }
 
-// `at` is where the URL begins in its file, and `stamp_at` is where its path's last dot does.
-// `integrity` lists the hashes that a browser will accept for the file.
-pub data Reference { url: List<u8>, at: Size, stamp_at: Size?, integrity: Text = "" }
+// - `at` is where the URL begins in its file, and `stamp_at` is where its path's last dot does.
+// - `may_be_page` is false where a browser needs a picture, a stylesheet or the like.
+// - `integrity` lists the hashes that a browser will accept for the file.
+pub data Reference {
+  url: List<u8>,
+  at: Size,
+  stamp_at: Size?,
+  may_be_page: Bool = false,
+  integrity: Text = "",
+}
 
 // Reads `start..end` as a URL, without the spaces that a browser drops. It's none if that's blank.
 pub fn Decoded.reference_in(self, start: Size, end: Size) -> Reference? {
