@@ -149,3 +149,18 @@ test "a page answers under another name only where a browser could use a page" {
 test "a shape may be a part of a page" {
   expect assets_in("thanks.html", "<use href=/thanks#a fill=url(/thanks#b)>").is_empty()
 }
+
+test "a missing file isn't overlooked in a frame that has a base" {
+  expect assets_in("b.html", `<iframe srcdoc="<base href=/><img src=gone.png>">`) fails Stopped {
+    ..,
+  }
+}
+
+test "nor is it overlooked after a base that browsers ignore" {
+  expect assets_in("b.html", "<base href='javascript:;'><img src=gone.png>") fails Stopped { .. }
+}
+
+test "nor is it overlooked in a refresh with no semicolon" {
+  refresh = "<meta http-equiv=refresh content='0 ./thanks.html'>"
+  expect assets_in("give/b.html", refresh) fails Stopped { .. }
+}
