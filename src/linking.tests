@@ -164,3 +164,36 @@ test "nor is it overlooked in a refresh with no semicolon" {
   refresh = "<meta http-equiv=refresh content='0 ./thanks.html'>"
   expect assets_in("give/b.html", refresh) fails Stopped { .. }
 }
+
+// At each @, a browser reads ./a.png as css/a.png.
+const surroundings: List<(Text, Text)> = [
+  ("css/b.html", "@"),
+  ("css/b.html", "<base href='javascript:;'><base href='/'>@"),
+  ("css/b.html", "<base href=' DATA:,'>@"),
+  ("css/b.html", "<svg><base href='//a.example'/></svg>@"),
+  ("css/b.html", "<svg><title>@</title></svg>"),
+  ("css/b.xhtml", "<script><![CDATA[ '<!--<script>' ]]></script>@"),
+  ("css/b.xhtml", "<textarea><![CDATA[ </textarea><!-- ]]></textarea>@"),
+  ("b.html", `<base href=css/><iframe srcdoc="@">`),
+  ("b.html", `<iframe srcdoc="<base href=css/>@">`),
+  ("b.html", `<iframe srcdoc="@<base href=../>"></iframe><base href=css/more/>`),
+]
+
+test "every kind of reference is rewritten or refused, whatever surrounds it" {
+  (path, page) = each(surroundings)
+  for markup in [
+    "<img src='@'/>",
+    "<image src='@'/>",
+    "<a href='@'/>",
+    "<p style='a:url(@)'/>",
+    "<thead background='@'/>",
+    "<tbody background='@'/>",
+    "<tfoot background='@'/>",
+    "<meta http-equiv='refresh' content=' 1.5 @'/>",
+    "<meta http-equiv='refresh' content='0 ; @'/>",
+  ] {
+    text = page.replace("@", markup)
+    expect assets_in(path, text.replace("@", "./a.png")) == ["css/a.png"]
+    expect assets_in(path, text.replace("@", "./gone.png")) fails Stopped { .. }
+  }
+}
