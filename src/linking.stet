@@ -75,10 +75,12 @@ pub fn local_targets(path: Str, bytes: [u8]) -> List<Target> {
   }
 
   here = Location.local(path)
-  base = if found.base is some(url) { here.follow(url.trim()) } else { here }
+  base = if found.base is some(url) { here.with_base(url) } else { here }
   found.references.filter_map(reference => {
     if reference.has_no_path() { return none }
-    :local(target) = base.follow(reference.url) else return none
+    var start = copy base
+    for url in reference.frame_bases { start = start.with_base(url) }
+    :local(target) = start.follow(reference.url) else return none
     Target { reference, path: target }
   })
 }

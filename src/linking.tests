@@ -16,6 +16,7 @@ test "a reference is followed from its own file, or from the page's base" {
   expect assets_in("css/a.css", "url(a.png) url(../a.png)") == ["css/a.png", "a.png"]
   expect assets_in("b.html", "<img src=a.png><base href=css/><a href=#top>") == ["css/a.png"]
   expect assets_in("b.html", "<base href=//cdn.example><img src=/a.png>").is_empty()
+  expect assets_in("b.html", `<iframe srcdoc="<base href=//a.example><img src=a.png>">`).is_empty()
   expect assets_in("b.html", "<base href=' css/ '><img src=a.png>") == ["css/a.png"]
 }
 

@@ -90,7 +90,9 @@ fn Reader.start_tag(edit self) {
       @at = scan.raw_text_end(@page, start, tag.full_name)
       @read_style_element(start, @at)
     }
-    "script" | "textarea" | "title" | "xmp" | "iframe" | "noembed" | "noframes" => {
+    // XML has no raw text, and nor does an SVG's title.
+    "title" if @follows_xml_rules() => {}
+    "script" | "textarea" | "title" | "xmp" | "iframe" | "noembed" | "noframes" if not @is_xml => {
       @at = scan.raw_text_end(@page, start, tag.full_name)
     }
     else => {}
@@ -115,11 +117,12 @@ table meaning_of(element: Str, attribute: Str) -> Meaning? {
   "a" or "area" or "link" or "script" or "?xml-stylesheet" | "href" or "xlink:href"    => :url
   "use" or "image" or "feimage" or "pattern" or "textpath" | "href" or "xlink:href"    => :url
   "lineargradient" or "radialgradient" or "filter" or "mpath" | "href" or "xlink:href" => :url
-  "img" or "script" or "iframe" or "frame" or "embed" | "src"                          => :url
+  "img" or "image" or "script" or "iframe" or "frame" or "embed" | "src"               => :url
   "audio" or "video" or "source" or "track" or "input" | "src"                         => :url
   "video"                                   | "poster"                                 => :url
   "object"                                  | "data"                                   => :url
   "body" or "table" or "tr" or "td" or "th" | "background"                             => :url
+  "thead" or "tbody" or "tfoot"             | "background"                             => :url
   "img" or "source"                         | "srcset"                                 => :srcset
   "link"                                    | "imagesrcset"                            => :srcset
   "iframe"                                  | "srcdoc"                                 => :page
@@ -143,7 +146,9 @@ fn Reader.read_attribute(edit self, tag: Tag, attribute: scan.Attribute) {
     :srcset => @findings.references.append(srcset_references(value))
     :css => @findings.references.append(css_references(value))
     :page => @findings.references.append(inner_page_references(value))
-    :base => if @findings.base is none and @open_templates == 0 { @findings.base = value.bytes }
+    :base => if @findings.base is none and @open_templates == 0 and @open_svgs == 0 {
+      @findings.base = value.bytes
+    }
     :meta_content => if @is_refresh(tag) and refresh_reference(value) is some(found) {
       @findings.references.push(Reference { ..found, may_be_page: true })
     }
@@ -191,12 +196,14 @@ fn css_references(css: Decoded) -> List<Reference> {
   stylesheets.references_in(css.bytes).map(reference => reference.moved(at => css.offsets[at]))
 }
 
-// A frame's own markup shares the base of the page around it. If it has a <base> of its own, its
-// URLs are left as mentions.
+// A frame's own markup starts from the base of the page around it.
 fn inner_page_references(page: Decoded) -> List<Reference> {
   found = references_in(page.bytes, is_xml: false)
-  if found.base is not none { return [] }
-  found.references.map(reference => reference.moved(at => page.offsets[at]))
+  found.references.map(reference => {
+    var moved = reference.moved(at => page.offsets[at])
+    if found.base is some(url) { moved.frame_bases.insert(0, url) }
+    moved
+  })
 }
 
 const spaces = ascii_set(" \t\n\r\u{c}")
@@ -216,12 +223,13 @@ fn srcset_references(value: Decoded) -> List<Reference> {
   found
 }
 
-const refresh_delay = ascii_set("0123456789. \t\n\r\u{c}")
+const refresh_delay = ascii_set("0123456789.")
 
 // Reads `5; url='thanks.html'`, in which the `url=` and the quotes are optional.
 fn refresh_reference(value: Decoded) -> Reference? {
   bytes = value.bytes
-  var at = bytes.skip(0, refresh_delay)
+  delay_end = bytes.skip(bytes.skip(0, spaces), refresh_delay)
+  var at = bytes.skip(delay_end, spaces)
   if bytes.get(at) is some(';' | ',') { at = bytes.skip(at + 1, spaces) }
   if bytes[at..].cut('=') is (label, some(_)) and label.trim().equals_no_case_ascii("url") {
     at = bytes.skip(at + label.size + 1, spaces)

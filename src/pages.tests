@@ -86,11 +86,14 @@ test "a base in a template doesn't" {
     == Findings { base: copy "/b/".bytes }
 }
 
-test "a frame's own markup is read, unless it has another base" {
+test "a frame's own markup is read, with its own base" {
   page = `<iframe srcdoc="<img src=&quot;a.png&quot;>" src=b.html></iframe>`
   expect urls_in(page) == ["a.png", "b.html"]
   expect references_in(page, false).references[0].stamp_at == page.find_bytes(".png")
-  expect urls_in(`<iframe srcdoc="<base href=//a.example><img src=a.png>">`).is_empty()
+
+  framed = references_in(`<iframe srcdoc="<base href=//a.example><img src=a.png>">`, false)
+  expect framed.base is none
+  expect framed.references[0].frame_bases.map(url => url.utf8_lossy()) == ["//a.example"]
 }
 
 test "SVG follows XML's rules, in a page or on its own" {

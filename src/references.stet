@@ -15,12 +15,14 @@ pub fn Decoded.add(edit self, bytes: [u8], offset: Size) {
 }
 
 // - `at` is where the URL begins in its file, and `stamp_at` is where its path's last dot does.
+// - `frame_bases` has the <base> of each srcdoc that it's in, from the outside in.
 // - `may_be_page` is false where a browser needs a picture, a stylesheet or the like.
 // - `integrity` lists the hashes that a browser will accept for the file.
 pub data Reference {
   url: List<u8>,
   at: Size,
   stamp_at: Size?,
+  frame_bases: List<List<u8>> = [],
   may_be_page: Bool = false,
   integrity: Text = "",
 }
@@ -90,6 +92,13 @@ pub fn Location.follow(self, url: [u8]) -> Location {
   segments.retain(name => not name.is_empty())  // Servers read a//b as a/b.
   if is_folder { segments.push("") }
   :local(segments.join("/"))
+}
+
+// Returns where URLs start under a <base> that has this one. Browsers ignore two schemes there.
+pub fn Location.with_base(self, written: [u8]) -> Location {
+  url = written.trim()
+  lower = url.lower_ascii()
+  if lower.starts_with("data:") or lower.starts_with("javascript:") { self } else { @follow(url) }
 }
 
 const scheme_bytes = ascii_set_where(c => c is 'a'..='z' | 'A'..='Z' | '0'..='9' | '+' | '-' | '.')
