@@ -493,3 +493,15 @@ test "a release goes live just if a browser would accept its hashes" (listed: Ha
     expect run_command("site out").exit_code == if is_accepted { 0 } else { 1 }
   })
 }
+
+test "a film from a phone is renamed when it changes, and carried along" with scenarios {
+  with_site(() => {
+    write_file("site/index.html", "<video src=appeal.mov>")
+    write_file("site/appeal.mov", "abc")
+    _ = release()
+    write_file("site/appeal.mov", "second")
+    _ = release()
+    expect served("appeal.ba7816bf8f01cfea.mov") == "abc"
+    expect live_page() == "<video src=appeal.16367aacb67a4a01.mov>"
+  })
+}
