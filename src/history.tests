@@ -30,3 +30,8 @@ test "a record that's incomplete, or contradicts itself, can't be read" {
   damaged = each(`{}`, saved.replace(`"published":{"a.1`, `"published":{"a.2`))
   expect json.decode_saved<Release>(damaged) fails json.Error { .. }
 }
+
+test "a format that an older version didn't know is carried along too" {
+  first = Release.empty().next(files("appeal.mov", :fixed, "1"))
+  expect first.next(files("appeal.1.mov", :stamped, "1")).served.has("appeal.mov")
+}

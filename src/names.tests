@@ -13,6 +13,21 @@ test "no kind of asset is dropped from the list" {
   for ending in endings.words() { expect is_asset("a.{ending}") }
 }
 
+test "each format that browsers embed is an asset under all of its usual extensions" {
+  endings = each(
+    "jpg jpeg jpe jfif pjpeg pjp",
+    "svg svgz",
+    "heic heif",
+    "ttf otf ttc",
+    "mp4 m4a m4v mov aac",
+    "ogg oga ogv opus",
+    "webm weba",
+    "js mjs cjs",
+  )
+
+  for ending in endings.words() { expect is_asset("a.{ending}") }
+}
+
 test "pages, and files that are asked for by name, are not" {
   expect not is_asset(each("index.html", "robots.txt", "CNAME", "a.pdf", "a/.css", "a.css/b"))
 }
