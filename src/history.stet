@@ -1,6 +1,6 @@
 // What a release holds, and what has to be remembered from the releases before it.
 import json { Json }
-import ./names { Digest }
+import ./names { Digest, is_asset }
 import ./problems { stopped }
 
 // - `stamped`: an asset under its checksum name.
@@ -98,14 +98,18 @@ fn with_names_of(own: Files, earlier: Map<Text, Digest>) -> Map<Text, Digest> {
 
 fn with_carried(own: Files, previous: Files) -> Files {
   claim every name, entry in own { result.get(name) == entry }
-  claim every name, entry in previous { entry.role == :fixed or result.has(name) }
+  claim every name, entry in previous {
+    if entry.role != :fixed or is_asset(name) { result.has(name) }
+  }
+
   claim every name, entry in result {
-    own.has(name) or (previous.get(name) == entry and entry.role != :fixed)
+    own.has(name) or (previous.get(name) == entry and (entry.role != :fixed or is_asset(name)))
   }
 
   var served = copy own
   for name, entry in previous {
-    if entry.role != :fixed and not own.has(name) { served[name] = entry }
+    // An older version may have recorded a kind of asset that it didn't know as fixed.
+    if (entry.role != :fixed or is_asset(name)) and not own.has(name) { served[name] = entry }
   }
 
   served

@@ -52,11 +52,13 @@ pub fn is_asset(path: Str) -> Bool { is_asset_extension(extension(path)) }
 // robots.txt or donate.php, would break whatever asks for it by name.
 pub fn is_asset_extension(ending: Str) -> Bool {
   match ending {
-    "css" | "js" | "mjs" | "wasm" => true
+    "css" | "js" | "mjs" | "cjs" | "wasm" => true
     "png" | "apng" | "jpg" | "jpeg" | "gif" | "webp" | "avif" | "jxl" | "bmp" => true
-    "svg" | "ico" | "cur" => true
-    "woff" | "woff2" | "ttf" | "otf" | "eot" => true
-    "mp3" | "m4a" | "ogg" | "opus" | "wav" | "flac" | "mp4" | "webm" | "ogv" | "vtt" => true
+    "jpe" | "jfif" | "pjpeg" | "pjp" | "heic" | "heif" => true
+    "svg" | "svgz" | "ico" | "cur" => true
+    "woff" | "woff2" | "ttf" | "otf" | "ttc" | "eot" => true
+    "mp3" | "m4a" | "aac" | "ogg" | "oga" | "opus" | "weba" | "wav" | "flac" => true
+    "mp4" | "m4v" | "mov" | "webm" | "ogv" | "vtt" => true
     else => false
   }
 }
