@@ -31,9 +31,10 @@ test "the problems of all the files are reported together" {
 
 test "a compressed page is refused, but not any other compressed file" {
   ending = each("gz", "br", "zst")
-  put("a.html.{ending}", "")
+  page = "a.{each("html", "htm", "xhtml")}.{ending}"
+  put(page, "")
   put("a.tar.{ending}", "")
-  expect refused_paths() == ["a.html.{ending}"]
+  expect refused_paths() == [page]
 }
 
 test "an empty site is refused" {
