@@ -108,7 +108,9 @@ fn sample_of(file: io.File) -> List<u8> {
 
 // Some servers send index.html.gz in place of index.html.
 fn is_compressed_page(path: Str) -> Bool {
-  path.cut_last('.') is (page, some("gz" | "br" | "zst")) and names.syntax_of(page) is :html
+  path.cut_last('.') is (page, some("gz" | "br" | "zst"))
+    and names.syntax_of(page) is not :opaque
+    and not names.is_asset(page)
 }
 
 pub fn digest_file(file: io.File) -> Digest {
