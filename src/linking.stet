@@ -27,6 +27,17 @@ pub fn Catalog.links_in(self, path: Str, bytes: [u8]) -> List<Link> {
   claim fails
     == (is_utf16(bytes) or any target in local_targets(path, bytes) { not @serves(target) })
 
+  // A picture, a script or a stylesheet is a file of the site, unless a program answers for it.
+  claim if succeeds {
+    every target in local_targets(path, bytes) {
+      if names.is_asset(target.path) and not target.reference.may_be_page {
+        @indexes.has(target.path)
+          or @has_in_folder(target.path, "index.php")
+          or matches_any(@routes, target.path)
+      }
+    }
+  }
+
   // No reference to an asset is left with its old name.
   claim if succeeds {
     every target in local_targets(path, bytes) {

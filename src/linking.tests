@@ -152,9 +152,8 @@ test "a shape may be a part of a page" {
 }
 
 test "a missing file isn't overlooked in a frame that has a base" {
-  expect assets_in("b.html", `<iframe srcdoc="<base href=/><img src=gone.png>">`) fails Stopped {
-    ..,
-  }
+  page = `<iframe srcdoc="<base href=/><img src=gone.png>">`
+  expect assets_in("b.html", page) fails Stopped { .. }
 }
 
 test "nor is it overlooked after a base that browsers ignore" {

@@ -68,3 +68,11 @@ pub fn stamped(path: Str, stamp: Stamp) -> Text {
   (stem, some(ending)) = path.cut_last('.') else panic("an asset has an extension")
   "{stem}.{stamp}.{ending}"
 }
+
+// The claims about names all call `stamped`, so this says that it can't lose the stamp.
+pub proof fn a_name_shows_its_stamp(path: Str, stamp: Stamp) {
+  require stamped(path, stamp) returns _
+
+  spec start = path.cut_last('.').0.size + 1
+  claim stamped(path, stamp).bytes.slice(start, start + 16) == stamp.bytes
+}

@@ -98,11 +98,18 @@ pub fn Output.begin_draft(self, release: Release, name_map: Map<Text, Text>) {
   @create("{spare}/{record_file}", "{json.encode(release)}\n")
 }
 
-pub fn Output.add_bytes(self, name: Str, bytes: [u8]) { @create(drafted(name), bytes) }
+pub fn Output.add_bytes(self, name: Str, bytes: [u8]) {
+  claim if succeeds {
+    any Output.create(_, path, written) returned _ { path == drafted(name) and written == bytes }
+  }
+
+  @create(drafted(name), bytes)
+}
 
 // What's copied is hashed again, so a file that has changed can't go out under its old checksum.
 pub fn Output.add_copy(self, name: Str, source: io.File, digest: Digest) {
   claim if succeeds { last names.digest_of returned copied and copied == digest }
+  claim if succeeds { io.Folder.create_new(path: drafted(name)) returned _ }
 
   file = @folder.create_new(drafted(name), replacing: none)
   var hash = Sha256.new()
@@ -118,6 +125,11 @@ pub fn Output.add_copy(self, name: Str, source: io.File, digest: Digest) {
 // A hard link takes no space and keeps the file's time, from which servers make their ETags. Some
 // disks have no links, and Linux may refuse one to a colleague's file.
 pub fn Output.add_live_file(self, name: Str, digest: Digest) {
+  claim if succeeds {
+    file_details.make_hard_link_in(from: live(name), at: drafted(name)) returned _
+      or Output.add_copy(name: name, digest: digest) returned _
+  }
+
   file_details.make_hard_link_in(@folder, live(name), drafted(name)) catch e {
     if e.reason is not :unsupported | :denied { fail e }
     @add_copy(name, @folder.open(live(name)), digest)
@@ -125,6 +137,14 @@ pub fn Output.add_live_file(self, name: Str, digest: Digest) {
 }
 
 fn Output.create(self, path: Str, bytes: [u8]) {
+  claim if succeeds {
+    io.Folder.create_new(path: path) returned _ and io.File.close returned _
+  }
+
+  claim if succeeds {
+    io.File.add(data: bytes) returned _ and io.File.add.calls.size == 1
+  }
+
   file = @folder.create_new(path, replacing: none)
   file.add(bytes)
   file.close()

@@ -13,6 +13,10 @@ import ./site { Site }
 pub data Summary { release: Release, is_new: Bool, carried: Int, notes: List<Text> }
 
 pub fn publish(take source: io.Folder, out: Output, routes: [Text], kept: [Text]) -> Summary {
+  claim before Release.next(earlier, _) {
+    last Output.live_release returned live and identical(earlier, live else Release.empty())
+  }
+
   // The record lists each of the site's files under its new name.
   claim before Release.next(_, own) {
     last naming.name_all returned files and lists_just(files, own)
