@@ -28,27 +28,29 @@ The exit code is 0 if the release is live, 1 if it was stopped and the live one 
 ## What gets renamed
 Stylesheets, scripts, pictures, fonts, sound and video are assets. Pages and all other files, such as robots.txt and PDFs, keep their names. The checksum is the first 16 hex digits of the published file's SHA-256. Assets that refer to one another in a loop share one checksum, which covers them all.
 
-Scripts, JSON, PHP and full URLs aren't rewritten. If an asset's file name appears in such a place, the asset is published under its own name as well, and you're told so. Don't let browsers cache those copies for long.
+Full URLs aren't rewritten, and nor are scripts, JSON, PHP or other text files. If an asset's file name appears in such a place, the asset is published under its own name as well, and you're told so. Don't let browsers cache those copies for long.
 
 - `--keep 'email/*'` does the same for assets whose names a script computes, or that are linked to from elsewhere.
 - `--route 'api/*'` allows references to paths that your server answers without a file. Any other reference to a missing local file stops the release, with its file and line.
 
 Both may be repeated. A pattern is a whole path from the top of the site, and its `*` matches slashes too.
 
+Rewriting a stylesheet changes its hash. If a link's `integrity` would make browsers block it, the release stops and tells you the hash to use.
+
 ## What's proved and what's tested
 Each promise below says what's proved, and then where the proof stops.
 
-**A published name never gets other bytes.**
+**A checksum name never gets other bytes.** A copy under an asset's own name does, whenever the asset changes.
 - Proved: each run starts from the live record, and the record that it works out is the one that goes live. That never forgets a published name, or lists it with another SHA-256. A release that would is refused. A rewritten file is listed with the SHA-256 of the bytes that are written.
-- Checked on every run: each file that's copied or reused has the SHA-256 that the record gives it. That no file skips this check is proved, but the reading and hashing are only tested, and so is reading a record back as it was written.
+- Checked on every run: each file that's copied or reused has the SHA-256 that the record gives it. That no file skips this check is proved, but the reading, hashing and copying are only tested, and so is reading a record back as it was written.
 
 **A change renames exactly the assets that depend on it.**
 - Proved: an asset keeps its name and its bytes if neither it nor anything that it leads to has changed, whatever else is edited, added or removed. A loop shares one checksum, and any other asset's is the start of its published SHA-256. These proofs suppose that the files have different paths, and that the loops were found and ordered correctly. Finding them is only tested, on every way to link three files, and on random ways to link six.
-- Proved: when an asset is renamed, each unedited file that refers to it comes out with other bytes. Unless SHA-256 itself collides, such an asset is therefore renamed too, or the release is refused. That a changed loop is renamed, and not refused, is only tested.
+- Proved: when an asset is renamed, each unedited file that refers to it comes out with other bytes. Unless SHA-256 itself collides, such an asset is therefore renamed too, or the release is refused. That a changed loop is renamed, and not refused, is only tested, and NOTES.md has one exception.
 
 **A missing file stops the release.**
-- Proved: every page, stylesheet and SVG that's read is checked against the site's own list of files, and nothing goes live if a reference that was found leads to nothing.
-- Only tested: listing and reading the files, telling their kinds apart, finding references, and working out which file answers each.
+- Proved: every page, stylesheet and SVG that's read is checked against the site's own list of files, and nothing goes live if a reference that was found leads to nothing. An asset that's embedded has to be a file of the site, unless a route or an index.php answers for it.
+- Only tested: listing and reading the files, telling their kinds apart, finding references, telling which of them embed a file, working out where each leads, and which page answers a link.
 
 **The previous release's assets stay.**
 - Proved: the record lists all of the previous release's checksum names to be served, and repeating a release drops none of them. Every file that it lists is put in the draft, except an old asset that wasn't found in the live tree.
@@ -60,5 +62,5 @@ Each promise below says what's proved, and then where the proof stops.
 
 **Your files come out as you wrote them.**
 - Proved: each reference that was found to an asset is marked once, and nothing else is. Rewriting inserts the checksum from that asset's name at each mark, and changes no other byte. No other kind of file is renamed.
-- Only tested: that the mark is at the right place in its URL, however that's spelled, and what's written to names.json.
+- Only tested: that the mark is at the right place in its URL, however that's spelled, what's written to names.json, and which `integrity` hashes are refused.
 - Checked on every run: the site's files kept their sizes and times during the run. The program has no permission to write outside the output folder.
