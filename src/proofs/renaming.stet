@@ -137,7 +137,6 @@ proof fn Overlap.group_is_kept(self, file: Int) {
   claim if a_group.is_loop { b_group.is_loop }
 
   @twin_of(file)
-  place_of(@b, @b_groups, @twin(file))
   prove every member in a_group.members {
     is_among(@a, member, @paths) and paths_in(@b, b_group).has(path_at(@a, member))
   } by {
