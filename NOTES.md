@@ -23,7 +23,7 @@
 - A `url()` is followed from the file that it's written in, even in `@supports`, or in a custom property that another file uses. A page's character set and an SVG's own entities aren't applied to its URLs.
 - `favicon.ico`, `apple-touch-icon*.png` and the assets in `.well-known/` are always published under their own names too.
 - A mention that can't be rewritten counts for every asset with that file name, in any folder, even if it's escaped as in a URL, a script, CSS or HTML, up to three times over. The note about it is printed when that copy is new or has changed.
-- Every text file is searched for mentions, even in UTF-16. One of an unknown kind is text if its first 8,000 bytes have no zero. Known kinds are searched inside gzip and zstd too, but not Brotli.
+- Every text file is searched for mentions, even in UTF-16. One of an unknown kind is text if its first 8,000 bytes have no zero. Known kinds are searched inside gzip too, but not zstd or Brotli.
 - `.git`, `.hg`, `.svn` and empty folders are left out. Other hidden files are published.
 - These stop a release: an empty site; a symbolic link, a pipe or a device in it; a page or a stylesheet in UTF-16; a compressed page such as `index.html.gz`; and a change to the site during the run.
 - The output's file system has to be able to exchange two folders, which NFS can't. Runs with the same output take turns.

@@ -1,7 +1,6 @@
 import file_details
 import gzip
 import system { FakeDisk }
-import zstd
 
 with Fs, Disk, FileInfo, FileControl = FakeDisk.new()
 
@@ -83,12 +82,11 @@ test "any text is searched, whatever it's called and however it's stored" (
   }
 
   text = "{" ".repeat(padding)}'logo.png'"
-  (path, bytes) = match each(0..5) {
+  (path, bytes) = match each(0..4) {
     0 => (name, concat([text]))
     1 => ("{name}.js", in_utf16(text, each(false, true)))
     2 => ("{name}.js", concat(["\0{text}"]))
-    3 => ("{name}.{each("svgz", "css.gz", "xhtml.GZ")}", gzip.compress(text))
-    else => ("{name}.js.zst", zstd.compress(text))
+    else => ("{name}.{each("svgz", "css.gz", "xhtml.GZ")}", gzip.compress(text))
   }
 
   Fs.write_file("site/{path}", bytes)
@@ -98,7 +96,7 @@ test "any text is searched, whatever it's called and however it's stored" (
 
 test "a binary file isn't searched, and one that can't be decompressed stops nothing" {
   put("press.zip", "PK\0 'logo.png'")
-  put("a.js.{each("gz", "zst")}", "damaged")
+  put("a.js.gz", "damaged")
   put("logo.png", "")
   expect read_site().mentioned_by.is_empty()
 }

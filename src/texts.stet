@@ -1,6 +1,5 @@
 // Tells which files hold text, and so may ask for an asset by name, and gets that text out.
 import gzip
-import zstd
 import ./names
 
 // Whether a file's name is enough to say that it holds text, though that may be compressed.
@@ -10,7 +9,7 @@ pub fn is_named_as_text(path: Str) -> Bool {
   match names.extension(path) {
     "js" | "mjs" | "cjs" | "json" | "webmanifest" | "xml" | "xsl" | "rss" | "atom" => true
     "php" | "shtml" | "vtt" | "m3u8" | "gltf" | "svgz" => true
-    "gz" | "zst" => is_named_as_text(path.cut_last('.').0)
+    "gz" => is_named_as_text(path.cut_last('.').0)
     else => names.syntax_of(path) is not :opaque
   }
 }
@@ -26,7 +25,6 @@ pub fn is_utf16(bytes: [u8]) -> Bool { bytes.be16(0) is some(0xfeff | 0xfffe) }
 pub fn text_of(path: Str, bytes: [u8]) -> List<u8> {
   text: List<u8> = match names.extension(path) {
     "gz" | "svgz" => gzip.decompress(bytes) catch _ { copy bytes }
-    "zst" => zstd.decompress(bytes) catch _ { copy bytes }
     else => copy bytes
   }
 
