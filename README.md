@@ -35,7 +35,7 @@ Full URLs aren't rewritten, and nor are scripts, JSON, PHP or other text files. 
 
 Both may be repeated. A pattern is a whole path from the top of the site, and its `*` matches slashes too.
 
-Rewriting a stylesheet changes its hash. If a link's `integrity` would make browsers block it, the release stops and tells you the hash to use.
+Rewriting a stylesheet changes its hash. If a link to it has an `integrity`, that has to be the SHA-256 of the published bytes. Otherwise the release stops, and tells you the hash to use.
 
 ## What's proved and what's tested
 Each promise below says what's proved, and then where the proof stops.

@@ -1,27 +1,18 @@
 // A browser blocks a file that doesn't match the hash in its link's `integrity`, and rewriting a
 // stylesheet changes its hash.
 import codec
-import hashes
 import sha256
 import ./linking { Target, describe, local_targets }
-import ./naming { Named }
+import ./naming { Named, Source }
 import ./problems { Problem, Stopped }
 
-// The weakest is first.
-type Algorithm = sha256 | sha384 | sha512
-
-fn Algorithm.digest(self, bytes: [u8]) -> List<u8> {
-  match self {
-    :sha256 => concat([sha256.sha256(bytes)])
-    :sha384 => concat([hashes.sha384(bytes)])
-    :sha512 => concat([hashes.sha512(bytes)])
-  }
-}
-
-// Reads the pages as they'll be published. Files that are only copied aren't checked.
-pub fn fail_if_blocked(files: [Named]) {
+// Reads the pages as they'll be published. Only files whose bytes we change are checked.
+pub fn fail_if_blocked(sources: [Source], files: [Named]) {
   var indexes = Map<Text, Size>(), found = List<Problem>()
-  for index, file in files { indexes[file.name] = index }
+  for index, file in files {
+    if not sources[index].links().is_empty() { indexes[file.name] = index }
+  }
+
   for page in files {
     bytes = page.rewritten else continue
     if not bytes.lower_ascii().contains("integrity") { continue }
@@ -37,21 +28,21 @@ pub fn fail_if_blocked(files: [Named]) {
 
 fn why_blocked(target: Target, file: Named) -> problems.Reason? {
   bytes = try file.rewritten
-  if accepts(target.reference.integrity, bytes) { return none }
-  :blocked(file.path, "sha384-{codec.base64(hashes.sha384(bytes))}")
+  if is_surely_accepted(target.reference.integrity, bytes) { return none }
+  :blocked(file.path, "sha256-{codec.base64(sha256.sha256(bytes))}")
 }
 
-// Only the hashes of the strongest kind that's listed count.
-fn accepts(integrity: Str, bytes: [u8]) -> Bool {
-  for algorithm in reverse Algorithm.all {
-    listed = integrity.words().filter(word => word.cut('-').0.equals_no_case_ascii(algorithm.name))
-    if listed.is_empty() { continue }
-
-    digest = algorithm.digest(bytes)
-    return listed.any(word => {
-      word.cut('?').0.cut('-') is (_, some(digits)) and codec.from_base64(digits) == digest
-    })
+// A browser passes over SHA-256 if a stronger kind is listed, and we can't check those.
+fn is_surely_accepted(integrity: Str, bytes: [u8]) -> Bool {
+  var listed = List<List<u8>?>()
+  for word in integrity.words() {
+    (kind, some(digits)) = word.cut('?').0.cut('-') else continue
+    match kind.lower_ascii() {
+      "sha384" | "sha512" => return false
+      "sha256" => listed.push(codec.from_base64(digits))
+      else => {}
+    }
   }
 
-  true
+  listed.is_empty() or listed.has(concat([sha256.sha256(bytes)]))
 }

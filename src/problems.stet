@@ -31,7 +31,7 @@ fn Reason.message(self) -> Text {
   match self {
     :missing(url, target) => "refers to \"{url}\", but the site has nothing at /{target}"
     :blocked(target, hash) =>
-      "has an integrity that would block {target}. As it's published, that needs {hash}"
+      "has an integrity that may block {target}, which is rewritten. Use just {hash}"
     :utf16 => "is in UTF-16, so its references can't be rewritten. Save it as UTF-8"
     :name_reused => "is already the published name of an asset with other bytes"
     :not_a_file => "is a link, a pipe or a device. Only files and folders can be published"

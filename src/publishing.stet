@@ -40,7 +40,7 @@ pub fn publish(take source: io.Folder, out: Output, routes: [Text], kept: [Text]
   previous = out.live_release() else Release.empty()
   site = Site.read(source, routes)
   files = naming.name_all(site.sources)
-  integrity.fail_if_blocked(files)
+  integrity.fail_if_blocked(site.sources, files)
   release = previous.next(own_files(files, site, kept))
 
   out.begin_draft(release, name_map(files))
