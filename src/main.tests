@@ -510,3 +510,26 @@ test "a film from a phone is renamed when it changes, and carried along" with sc
     expect live_page() == "<video src=appeal.16367aacb67a4a01.mov>"
   })
 }
+
+test "a .env and a private folder stop the release, along with any missing file" with scenarios {
+  with_site(() => {
+    _ = release()
+    before = tree_at("out/current")
+    write_file("site/.env", "KEY=1")
+    write_file("site/private/donors.csv", "Ann")
+    write_file("site/private/gifts.csv", "5")
+    write_file("site/thanks.html", "<a href=private/gifts.csv><img src=gone.png>")
+    file_details.chmod("site/.env", 0o600)
+    file_details.chmod("site/private", 0o700)
+    stderr = """
+      sitestamp: .env: is a .env file, which may hold secrets. Move it out of the site
+      sitestamp: private: is private, as neither its group nor others may read it. Move it out of the site, or make it readable
+      sitestamp: thanks.html:1: refers to "gone.png", but the site has nothing at /gone.png
+      sitestamp: nothing was released
+
+      """
+
+    expect run_command("site out") == CommandResult { exit_code: 1, stderr }
+    expect tree_at("out/current") == before
+  })
+}
