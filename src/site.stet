@@ -16,6 +16,11 @@ pub type Site {
   pub readonly mentioned_by: Map<Text, Text>,
   listing: List<io.Entry>,
 }
+  // Only sources are published, and none is called .env, or .env and any ending.
+  claim every source in @sources {
+    name = names.file_name(source.path)
+    name != ".env" and not name.starts_with(".env.")
+  }
 
 // Fails with the problems of all the files, so that their author can mend them in one go.
 pub fn Site.read(take folder: io.Folder, routes: [Text]) -> Site {

@@ -100,3 +100,82 @@ test "a binary file isn't searched, and one that can't be decompressed stops not
   put("logo.png", "")
   expect read_site().mentioned_by.is_empty()
 }
+
+test "a .env is refused in any folder and with any mode, but other hidden files aren't" {
+  folder = each("", "a/b/", ".env/")
+  secret = "{folder}{each(".env", ".env.", ".env.local", ".env.prod.js")}"
+  put(secret, "")
+  for name in [".envelope", ".envrc", "a.env", "a.env.js", ".git/.env"] {
+    put("{folder}{name}", "")
+  }
+
+  file_details.set_metadata(io.Folder.open_to_edit("site"), secret, mode: each(0o644, 0o600, 0))
+  file_details.chmod("site", each(0o755, 0o700))
+  expect refused_paths() == [secret]
+}
+
+data Rights { may_read: Bool, may_write: Bool, may_run: Bool }
+data Sharing { group: Rights, others: Rights }
+
+fn Rights.digit(self) -> Int { 4 * Int(@may_read) + 2 * Int(@may_write) + Int(@may_run) }
+fn Sharing.is_shared(self) -> Bool { @group.may_read or @others.may_read }
+
+fn Sharing.apply_to(self, path: Path) {
+  file_details.chmod(path, 0o700 + 8 * @group.digit() + @others.digit())
+}
+
+test "just the topmost of what's private is refused, unless the whole site is private" (
+  top: Sharing,
+  outer: Sharing,
+  inner: Sharing,
+  file: Sharing,
+  neighbor: Sharing,
+) {
+  for path in ["a/b/c.csv", "a/b/d.png", "a/b.txt"] { put(path, "") }
+  put("index.html", "<a href=a/b/c.csv><img src=a/b/d.png>")
+  top.apply_to("site")
+  outer.apply_to("site/a")
+  inner.apply_to("site/a/b")
+  file.apply_to("site/a/b/c.csv")
+  neighbor.apply_to("site/a/b.txt")
+
+  var expected = List<Text>()
+  if not file.is_shared() { expected = ["a/b/c.csv"] }
+  if not inner.is_shared() { expected = ["a/b"] }
+  if not neighbor.is_shared() { expected.push("a/b.txt") }
+  if not outer.is_shared() { expected = ["a"] }
+  if not top.is_shared() { expected = [] }
+  expect refused_paths().sorted() == expected.sorted()
+}
+
+test "what's left out stops nothing, however private it is" {
+  for path in ["a.html", ".git/config", "theme/.hg/store"] { put(path, "") }
+  io.make_folders("site/empty/inner")
+  private = each(".git", ".git/config", "theme", "empty", "empty/inner")
+  file_details.set_metadata(io.Folder.open_to_edit("site"), private, mode: 0o700)
+  expect read_site().sources.map(source => source.path) == ["a.html"]
+}
+
+test "what's too private for us to read is reported with the other problems" {
+  put("a/b/c.csv", "")
+  put("index.html", "<img src=gone.png>")
+  (path, mode) = each(("a", 0), ("a", 0o600), ("a/b", 0o100), ("a/b/c.csv", 0))
+  file_details.set_metadata(io.Folder.open_to_edit("site"), path, mode: mode)
+  expect refused_paths() == [path, "index.html"]
+}
+
+test "a folder that can't be listed is never just left out" {
+  put("a/b.csv", "")
+  put("index.html", "")
+  (site_mode, mode) = each((0o700, 0), (0o755, 0o055))
+  file_details.chmod("site", site_mode)
+  file_details.chmod("site/a", mode)
+  expect read_site() fails io.Error { reason: :denied, .. }
+}
+
+test "what's made private after the site was read is noticed" {
+  put("a/b.csv", "")
+  site = read_site()
+  file_details.set_metadata(io.Folder.open_to_edit("site"), each("a", "a/b.csv"), mode: 0o700)
+  expect site.fail_if_changed() fails Stopped { .. }
+}
