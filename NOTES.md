@@ -7,7 +7,6 @@
 - **Is the site served at the top of its host?** That's assumed for references that begin with `/`. A URL with a host, or one under a `<base>` that has a host, is taken to be another site's, and isn't checked or rewritten. An option that gave the site's own address could cover both.
 - **Are `data-src` and `og:image` references?** A browser doesn't fetch them itself, so they count as mentions: the asset keeps its own name too, and a missing one stops nothing.
 - **Should hashes in pages be rewritten?** Rule 6 says no. So a stale `integrity` on a stylesheet or an SVG stops the release, and has to be edited whenever that file is renamed. A Content-Security-Policy isn't read, so its hash of an inline style that refers to an asset goes stale unnoticed.
-- **Should private files be published?** A `.env` that only its owner can read is published like any other file, and a CGI script loses its permission to run. They could be refused, or keep their permissions.
 
 ## Rules that must always hold
 1. A published checksum name never means different bytes, however many releases later.
@@ -16,6 +15,8 @@
 4. A visitor who loaded a page of the previous release can still get all of its assets.
 5. Visitors see the whole old release or the whole new one, whatever goes wrong meanwhile.
 6. My files come out as I wrote them, apart from the checksums in their references, and my own copy of the site is never touched.
+7. A `.env`, or a file that I've made private within a readable site, never goes live.
+8. A stopped release leaves the live one exactly as it was.
 
 ## Other rules
 - Every page, stylesheet and SVG is checked, even one that nothing uses, and so are links between pages. A form's `action` isn't.
@@ -24,7 +25,8 @@
 - `favicon.ico`, `apple-touch-icon*.png` and the assets in `.well-known/` are always published under their own names too.
 - A mention that can't be rewritten counts for every asset with that file name, in any folder, even if it's escaped as in a URL, a script, CSS or HTML, up to three times over. The note about it is printed when that copy is new or has changed.
 - Every text file is searched for mentions, even in UTF-16. One of an unknown kind is text if its first 8,000 bytes have no zero. Known kinds are searched inside gzip too, but not zstd or Brotli.
-- `.git`, `.hg`, `.svn` and empty folders are left out. Other hidden files are published.
+- `.git`, `.hg`, `.svn` and empty folders are left out, and stop nothing. Nor does a private folder that holds only those. Other hidden files are published, and so is a folder called `.env`.
+- A `.env` is named even inside a private folder. Nothing private is read, so its own references aren't checked. A reference into a private folder that the program can't list is reported as missing.
 - These stop a release: an empty site; a symbolic link, a pipe or a device in it; a page or a stylesheet in UTF-16; a compressed page such as `index.html.gz`; and a change to the site during the run.
 - The output's file system has to be able to exchange two folders, which NFS can't. Runs with the same output take turns.
 - A new file gets its permissions from the umask. An unchanged one keeps its live time and permissions, where hard links work.

@@ -37,6 +37,13 @@ Both may be repeated. A pattern is a whole path from the top of the site, and it
 
 Rewriting a stylesheet changes its hash. If a link to it has an `integrity`, that has to be the SHA-256 of the published bytes. Otherwise the release stops, and tells you the hash to use.
 
+## Private files
+These stop the release, and are reported together with any missing files:
+- A file named `.env`, or whose name begins `.env.`, in any folder and with any permissions.
+- A file or folder in the site that neither its group nor others may read. Just the topmost is named. If the site's own folder is like that, everything is taken to be private by habit, and permissions stop nothing.
+
+Other hidden files are published, apart from `.git`, `.hg` and `.svn`. An asset that's already live is carried along like any other once you take it out of the site. To withdraw it at once, delete it from `current/site/` too.
+
 ## What's proved and what's tested
 Each promise below says what's proved, and then where the proof stops.
 
@@ -51,6 +58,10 @@ Each promise below says what's proved, and then where the proof stops.
 **A missing file stops the release.**
 - Proved: every page, stylesheet and SVG that's read is checked against the site's own list of files, and nothing goes live if a reference that was found leads to nothing. An asset that's embedded has to be a file of the site, unless a route or an index.php answers for it.
 - Only tested: listing and reading the files, telling their kinds apart, finding references, telling which of them embed a file, working out where each leads, and which page answers a link.
+
+**Secrets don't go live.**
+- Proved: no file of a site that's released is named `.env`, or has a name that begins `.env.`.
+- Only tested: refusing what's private, and what's reported.
 
 **The previous release's assets stay.**
 - Proved: the record lists all of the previous release's checksum names to be served, and repeating a release drops none of them. Every file that it lists is put in the draft, except an old asset that wasn't found in the live tree.

@@ -5,6 +5,8 @@ pub data Problem { path: Text, line: Int? = none, reason: Reason }
 pub type Reason =
   | missing(url: Text, target: Text)
   | blocked(target: Text, hash: Text)
+  | env_file
+  | private
   | utf16
   | name_reused
   | not_a_file
@@ -32,6 +34,9 @@ fn Reason.message(self) -> Text {
     :missing(url, target) => "refers to \"{url}\", but the site has nothing at /{target}"
     :blocked(target, hash) =>
       "has an integrity that may block {target}, which is rewritten. Use just {hash}"
+    :env_file => "is a .env file, which may hold secrets. Move it out of the site"
+    :private => "is private, as neither its group nor others may read it. "
+      + "Move it out of the site, or make it readable"
     :utf16 => "is in UTF-16, so its references can't be rewritten. Save it as UTF-8"
     :name_reused => "is already the published name of an asset with other bytes"
     :not_a_file => "is a link, a pipe or a device. Only files and folders can be published"

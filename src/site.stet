@@ -2,10 +2,11 @@
 import io
 import sha256 { Sha256 }
 import ./linking { Catalog }
+import ./listing { Listed, list_files, secrets_in }
 import ./mentions { AssetNames }
 import ./names { Digest }
 import ./naming { Contents, Document, Source }
-import ./problems { Problem, Stopped, stopped }
+import ./problems { Stopped, stopped }
 import ./texts
 
 // - `mentioned_by`: for each asset's file name that's used but not rewritten, a file that uses it.
@@ -14,9 +15,9 @@ pub type Site {
   pub readonly folder: io.Folder,
   pub readonly sources: List<Source>,
   pub readonly mentioned_by: Map<Text, Text>,
-  listing: List<io.Entry>,
+  listing: List<Listed>,
 }
-  // Only sources are published, and none is called .env, or .env and any ending.
+  // Only sources are published, and none is a .env, with or without an ending.
   claim every source in @sources {
     name = names.file_name(source.path)
     name != ".env" and not name.starts_with(".env.")
@@ -35,14 +36,21 @@ pub fn Site.read(take folder: io.Folder, routes: [Text]) -> Site {
   listing = list_files(folder)
   if listing.is_empty() { fail stopped(folder.name, :empty) }
 
-  paths = listing.map(entry => entry.name)
+  paths = listing.map(file => file.entry.name)
   catalog = Catalog.of(paths, routes)
   assets = AssetNames.of(paths)
-  var sources = List<Source>(), mentioned_by = Map<Text, Text>(), found = List<Problem>()
-  for done, entry in listing {
+  var sources = List<Source>(), mentioned_by = Map<Text, Text>(), found = secrets_in(listing)
+  for done, file in listing {
+    invariant if found.is_empty() {
+      every listed in listing { not listed.is_secret() }
+    }
+
     invariant if found.is_empty() { sources.map(source => source.path) == paths[..done] }
     invariant every source in sources { is_checked(source.path, source.contents, catalog) }
 
+    if file.is_secret() { continue }
+
+    entry = file.entry
     (contents, mentioned) = read_file(folder, entry, catalog, assets) catch Stopped(failure) {
       found.append(failure.problems)
       continue
@@ -68,14 +76,6 @@ spec fn is_checked(path: Text, contents: Contents, catalog: Catalog) -> Bool {
 pub fn Site.fail_if_changed(self) {
   if list_files(@folder) != @listing { fail stopped(@folder.name, :changed) }
 }
-
-fn list_files(folder: io.Folder) -> List<io.Entry> {
-  folder
-    .walk(enter: path => not is_version_control(path))
-    .filter(entry => entry.stat.kind != :folder and not is_version_control(entry.name))
-}
-
-fn is_version_control(path: Str) -> Bool { names.file_name(path) is ".git" | ".hg" | ".svn" }
 
 // Also returns the assets' names that the file mentions.
 fn read_file(

@@ -57,6 +57,17 @@ expect_exit 1 "$PROGRAM" site www
 expect_text err 'pipe.css: is a link, a pipe or a device'
 rm site/pipe.css
 
+# A private folder is refused, unless the whole site is private.
+chmod 755 site
+mkdir -m 700 site/private
+printf Ann > site/private/donors.csv
+expect_exit 1 "$PROGRAM" site www
+expect_text err 'private: is private'
+test ! -e www/current/site/private
+chmod 700 site
+expect_exit 0 "$PROGRAM" site www
+expect_text www/current/site/private/donors.csv Ann
+
 # A link can't hide that the output is inside the site.
 ln -s site alias
 expect_exit 2 "$PROGRAM" site alias/www

@@ -1,0 +1,71 @@
+// Lists the files in the author's folder, and tells which of them are secrets.
+import file_details
+import io
+import ./names
+import ./problems { Problem, stopped }
+
+// `private_top` is the topmost private folder that the file is in, or else its own path if it's
+// private itself.
+pub data Listed { entry: io.Entry, private_top: Text? }
+
+// Version control's files and empty folders are left out. A private folder that we can't look
+// into is listed in place of its files.
+pub fn list_files(site: io.Folder) -> List<Listed> {
+  var unread = Map<Text, io.Error>()
+  entries = site.walk(
+    enter: path => not is_version_control(path),
+    on_failure: (path, error) => unread[path] = error,
+  )
+
+  is_private_by_habit = is_private(site, "")
+  var files = List<Listed>(), private_tops = Map<Text, Text>()
+  for entry in entries {
+    path = entry.name
+    if is_version_control(path) { continue }
+
+    // The entries are sorted, so a folder comes before what's in it.
+    if names.folder_of(path) is some(parent) and private_tops.get(parent) is some(top) {
+      private_tops[path] = top
+    } else if not is_private_by_habit and is_private(site, path) {
+      private_tops[path] = path
+    }
+
+    if unread.get(path) is some(error) and not private_tops.has(path) { fail error }
+    if entry.stat.kind != :folder or unread.has(path) {
+      files.push(Listed { entry, private_top: private_tops.get(path) })
+    }
+  }
+
+  files
+}
+
+fn is_version_control(path: Str) -> Bool { names.file_name(path) is ".git" | ".hg" | ".svn" }
+
+const group_or_others_may_read = 0o044
+
+fn is_private(site: io.Folder, path: Str) -> Bool {
+  details = file_details.metadata_in(site, path) else fail stopped(site.name, :changed)
+  (details.mode & group_or_others_may_read) == 0
+}
+
+fn is_env_file(path: Str) -> Bool {
+  name = names.file_name(path)
+  name == ".env" or name.starts_with(".env.")
+}
+
+pub fn Listed.is_secret(self) -> Bool { @private_top is not none or is_env_file(@entry.name) }
+
+// Names each .env, and the topmost of what's private, once.
+pub fn secrets_in(files: [Listed]) -> List<Problem> {
+  claim result.is_empty() == every file in files { not file.is_secret() }
+
+  var reasons = Map<Text, problems.Reason>()
+  for done, file in files {
+    invariant reasons.is_empty() == every seen in files[..done] { not seen.is_secret() }
+
+    if file.private_top is some(top) { reasons[top] = :private }
+    if is_env_file(file.entry.name) { reasons[file.entry.name] = :env_file }
+  }
+
+  reasons.map((path, reason) => Problem { path, reason })
+}
