@@ -533,3 +533,28 @@ test "a .env and a private folder stop the release, along with any missing file"
     expect tree_at("out/current") == before
   })
 }
+
+// These are the SHA-256s of the style below, with LF for CRLF.
+const style_as_written = "sha256-TUQCpSQjbFyE4o3XLeb7ZGW2jyxKtq4LG6Ggf9ljinU="
+const style_as_published = "sha256-leq8RWbz4olGKr+yOWElbgnwJA1riWJ1Lh2Y76lSAJU="
+
+fn page_allowing(hash: Str) -> Text {
+  "<meta http-equiv=\"Content-Security-Policy\" content=\"style-src '{hash}'\">\r\n"
+    + "<style>\r\na\{b:url(a.png)}\r\n</style>\r\n"
+}
+
+test "a style that its page's policy would block stops the release" with scenarios {
+  with_site(() => {
+    _ = release()
+    before = tree_at("out/current")
+    write_file("site/a.png", "png\n")
+    write_file("site/index.html", page_allowing(style_as_written))
+    result = run_command("site out")
+    expect result.exit_code == 1 and tree_at("out/current") == before
+    expect result.stderr.starts_with("sitestamp: index.html:2: ")
+    expect result.stderr.words().has(style_as_published)
+
+    write_file("site/index.html", page_allowing(style_as_published))
+    _ = release()
+  })
+}
