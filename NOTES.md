@@ -6,7 +6,7 @@
 - **Should a script's imports be rewritten?** The spec names only pages and stylesheets, so they aren't. What a script names is also published under its own name, where a browser may still remember an old copy. That name does get other bytes, against the spec's first rule, and a missing import doesn't stop the release. A module that's both imported and named by a page has two URLs, and so runs twice.
 - **Is the site served at the top of its host?** That's assumed for references that begin with `/`. A URL with a host, or one under a `<base>` that has a host, is taken to be another site's, and isn't checked or rewritten. An option that gave the site's own address could cover both.
 - **Are `data-src` and `og:image` references?** A browser doesn't fetch them itself, so they count as mentions: the asset keeps its own name too, and a missing one stops nothing.
-- **Should hashes in pages be rewritten?** Rule 6 says no. So a stale `integrity` on a stylesheet or an SVG stops the release, and has to be edited whenever that file is renamed. A Content-Security-Policy isn't read, so its hash of an inline style that refers to an asset goes stale unnoticed.
+- **Should a policy that lists neither of a rewritten style's hashes stop the release?** It stops only if the hash as written is listed. So if that's replaced by the published one, and the style's picture changes later, the style is blocked and nothing is said. README.md advises listing both.
 
 ## Rules that must always hold
 1. A published checksum name never means different bytes, however many releases later.
@@ -22,6 +22,7 @@
 - Every page, stylesheet and SVG is checked, even one that nothing uses, and so are links between pages. A form's `action` isn't.
 - A link or a frame to `give` is satisfied by `give.html`, or by `index.html`, `index.htm` or `index.php` in the folder `give`. Of those, only `index.php` satisfies a picture, a script or a stylesheet. Case matters.
 - A `url()` is followed from the file that it's written in, even in `@supports`, or in a custom property that another file uses. A page's character set and an SVG's own entities aren't applied to its URLs.
+- Each of a page's policies is judged by itself, wherever it is in the page, and lists a hash if any of its directives does. It covers the page's `srcdoc` frames too. A style that isn't UTF-8 is taken to be Latin-1.
 - `favicon.ico`, `apple-touch-icon*.png` and the assets in `.well-known/` are always published under their own names too.
 - A mention that can't be rewritten counts for every asset with that file name, in any folder, even if it's escaped as in a URL, a script, CSS or HTML, up to three times over. The note about it is printed when that copy is new or has changed.
 - Every text file is searched for mentions, even in UTF-16. One of an unknown kind is text if its first 8,000 bytes have no zero. Known kinds are searched inside gzip too, but not zstd or Brotli.

@@ -35,7 +35,10 @@ Full URLs aren't rewritten, and nor are scripts, JSON, PHP or other text files. 
 
 Both may be repeated. A pattern is a whole path from the top of the site, and its `*` matches slashes too.
 
-Rewriting a stylesheet changes its hash. If a link to it has an `integrity`, that has to be the SHA-256 of the published bytes. Otherwise the release stops, and tells you the hash to use.
+## Hashes in pages
+These are never rewritten, but rewriting a stylesheet changes its hash. If a link to it has an `integrity`, that has to be the SHA-256 of the published bytes. Otherwise the release stops, and tells you the hash to use.
+
+The same goes for a `<style>` element that's rewritten, if a `<meta http-equiv="Content-Security-Policy">` in its page lists its SHA-256 as written but not as published. Add the new hash, and keep the written one too, or you won't be told when the style's assets next change. Other kinds of hash, `style` attributes and policies sent as headers aren't checked.
 
 ## Private files
 These stop the release, and are reported together with any missing files:
@@ -73,5 +76,5 @@ Each promise below says what's proved, and then where the proof stops.
 
 **Your files come out as you wrote them.**
 - Proved: each reference that was found to an asset is marked once, and nothing else is. Rewriting inserts the checksum from that asset's name at each mark, and changes no other byte. No other kind of file is renamed.
-- Only tested: that the mark is at the right place in its URL, however that's spelled, what's written to names.json, and which `integrity` hashes are refused.
+- Only tested: that the mark is at the right place in its URL, however that's spelled, what's written to names.json, and which `integrity` hashes and policies are refused.
 - Checked on every run: the site's files kept their sizes and times during the run. The program has no permission to write outside the output folder.

@@ -1,9 +1,10 @@
 // A browser blocks a file that doesn't match the hash in its link's `integrity`, and rewriting a
-// stylesheet changes its hash.
+// stylesheet changes its hash. A page's policy may block one of its styles in the same way.
 import codec
 import sha256
 import ./linking { Target, describe, local_targets }
 import ./naming { Named, Source }
+import ./policies
 import ./problems { Problem, Stopped }
 
 // Reads the pages as they'll be published. Only files whose bytes we change are checked.
@@ -13,8 +14,10 @@ pub fn fail_if_blocked(sources: [Source], files: [Named]) {
     if not sources[index].links().is_empty() { indexes[file.name] = index }
   }
 
-  for page in files {
-    bytes = page.rewritten else continue
+  for index, page in files {
+    :document(written) = sources[index].contents else continue
+    bytes = page.rewritten else panic("every document is rewritten")
+    found.append(policies.blocked_styles(page.path, written.bytes, bytes))
     if not bytes.lower_ascii().contains("integrity") { continue }
 
     targets = local_targets(page.path, bytes)

@@ -1,5 +1,4 @@
 import ./linking { Catalog }
-import ./names
 import ./naming { Document }
 
 const stamp = "0123456789abcdef"
@@ -103,7 +102,8 @@ test "a policy counts however it's spelled, and wherever it is in the page" {
     meta("style-src '{hash}' {published_hash(css)}"),  // A browser needs the quotes.
   )
 
-  expect refusals(each(policy + style, style + policy)) == [(1, published_hash(css))]
+  (page, line) = each((policy + style, policy.lines().size), (style + policy, 1))
+  expect refusals(page) == [(line, published_hash(css))]
 }
 
 test "what isn't a policy, or isn't a style element, stops nothing" {

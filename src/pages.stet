@@ -1,11 +1,24 @@
-// Finds the references in HTML, XHTML and SVG.
+// Finds the references in HTML, XHTML and SVG, and the styles and policies that they may affect.
 import html
 import html/scan
 import ./references { Decoded, Reference }
 import ./stylesheets
 
-// The references are in order. `base` is the URL of the first <base>, which applies to them all.
-pub data Findings { references: List<Reference> = [], base: List<u8>? = none }
+// Each list is in order. `base` is the URL of the first <base>, which applies to every reference.
+pub data Findings {
+  references: List<Reference> = [],
+  base: List<u8>? = none,
+  styles: List<Style> = [],
+  policies: List<Policy> = [],
+}
+
+// A <style> element: where its tag begins, and its text as a browser hashes it.
+pub data Style { at: Size, text: List<u8> }
+
+// A Content-Security-Policy in a <meta>. `first..=last` is the page or the srcdoc that it's in.
+pub data Policy { text: Text, first: Size, last: Size }
+
+pub fn Policy.covers(self, style: Style) -> Bool { @first <= style.at <= @last }
 
 pub fn references_in(page: [u8], is_xml: Bool) -> Findings {
   var reader = Reader { page, is_xml }
@@ -77,6 +90,7 @@ fn Reader.end_tag(edit self) {
 }
 
 fn Reader.start_tag(edit self) {
+  tag_start = @at
   tag = @read_tag(@at + 1) else return
   for attribute in tag.attributes { @read_attribute(tag, attribute) }
 
@@ -88,7 +102,7 @@ fn Reader.start_tag(edit self) {
     "template" => @open_templates += 1
     "style" => {
       @at = scan.raw_text_end(@page, start, tag.full_name)
-      @read_style_element(start, @at)
+      @read_style_element(tag_start, start, @at)
     }
     // XML has no raw text, and nor does an SVG's title.
     "title" if @follows_xml_rules() => {}
@@ -99,7 +113,7 @@ fn Reader.start_tag(edit self) {
   }
 }
 
-fn Reader.read_style_element(edit self, start: Size, end: Size) {
+fn Reader.read_style_element(edit self, tag_start: Size, start: Size, end: Size) {
   css = @page[start..end]
   found = if @follows_xml_rules() and not css.contains("<![CDATA[") {
     css_references(unescape(@page, start, end))
@@ -108,6 +122,33 @@ fn Reader.read_style_element(edit self, start: Size, end: Size) {
   }
 
   @findings.references.append(found)
+  @findings.styles.push(Style { at: tag_start, text: @style_text(css) })
+}
+
+// A page's character set isn't read, so what isn't UTF-8 is taken for Latin-1.
+fn Reader.style_text(self, css: [u8]) -> List<u8> {
+  text = scan.normalize_text(css.utf8() else Text.from_latin1(css))
+  if @follows_xml_rules() { xml_text(text) } else { text.into_bytes() }
+}
+
+// Leaves out comments, takes CDATA as it is, and decodes the rest.
+fn xml_text(markup: [u8]) -> List<u8> {
+  var text = List<u8>(), rest = markup
+  while not rest.is_empty() {
+    if rest.strip_prefix("<![CDATA[") is some(section) {
+      (inside, after) = section.cut_bytes("]]>")
+      text.extend(inside)
+      rest = after else break
+    } else if rest.strip_prefix("<!--") is some(comment) {
+      rest = comment.cut_bytes("-->").1 else break
+    } else {
+      end = 1 + rest[1..].find_or_end('<')
+      text.extend(unescape(rest, 0, end).bytes)
+      rest = rest[end..]
+    }
+  }
+
+  text
 }
 
 type Meaning = url | srcset | css | page | base | meta_content
@@ -145,12 +186,19 @@ fn Reader.read_attribute(edit self, tag: Tag, attribute: scan.Attribute) {
     }
     :srcset => @findings.references.append(srcset_references(value))
     :css => @findings.references.append(css_references(value))
-    :page => @findings.references.append(inner_page_references(value))
+    :page => @read_inner_page(value)
     :base => if @findings.base is none and @open_templates == 0 and @open_svgs == 0 {
       @findings.base = value.bytes
     }
-    :meta_content => if @is_refresh(tag) and refresh_reference(value) is some(found) {
-      @findings.references.push(Reference { ..found, may_be_page: true })
+    :meta_content => match @value_of(tag, "http-equiv").lower_ascii() {
+      "refresh" => if refresh_reference(value) is some(found) {
+        @findings.references.push(Reference { ..found, may_be_page: true })
+      }
+      "content-security-policy" => {
+        text = value.bytes.utf8_lossy()
+        @findings.policies.push(Policy { text, first: 0, last: @page.size - 1 })
+      }
+      else => {}
     }
   }
 }
@@ -164,10 +212,6 @@ fn Reader.may_use_page(self, tag: Tag) -> Bool {
   not kinds.words().any(kind => {
     kind is "stylesheet" | "icon" | "apple-touch-icon" | "manifest" | "modulepreload"
   })
-}
-
-fn Reader.is_refresh(self, tag: Tag) -> Bool {
-  @value_of(tag, "http-equiv").equals_no_case_ascii("refresh")
 }
 
 // It's empty if the tag has no such attribute.
@@ -197,13 +241,22 @@ fn css_references(css: Decoded) -> List<Reference> {
 }
 
 // A frame's own markup starts from the base of the page around it.
-fn inner_page_references(page: Decoded) -> List<Reference> {
+fn Reader.read_inner_page(edit self, page: Decoded) {
   found = references_in(page.bytes, is_xml: false)
-  found.references.map(reference => {
+  for reference in found.references {
     var moved = reference.moved(at => page.offsets[at])
     if found.base is some(url) { moved.frame_bases.insert(0, url) }
-    moved
-  })
+    @findings.references.push(moved)
+  }
+
+  for style in found.styles {
+    @findings.styles.push(Style { ..style, at: page.offsets[style.at] })
+  }
+
+  for policy in found.policies {
+    (first, last) = (page.offsets[policy.first], page.offsets[policy.last])
+    @findings.policies.push(Policy { ..policy, first, last })
+  }
 }
 
 const spaces = ascii_set(" \t\n\r\u{c}")

@@ -5,6 +5,7 @@ pub data Problem { path: Text, line: Int? = none, reason: Reason }
 pub type Reason =
   | missing(url: Text, target: Text)
   | blocked(target: Text, hash: Text)
+  | style_blocked(hash: Text)
   | env_file
   | private
   | utf16
@@ -34,6 +35,8 @@ fn Reason.message(self) -> Text {
     :missing(url, target) => "refers to \"{url}\", but the site has nothing at /{target}"
     :blocked(target, hash) =>
       "has an integrity that may block {target}, which is rewritten. Use just {hash}"
+    :style_blocked(hash) => "has a style that's rewritten, so the page's Content-Security-Policy "
+      + "would block it. Have the policy list {hash}"
     :env_file => "is a .env file, which may hold secrets. Move it out of the site"
     :private => "is private, as neither its group nor others may read it. "
       + "Move it out of the site, or make it readable"
