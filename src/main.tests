@@ -558,3 +558,15 @@ test "a style that its page's policy would block stops the release" with scenari
     _ = release()
   })
 }
+
+test "correcting a page doesn't drop the stylesheet that visitors still need" with scenarios {
+  with_site(() => {
+    old_name = release()["css/main.css"]
+    write_file("site/css/main.css", "")
+    _ = release()
+    write_file("site/index.html", "{page}!")
+    expect run_command("site out")
+      == CommandResult { stdout: "released: 3 assets, 1 other file, 1 carried along\n" }
+    expect served(old_name) == "url(../logo.ba7816bf8f01cfea.png)"
+  })
+}
