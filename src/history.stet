@@ -55,6 +55,23 @@ pub fn Release.next(self, own: Files) -> Release {
   // Running it again with the same site doesn't push the carried assets out.
   claim if own == @own { succeeds and result.served == @served }
 
+  // If no asset changes, none is taken from visitors, unless a file or a folder needs its place.
+  spec is_same = has_assets_of(own, @own) and has_assets_of(@own, own)
+  claim if succeeds and is_same {
+    every name, entry in @served {
+      if entry.role != :fixed or is_asset(name) {
+        result.served.get(name)?.digest == entry.digest or any path, _ in own {
+          path == name or is_inside(path, name) or is_inside(name, path)
+        }
+      }
+    }
+  }
+
+  // Otherwise nothing older than this release is carried.
+  claim if succeeds and not is_same {
+    every name, _ in result.served { own.has(name) or @own.has(name) }
+  }
+
   // It's refused only for reusing a name.
   claim fails == any name, entry in own {
     @published.get(name) is some(digest) and digest != entry.digest
@@ -63,6 +80,16 @@ pub fn Release.next(self, own: Files) -> Release {
   if own == @own { return self }
 
   Release { own, served: with_carried(own, @own), published: with_names_of(own, @published) }
+}
+
+spec fn has_assets_of(files: Files, other: Files) -> Bool {
+  every name, entry in other {
+    if entry.role != :fixed or is_asset(name) { files.get(name)?.digest == entry.digest }
+  }
+}
+
+spec fn is_inside(path: Str, folder: Str) -> Bool {
+  path.starts_with(folder) and path.get(folder.size) == '/'
 }
 
 fn with_names_of(own: Files, earlier: Map<Text, Digest>) -> Map<Text, Digest> {

@@ -35,3 +35,22 @@ test "a format that an older version didn't know is carried along too" {
   first = Release.empty().next(files("appeal.mov", :fixed, "1"))
   expect first.next(files("appeal.1.mov", :stamped, "1")).served.has("appeal.mov")
 }
+
+test "what's still carried gives way just to a file or a folder in its place" {
+  asset = "é/b/c.1.css"
+  (path, is_in_its_place) = each(
+    ("é", true),
+    ("é/b", true),
+    ("é/b/c.1.css/d", true),
+    ("é/b/c.1.css/d/e", true),
+    ("b", false),
+    ("é/b/c", false),
+    ("é/b/c.1.css.map", false),
+    ("é/b/c.1.css2/d", false),
+  )
+
+  release = Release.empty().next(files(asset, :stamped, "1")).next(files("index.html", :fixed, "2"))
+  later = release.next(files("index.html", :fixed, "3")).next(files(path, :fixed, "4"))
+  expect later.served.has(asset) != is_in_its_place
+  expect later.served.has(path) and not later.served.has("index.html")
+}

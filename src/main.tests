@@ -268,7 +268,14 @@ test "a plain copy can't put other bytes under a checksum name" with scenarios {
   })
 }
 
-type Change = edit_logo(Bool) | edit_page(Bool) | keep_script(Bool) | lose_logo | repeat
+type Change =
+  | edit_logo(Bool)
+  | edit_page(Bool)
+  | keep_script(Bool)
+  | keep_logo(Bool)
+  | lose_logo
+  | repeat
+
 type Changes = List<Change> where it.size <= 6
 
 fn tree_at(path: Path) -> Map<Text, Text> {
@@ -279,7 +286,12 @@ fn tree_at(path: Path) -> Map<Text, Text> {
 
 fn stamp_for(text: Str) -> Text { codec.hex(sha256.sha256(text))[..16] }
 
-data ModelSite { logo: Text = "abc", page: Text = page, has_script: Bool = true }
+data ModelSite {
+  logo: Text = "abc",
+  page: Text = page,
+  has_script: Bool = true,
+  keeps_logo: Bool = false,
+}
 
 // The whole tree for this site, worked out from the README alone.
 fn ModelSite.tree(self) -> Map<Text, Text> {
@@ -289,11 +301,17 @@ fn ModelSite.tree(self) -> Map<Text, Text> {
   tree["index.html"] = @page.replace("main.css", "main.{stamp_for(css)}.css")
   tree["css/main.{stamp_for(css)}.css"] = css
   tree[logo] = @logo
+  if @keeps_logo { tree["logo.png"] = @logo }
   if @has_script { tree["app.{stamp_for("pay()")}.js"] = "pay()" }
   tree
 }
 
-test "the live tree is exactly this release and the last one's assets" (changes: Changes)
+fn assets_in(take tree: Map<Text, Text>) -> Map<Text, Text> {
+  tree.retain((name, _) => name != "index.html")
+  tree
+}
+
+test "the live tree is exactly this release and the assets before its own" (changes: Changes)
     with scenarios {
   set_time_limit(120s)
   with_site(() => {
@@ -305,6 +323,7 @@ test "the live tree is exactly this release and the last one's assets" (changes:
         :edit_logo(is_new) => model.logo = if is_new { "new" } else { "abc" }
         :edit_page(is_new) => model.page = if is_new { "{page}!" } else { page }
         :keep_script(has_script) => model.has_script = has_script
+        :keep_logo(is_kept) => model.keeps_logo = is_kept
         :lose_logo | :repeat => {}
       }
 
@@ -314,13 +333,12 @@ test "the live tree is exactly this release and the last one's assets" (changes:
       if not model.has_script { remove_file("site/app.js") }
       if change == :lose_logo { remove_file("site/logo.png") }
 
-      if model.tree() != before {
-        expected = before
-        for name, text in model.tree() { expected[name] = text }
-      }
+      if assets_in(model.tree()) != assets_in(before) { expected = before }
+      for name, text in model.tree() { expected[name] = text }
 
       written = tree_at("site")
-      expect run_command("site out").exit_code == if change == :lose_logo { 1 } else { 0 }
+      command = if model.keeps_logo { "site out --keep logo.png" } else { "site out" }
+      expect run_command(command).exit_code == if change == :lose_logo { 1 } else { 0 }
       expect tree_at("out/current/site") == expected
       expect tree_at("site") == written
     }
@@ -568,5 +586,42 @@ test "correcting a page doesn't drop the stylesheet that visitors still need" wi
     expect run_command("site out")
       == CommandResult { stdout: "released: 3 assets, 1 other file, 1 carried along\n" }
     expect served(old_name) == "url(../logo.ba7816bf8f01cfea.png)"
+  })
+}
+
+test "an old asset holds its place for one release, and then gives way" with scenarios {
+  with_site(() => {
+    first = release()
+    write_file("site/index.html", "")
+    write_file("site/logo.png", "second")
+    io.remove_tree("site/css")
+    rival = each("css", "{first["css/main.css"]}/old/index.html")
+    write_file("site/{rival}", "rival")
+    expect run_command("site out").exit_code == 1
+
+    io.remove_tree("site/css")
+    expect run_command("site out").stdout == "released: 2 assets, 1 other file, 2 carried along\n"
+    write_file("site/{rival}", "rival")
+    expect run_command("site out")
+      == CommandResult { stdout: "released: 2 assets, 2 other files, 1 carried along\n" }
+    expect served(rival) == "rival"
+    expect served(first["logo.png"]) == "abc"
+  })
+}
+
+test "an asset that's still carried is checked like any other" with scenarios {
+  with_site(() => {
+    logo = release()["logo.png"]
+    write_file("site/logo.png", "second")
+    _ = release()
+    write_file("site/index.html", "{page}!")
+    io.Folder.open_to_edit("out/current/site").save(logo, "abd")
+    refused = run_command("site out")
+    expect refused.exit_code == 1 and refused.stderr.contains("{logo}: was altered")
+
+    io.Folder.open_to_edit("out/current/site").remove(logo)
+    accepted = run_command("site out")
+    expect accepted.stdout == "released: 3 assets, 1 other file, 1 carried along\n"
+    expect accepted.stderr.contains("{logo}: isn't carried along")
   })
 }
