@@ -1,7 +1,6 @@
 # Notes
 
 ## Open questions
-- **Is one release of grace enough?** Only the previous release's assets are carried, as the spec says. Two different releases in quick succession, even if the second changes only a page, drop the assets from before both.
 - **Which files are assets?** The spec doesn't say, so it goes by extension (the list is in src/names.stet). PDFs and JSON aren't, since they're asked for by name. A file that isn't an asset is never carried along, and a change to it renames nothing.
 - **Should a script's imports be rewritten?** The spec names only pages and stylesheets, so they aren't. What a script names is also published under its own name, where a browser may still remember an old copy. That name does get other bytes, against the spec's first rule, and a missing import doesn't stop the release. A module that's both imported and named by a page has two URLs, and so runs twice.
 - **Is the site served at the top of its host?** That's assumed for references that begin with `/`. A URL with a host, or one under a `<base>` that has a host, is taken to be another site's, and isn't checked or rewritten. An option that gave the site's own address could cover both.
@@ -17,6 +16,7 @@
 6. My files come out as I wrote them, apart from the checksums in their references, and my own copy of the site is never touched.
 7. A `.env`, or a file that I've made private within a readable site, never goes live.
 8. A stopped release leaves the live one exactly as it was.
+9. A release that changes no asset takes none away from visitors, unless a file or folder needs its place.
 
 ## Other rules
 - Every page, stylesheet and SVG is checked, even one that nothing uses, and so are links between pages. A form's `action` isn't.
@@ -32,7 +32,7 @@
 - The output's file system has to be able to exchange two folders, which NFS can't. Runs with the same output take turns.
 - A new file gets its permissions from the umask. An unchanged one keeps its live time and permissions, where hard links work.
 - The next release undoes edits and additions to the live tree. If an asset that's to be carried was edited there, the release stops. If it was deleted, the release goes on with a note. A live file that can't be read, or was replaced by a link, stops a release that would serve its name.
-- A file can't take the name of a folder that still has carried assets in it, nor a folder that of a carried asset. Release once without either.
+- A file can't take the name of a folder that has the previous release's own assets in it, nor a folder that of such an asset. Release once without either. An older asset gives way with no note, and the others stay, even one that refers to it.
 - A loop's checksum is worked out with sixteen `?` in place of its own. An edit whose only effect is to exchange such text with a real reference is refused as a reused name.
 - Deleting `current` forgets every published name.
 - `.sitestamp-spare` in the output folder holds the last tree or an unfinished draft, and may be deleted between runs.

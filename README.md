@@ -19,7 +19,7 @@ Use the same output folder each time. A release is drafted beside the live one, 
 
 | In the output folder | What it is |
 |-|-|
-| `current/site/` | The tree to serve, including the previous release's assets |
+| `current/site/` | The tree to serve, including the assets that are carried along |
 | `current/names.json` | The name map, from each asset's path to its published one |
 | `current/release.json` | The program's record, with every name that it has ever published |
 
@@ -34,6 +34,11 @@ Full URLs aren't rewritten, and nor are scripts, JSON, PHP or other text files. 
 - `--route 'api/*'` allows references to paths that your server answers without a file. Any other reference to a missing local file stops the release, with its file and line.
 
 Both may be repeated. A pattern is a whole path from the top of the site, and its `*` matches slashes too.
+
+## What's carried along
+When any asset is added, removed or changed, the previous release's own assets stay for visitors who still have its pages, and older ones go. Copies under an asset's own name count too. So two quick releases that both change assets can still break a page that was loaded before them.
+
+Any number of releases that change no asset go on carrying whatever the live one carried, except for an asset whose place is needed by one of your files or folders.
 
 ## Hashes in pages
 These are never rewritten, but rewriting a stylesheet changes its hash. If a link to it has an `integrity`, that has to be the SHA-256 of the published bytes. Otherwise the release stops, and tells you the hash to use.
@@ -67,8 +72,8 @@ Each promise below says what's proved, and then where the proof stops.
 - Only tested: refusing what's private, and what's reported.
 
 **The previous release's assets stay.**
-- Proved: the record lists all of the previous release's checksum names to be served, and repeating a release drops none of them. Every file that it lists is put in the draft, except an old asset that wasn't found in the live tree.
-- Only tested: finding names in scripts, choosing the assets that keep their own names too, and carrying those copies along.
+- Proved: the record lists all of the previous release's checksum names to be served, and repeating a release drops none of them. If no asset changes, it lists every asset that the live record did, unless a file or folder needs its place. If one does, it lists nothing older than the previous release's own. Every file that it lists is put in the draft, except an old asset that wasn't found in the live tree.
+- Only tested: finding names in scripts, choosing the assets that keep their own names too, carrying those copies along, and that an old asset does give way.
 
 **Visitors see one whole release.**
 - Proved: apart from making the output folder and the swap itself, files and folders are made and removed only in the draft. It's synced to the disk before it's swapped in, and a release only succeeds once the swap has been synced too.

@@ -14,7 +14,7 @@ pub data Entry { role: Role, digest: Digest }
 pub type Files = Map<Text, Entry>
 
 // - `own`: the files that were made from the site.
-// - `served`: those, and the assets that are carried along from the release before.
+// - `served`: those, and the assets that are carried along from before the assets last changed.
 // - `published`: every checksum name that any release has had.
 pub type Release {
   pub readonly own: Files,
@@ -79,17 +79,78 @@ pub fn Release.next(self, own: Files) -> Release {
 
   if own == @own { return self }
 
-  Release { own, served: with_carried(own, @own), published: with_names_of(own, @published) }
+  earlier = if has_same_assets(own, @own) { giving_way(@served, own) } else { @own }
+  Release { own, served: with_carried(own, earlier), published: with_names_of(own, @published) }
 }
 
 spec fn has_assets_of(files: Files, other: Files) -> Bool {
   every name, entry in other {
-    if entry.role != :fixed or is_asset(name) { files.get(name)?.digest == entry.digest }
+    if holds_asset(name, entry) {
+      files.get(name) is some(same) and holds_asset(name, same) and same.digest == entry.digest
+    }
   }
 }
 
 spec fn is_inside(path: Str, folder: Str) -> Bool {
   path.starts_with(folder) and path.get(folder.size) == '/'
+}
+
+// An older version may have recorded a kind of asset that it didn't know as fixed.
+fn holds_asset(name: Str, entry: Entry) -> Bool { entry.role != :fixed or is_asset(name) }
+
+fn has_same_assets(a: Files, b: Files) -> Bool {
+  claim result == (has_assets_of(a, b) and has_assets_of(b, a))
+
+  assets_in(a) == assets_in(b)
+}
+
+fn assets_in(files: Files) -> Map<Text, Digest> {
+  claim every name, entry in files {
+    if holds_asset(name, entry) { result.get(name) == entry.digest }
+  }
+
+  claim every name, _ in result { files.get(name) is some(entry) and holds_asset(name, entry) }
+
+  var assets = Map<Text, Digest>()
+  for name, entry in files {
+    if holds_asset(name, entry) { assets[name] = entry.digest }
+  }
+
+  assets
+}
+
+// Leaves out each file that's where `own` has a folder, or is in a folder where `own` has a file.
+fn giving_way(take files: Files, own: Files) -> Files {
+  claim every name, entry in result { (old files).get(name) == entry }
+  claim every name, _ in old files {
+    result.has(name) or any path, _ in own { is_inside(path, name) or is_inside(name, path) }
+  }
+
+  var folders = Set<Text>()
+  for path, _ in own {
+    invariant every folder in folders {
+      any inner, _ in own { is_inside(inner, folder) }
+    }
+
+    folders.extend(folders_above(path))
+  }
+
+  files.retain((name, _) => {
+    not folders.has(name) and not folders_above(name).any(folder => own.has(folder))
+  })
+
+  files
+}
+
+fn folders_above(path: Str) -> List<Text> {
+  claim every folder in result { is_inside(path, folder) }
+
+  var folders = List<Text>()
+  for at, byte in path.bytes {
+    if byte == '/' { folders.push(path[..at]) }
+  }
+
+  folders
 }
 
 fn with_names_of(own: Files, earlier: Map<Text, Digest>) -> Map<Text, Digest> {
@@ -135,8 +196,7 @@ fn with_carried(own: Files, previous: Files) -> Files {
 
   var served = copy own
   for name, entry in previous {
-    // An older version may have recorded a kind of asset that it didn't know as fixed.
-    if (entry.role != :fixed or is_asset(name)) and not own.has(name) { served[name] = entry }
+    if holds_asset(name, entry) and not own.has(name) { served[name] = entry }
   }
 
   served
