@@ -625,3 +625,19 @@ test "an asset that's still carried is checked like any other" with scenarios {
     expect accepted.stderr.contains("{logo}: isn't carried along")
   })
 }
+
+test "a URL in an @supports condition is only a mention" with scenarios {
+  with_site(() => {
+    css = `@supports (mask: url(x.svg)) { a { color: teal } }`
+    write_file("site/css/main.css", css)
+    expect served(release()["css/main.css"]) == css
+
+    write_file("site/css/x.svg", "<svg/>")
+    expect served(release()["css/main.css"]) == css
+    expect served("css/x.svg") == "<svg/>"
+
+    write_file("site/css/main.css", css.replace("color: teal", "mask: url(gone.svg)"))
+    result = run_command("site out")
+    expect result.exit_code == 1 and result.stderr.contains("gone.svg")
+  })
+}
