@@ -47,3 +47,31 @@ test "damaged CSS still gives references that are in order" (edits: List<(u8, u8
   offsets = references_in(css).filter_map(reference => reference.stamp_at)
   expect offsets.is_sorted() and offsets.all(at => at < css.size)
 }
+
+table Wrapper | around: Str {
+  negated     | "not (@)"
+  first       | "(@) and (a: url(no.png))"
+  second      | "selector(:is(a)) or /* \{ */ (@)"
+  block       | `(--a: {b: url(no.png); c: "{"} @media url(no.png)) and (@)`
+}
+
+test "no URL in a supports condition is a reference, and each one around it is" (
+  wrappers: List<Wrapper>,
+) {
+  var condition = "(a: {each("url(no.png)", `URL("no.png")`, `image-set("no.png" 1x)`)})"
+  for wrapper in wrappers { condition = wrapper.around.replace("(@)", "({condition})") }
+  for rule in [
+    `@supports ? { a { b: url(1.png) } }`,
+    `@SUPPORTS/**/?{@supports ?{a{b:image-set("1.png" 1x)}}}`,
+    `a { @supports ? { b: url(1.png) } }`,
+    `@supports ?; a { b: url(1.png) }`,
+    `@import url(1.png) supports(?);`,
+    `@import "1.png" layer(a) Supports(?) print;`,
+    `a { b: if(supports(?): url(1.png); else: none) }`,
+  ] {
+    expect urls_in("{rule.replace("?", condition)} z\{b:url(2.png)}") == ["1.png", "2.png"]
+  }
+}
+
+// It has to go on matching the custom property, which is rewritten.
+expect urls_in(`@container style(--a: url(1.png)) {}`) == ["1.png"]
