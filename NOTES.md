@@ -21,7 +21,8 @@
 ## Other rules
 - Every page, stylesheet and SVG is checked, even one that nothing uses, and so are links between pages. A form's `action` isn't.
 - A link or a frame to `give` is satisfied by `give.html`, or by `index.html`, `index.htm` or `index.php` in the folder `give`. Of those, only `index.php` satisfies a picture, a script or a stylesheet. Case matters.
-- A `url()` is followed from the file that it's written in, even in `@supports`, or in a custom property that another file uses. A page's character set and an SVG's own entities aren't applied to its URLs.
+- A `url()` is followed from the file that it's written in, even in a custom property that another file uses. A page's character set and an SVG's own entities aren't applied to its URLs.
+- A URL in `supports(…)`, as on an `@import`, is only a mention, like one in an `@supports` condition.
 - Each of a page's policies is judged by itself, wherever it is in the page, and lists a hash if any of its directives does. It covers the page's `srcdoc` frames too. A style that isn't UTF-8 is taken to be Latin-1.
 - `favicon.ico`, `apple-touch-icon*.png` and the assets in `.well-known/` are always published under their own names too.
 - A mention that can't be rewritten counts for every asset with that file name, in any folder, even if it's escaped as in a URL, a script, CSS or HTML, up to three times over. The note about it is printed when that copy is new or has changed.

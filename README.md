@@ -28,7 +28,7 @@ The exit code is 0 if the release is live, 1 if it was stopped and the live one 
 ## What gets renamed
 Stylesheets, scripts, pictures, fonts, sound and video are assets. Pages and all other files, such as robots.txt and PDFs, keep their names. The checksum is the first 16 hex digits of the published file's SHA-256. Assets that refer to one another in a loop share one checksum, which covers them all.
 
-Full URLs aren't rewritten, and nor are scripts, JSON, PHP or other text files. If an asset's file name appears in such a place, the asset is published under its own name as well, and you're told so. Don't let browsers cache those copies for long.
+Full URLs aren't rewritten, and nor are `@supports` conditions, scripts, JSON, PHP or other text files. If an asset's file name appears in such a place, the asset is published under its own name as well, and you're told so. Don't let browsers cache those copies for long.
 
 - `--keep 'email/*'` does the same for assets whose names a script computes, or that are linked to from elsewhere.
 - `--route 'api/*'` allows references to paths that your server answers without a file. Any other reference to a missing local file stops the release, with its file and line.

@@ -3,7 +3,8 @@ import ./references { Decoded, Reference }
 
 const spaces = ascii_set(" \t\n\r\u{c}")
 
-// Returns the URLs in url(), @import and image-set(), in order.
+// Returns the URLs in url(), @import and image-set(), in order, apart from those that a browser is
+// only asked whether it supports.
 pub fn references_in(css: [u8]) -> List<Reference> {
   var reader = Reader { css }, found = List<Reference>()
   var open_calls = List<Bool>()  // For each open parenthesis, whether a string in it is a URL.
@@ -20,6 +21,8 @@ pub fn references_in(css: [u8]) -> List<Reference> {
 
     follows_import = token is :at_rule("import")
     match token {
+      :at_rule("supports") => reader.skip_condition()
+      :open("supports") => reader.skip_to_close()
       :at_rule(name) => is_in_namespace = name == "namespace"
       :open(name) => open_calls.push(name is "url" | "src" | "image-set" | "-webkit-image-set")
       :close => _ = open_calls.pop()
@@ -64,6 +67,22 @@ fn Reader.next_token(edit self) -> Token? {
     ')' => :close
     ';' | '{' | '}' => :end_of_statement
     else => :other
+  }
+}
+
+// Moves past an @supports rule's condition, and into its block.
+fn Reader.skip_condition(edit self) {
+  while @next_token() is some(token) and token is not :end_of_statement {
+    if token is :open(_) { @skip_to_close() }
+  }
+}
+
+// Moves past the parenthesis that closes the one just read.
+fn Reader.skip_to_close(edit self) {
+  var depth = 1
+  while depth > 0 and @next_token() is some(token) {
+    if token is :open(_) { depth += 1 }
+    if token is :close { depth -= 1 }
   }
 }
 
