@@ -1,10 +1,7 @@
 # Notes
 
 ## Open questions
-- **Which files are assets?** The spec doesn't say, so it goes by extension (the list is in src/names.stet). PDFs and JSON aren't, since they're asked for by name. A file that isn't an asset is never carried along, and a change to it renames nothing.
-- **Should a script's imports be rewritten?** The spec names only pages and stylesheets, so they aren't. What a script names is also published under its own name, where a browser may still remember an old copy. That name does get other bytes, against the spec's first rule, and a missing import doesn't stop the release. A module that's both imported and named by a page has two URLs, and so runs twice.
-- **Is the site served at the top of its host?** That's assumed for references that begin with `/`. A URL with a host, or one under a `<base>` that has a host, is taken to be another site's, and isn't checked or rewritten. An option that gave the site's own address could cover both.
-- **Are `data-src` and `og:image` references?** A browser doesn't fetch them itself, so they count as mentions: the asset keeps its own name too, and a missing one stops nothing.
+- **Should a script's imports be rewritten?** That will have a ticket of its own, and until then they aren't. What a script names is also published under its own name, where a browser may still remember an old copy. That name does get other bytes, against the spec's first rule, and a missing import doesn't stop the release. A module that's both imported and named by a page has two URLs, and so runs twice.
 - **Should a policy that lists neither of a rewritten style's hashes stop the release?** It stops only if the hash as written is listed. So if that's replaced by the published one, and the style's picture changes later, the style is blocked and nothing is said. README.md advises listing both.
 
 ## Rules that must always hold
@@ -21,7 +18,6 @@
 ## Other rules
 - Every page, stylesheet and SVG is checked, even one that nothing uses, and so are links between pages. A form's `action` isn't.
 - A link or a frame to `give` is satisfied by `give.html`, or by `index.html`, `index.htm` or `index.php` in the folder `give`. Of those, only `index.php` satisfies a picture, a script or a stylesheet. Case matters.
-- A `url()` is followed from the file that it's written in, even in a custom property that another file uses. A page's character set and an SVG's own entities aren't applied to its URLs.
 - A URL in `supports(…)`, as on an `@import`, is only a mention, like one in an `@supports` condition.
 - Each of a page's policies is judged by itself, wherever it is in the page, and lists a hash if any of its directives does. It covers the page's `srcdoc` frames too. A style that isn't UTF-8 is taken to be Latin-1.
 - `favicon.ico`, `apple-touch-icon*.png` and the assets in `.well-known/` are always published under their own names too.
@@ -31,9 +27,8 @@
 - A `.env` is named even inside a private folder. Nothing private is read, so its own references aren't checked. A reference into a private folder that the program can't list is reported as missing.
 - These stop a release: an empty site; a symbolic link, a pipe or a device in it; a page or a stylesheet in UTF-16; a compressed page such as `index.html.gz`; and a change to the site during the run.
 - The output's file system has to be able to exchange two folders, which NFS can't. Runs with the same output take turns.
-- A new file gets its permissions from the umask. An unchanged one keeps its live time and permissions, where hard links work.
+- An unchanged file keeps its live time and permissions, where hard links work.
 - The next release undoes edits and additions to the live tree. If an asset that's to be carried was edited there, the release stops. If it was deleted, the release goes on with a note. A live file that can't be read, or was replaced by a link, stops a release that would serve its name.
 - A file can't take the name of a folder that has the previous release's own assets in it, nor a folder that of such an asset. Release once without either. An older asset gives way with no note, and the others stay, even one that refers to it.
-- A loop's checksum is worked out with sixteen `?` in place of its own. An edit whose only effect is to exchange such text with a real reference is refused as a reused name.
 - Deleting `current` forgets every published name.
 - `.sitestamp-spare` in the output folder holds the last tree or an unfinished draft, and may be deleted between runs.

@@ -26,7 +26,7 @@ Use the same output folder each time. A release is drafted beside the live one, 
 The exit code is 0 if the release is live, 1 if it was stopped and the live one is unchanged, 2 for a wrong command line, and 3 if it's live but the disk failed to sync it.
 
 ## What gets renamed
-Stylesheets, scripts, pictures, fonts, sound and video are assets. Pages and all other files, such as robots.txt and PDFs, keep their names. The checksum is the first 16 hex digits of the published file's SHA-256. Assets that refer to one another in a loop share one checksum, which covers them all.
+Stylesheets, scripts, pictures, fonts, sound and video are assets, going by their extensions, which src/names.stet lists. Pages and all other files, such as robots.txt, JSON and PDFs, keep their names. They're never carried along, and a change to one renames nothing. The checksum is the first 16 hex digits of the published file's SHA-256. Assets that refer to one another in a loop share one checksum, which covers them all.
 
 Full URLs aren't rewritten, and nor are `@supports` conditions, scripts, JSON, PHP or other text files. If an asset's file name appears in such a place, the asset is published under its own name as well, and you're told so. Don't let browsers cache those copies for long.
 
@@ -52,6 +52,14 @@ These stop the release, and are reported together with any missing files:
 
 Other hidden files are published, apart from `.git`, `.hg` and `.svn`. An asset that's already live is carried along like any other once you take it out of the site. To withdraw it at once, delete it from `current/site/` too.
 
+## Other limits
+- Published files take their permissions from the umask, so CGI scripts aren't supported.
+- The site has to be served at the top of its host. A URL with a host, even your own, isn't checked or rewritten, and nor is one under a `<base>` that has a host.
+- `data-src` and `og:image` are only mentions: the asset is published under its own name too, and a missing one stops nothing.
+- A `url()` in a custom property is followed from the file that it's written in, even if another file uses it, and so may be refused as missing. Begin it with `/`.
+- A page's character set and an SVG's own entities aren't applied to its URLs, so a URL in Latin-1, or with such an entity, may be refused as missing. Write it out, with `%` escapes for UTF-8.
+- A loop's checksum is worked out with sixteen `?` in place of its own. An edit whose only effect is to exchange such text with a real reference is refused as a reused name.
+
 ## What's proved and what's tested
 Each promise below says what's proved, and then where the proof stops.
 
@@ -61,7 +69,7 @@ Each promise below says what's proved, and then where the proof stops.
 
 **A change renames exactly the assets that depend on it.**
 - Proved: an asset keeps its name and its bytes if neither it nor anything that it leads to has changed, whatever else is edited, added or removed. A loop shares one checksum, and any other asset's is the start of its published SHA-256. These proofs suppose that the files have different paths, and that the loops were found and ordered correctly. Finding them is only tested, on every way to link three files, and on random ways to link six.
-- Proved: when an asset is renamed, each unedited file that refers to it comes out with other bytes. Unless SHA-256 itself collides, such an asset is therefore renamed too, or the release is refused. That a changed loop is renamed, and not refused, is only tested, and NOTES.md has one exception.
+- Proved: when an asset is renamed, each unedited file that refers to it comes out with other bytes. Unless SHA-256 itself collides, such an asset is therefore renamed too, or the release is refused. That a changed loop is renamed, and not refused, is only tested, and the limit about sixteen `?` is an exception.
 
 **A missing file stops the release.**
 - Proved: every page, stylesheet and SVG that's read is checked against the site's own list of files, and nothing goes live if a reference that was found leads to nothing. An asset that's embedded has to be a file of the site, unless a route or an index.php answers for it.
