@@ -97,6 +97,7 @@ test "a policy counts however it's spelled, and wherever it is in the page" {
   hash = hash_for(css)
   policy = each(
     "<META CONTENT=\"default-src '{hash}';img-src *\" HTTP-EQUIV=content-security-policy>",
+    allowing(css).replace("-Policy", "&#45;Policy"),
     meta("style-src\n&#39;{hash}&apos;"),
     meta("style-src 'SHA256-{codec.base64_url(sha256.sha256(css))}'"),
     meta("style-src '{hash}' {published_hash(css)}"),  // A browser needs the quotes.

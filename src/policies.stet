@@ -35,10 +35,12 @@ pub fn blocked_styles(path: Str, written: [u8], published: [u8]) -> List<Problem
   found
 }
 
-// Saves reading most pages again. In a srcdoc, even the names may be escaped.
+// Saves reading most pages again. A policy's name may be escaped, and in a srcdoc so may its tag.
 fn may_have_policy(page: [u8]) -> Bool {
   lower = page.lower_ascii()
-  lower.contains("http-equiv") or lower.contains("srcdoc")
+  lower.contains("content-security-policy")
+    or (lower.contains("&#") and lower.contains("http-equiv"))
+    or lower.contains("srcdoc")
 }
 
 const separators = ascii_set(";, \t\n\r\u{c}")
