@@ -141,7 +141,6 @@ proof fn Overlap.group_is_kept(self, file: Int) {
     is_among(@a, member, @paths) and paths_in(@b, b_group).has(path_at(@a, member))
   } by {
     @stay_together(file, member)
-    prove b_group.members.has(@twin(member))
   }
 
   if targets(@a, file).find_where(target => rank(@a_groups, target) == rank(@a_groups, file))
