@@ -76,8 +76,8 @@ Each promise below says what's proved, and then where the proof stops.
 - Only tested: listing and reading the files, telling their kinds apart, finding references, telling which of them embed a file, working out where each leads, and which page answers a link.
 
 **Secrets don't go live.**
-- Proved: no file of a site that's released is named `.env`, or has a name that begins `.env.`.
-- Only tested: refusing what's private, and what's reported.
+- Proved: no file that a release takes from the site is named `.env`, or has a name that begins `.env.`. That doesn't cover assets that were live already, and are carried along.
+- Only tested: reading permissions, refusing what's private, and what's reported.
 
 **The previous release's assets stay.**
 - Proved: the record lists all of the previous release's checksum names to be served, and repeating a release drops none of them. If no asset changes, it lists every asset that the live record did, unless a file or folder needs its place. If one does, it lists nothing older than the previous release's own. Every file that it lists is put in the draft, except an old asset that wasn't found in the live tree.
