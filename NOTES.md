@@ -1,8 +1,7 @@
 # Notes
 
 ## Open questions
-- **Should a script's imports be rewritten?** That will have a ticket of its own, and until then they aren't. What a script names is also published under its own name, where a browser may still remember an old copy. That name does get other bytes, against the spec's first rule, and a missing import doesn't stop the release. A module that's both imported and named by a page has two URLs, and so runs twice.
-- **Should a policy that lists neither of a rewritten style's hashes stop the release?** It stops only if the hash as written is listed. So if that's replaced by the published one, and the style's picture changes later, the style is blocked and nothing is said. README.md advises listing both.
+- **Should a script in UTF-16 stop the release, as a stylesheet does?** It doesn't, since it's published today and can't be a module. But an `import()` in it is only a mention, so its target gets a plain copy, and may be missing.
 
 ## Rules that must always hold
 1. A published checksum name never means different bytes, however many releases later.
@@ -10,16 +9,21 @@
 3. A reference to a missing local file stops the release.
 4. A visitor who loaded a page of the previous release can still get all of its assets.
 5. Visitors see the whole old release or the whole new one, whatever goes wrong meanwhile.
-6. My files come out as I wrote them, apart from the checksums in their references, and my own copy of the site is never touched.
+6. My files, scripts included, come out as I wrote them, apart from the checksums in their references, and my own copy of the site is never touched.
 7. A `.env`, or a file that I've made private within a readable site, never goes live.
 8. A stopped release leaves the live one exactly as it was.
 9. A release that changes no asset takes none away from visitors, unless a file or folder needs its place.
+10. Through the references that are followed, a page gets only its own release's scripts, each under one name, even if it imports them after the next release has gone live.
 
 ## Other rules
-- Every page, stylesheet and SVG is checked, even one that nothing uses, and so are links between pages. A form's `action` isn't.
+- Every page, stylesheet, script and SVG is checked, even one that nothing uses, and so are links between pages. A form's `action` isn't.
 - A link or a frame to `give` is satisfied by `give.html`, or by `index.html`, `index.htm` or `index.php` in the folder `give`. Of those, only `index.php` satisfies a picture, a script or a stylesheet. Case matters.
 - A URL in `supports(…)`, as on an `@import`, is only a mention, like one in an `@supports` condition.
-- Each of a page's policies is judged by itself, wherever it is in the page, and lists a hash if any of its directives does. It covers the page's `srcdoc` frames too. A style that isn't UTF-8 is taken to be Latin-1.
+- Inline scripts are read in XHTML, SVG and `srcdoc` too. A script's `type` or `language` is read as a browser reads it, so `text/javascript; charset=utf-8` isn't JavaScript. The text of a script with a `src`, or in SVG an `href`, is only a mention.
+- A script with bad syntax still has the references that can be made out. An import map that isn't JSON has none, and no refused keys, since a browser ignores it.
+- In an import map, an address or a key is a URL only if it begins `/`, `./` or `../`, but a scope always is, so the scope `js/app.js` is refused. So is a local key under `integrity`. If a key is repeated, each of its addresses is a reference.
+- Each of a page's policies is judged by itself, wherever it is in the page. It covers the page's `srcdoc` frames too. A style or a script that isn't UTF-8 is hashed as Latin-1.
+- A rewritten style, script or import map stops the release if a policy lists its written hash in any directive, and its published one in none, even if it has a `nonce`. Without a `nonce`, it also stops if its governing directive lists any SHA-256 but not the published one. An empty `nonce` is none, and of a repeated directive the first governs.
 - `favicon.ico`, `apple-touch-icon*.png` and the assets in `.well-known/` are always published under their own names too.
 - A mention that can't be rewritten counts for every asset with that file name, in any folder, even if it's escaped as in a URL, a script, CSS or HTML, up to three times over. The note about it is printed when that copy is new or has changed.
 - Every text file is searched for mentions, even in UTF-16. One of an unknown kind is text if its first 8,000 bytes have no zero. Known kinds are searched inside gzip too, but not zstd or Brotli.
