@@ -131,9 +131,7 @@ fn space_size(text: [u8]) -> Size? {
   }
 }
 
-const word_bytes = ascii_set_where(c => {
-  c is 'a'..='z' | 'A'..='Z' | '0'..='9' | '_' | '$' | '#' | '\\'
-})
+const word_bytes = ascii_set_where(c => c is 'a'..='z' | 'A'..='Z' | '0'..='9' | '_' | '$' | '#')
 
 const number_bytes = ascii_set_where(c => c is 'a'..='z' | 'A'..='Z' | '0'..='9' | '_' | '.')
 
@@ -144,9 +142,9 @@ fn Tokens.read_token(edit self) -> Kind {
     return :literal
   }
 
-  @at += 1
-  if word_bytes.has(byte) or byte >= 0x80 { return @finish_word() }
+  if word_bytes.has(byte) or byte is '\\' | 0x80..=0xff { return @read_word() }
 
+  @at += 1
   match byte {
     '"' | '\'' => return @finish_string(byte)
     '`' => return @finish_template(:string)
@@ -164,10 +162,17 @@ fn Tokens.read_token(edit self) -> Kind {
   :mark
 }
 
-fn Tokens.finish_word(edit self) -> Kind {
-  @at = @script.skip(@at, word_bytes)
-  while @script.get(@at) is some(0x80..=0xff) and space_size(@script[@at..]) is none {
-    @at = @script.skip(@at + 1, word_bytes)
+fn Tokens.read_word(edit self) -> Kind {
+  loop {
+    @at = @script.skip(@at, word_bytes)
+    match @script[@at..] {
+      ['\\', 'u', '{', ..] => {
+        @at = @script.skip(@at + 3, word_bytes)
+        _ = @skip_text("}")
+      }
+      ['\\' | 0x80..=0xff, ..] if space_size(@script[@at..]) is none => @at += 1
+      else => break
+    }
   }
 
   if @text() is "." { :property } else { :word }
