@@ -1,8 +1,9 @@
-// A browser blocks a file that doesn't match the hash in its link's `integrity`, and rewriting a
-// stylesheet changes its hash. A page's policy may block one of its styles in the same way.
+// A browser blocks a file that doesn't match the hash in its link's `integrity`, and rewriting
+// a stylesheet or a script changes its hash. A page's policy may block a style in the same way.
 import codec
 import sha256
 import ./linking { Target, describe, local_targets }
+import ./names
 import ./naming { Named, Source }
 import ./policies
 import ./problems { Problem, Stopped }
@@ -15,6 +16,8 @@ pub fn fail_if_blocked(sources: [Source], files: [Named]) {
   }
 
   for index, page in files {
+    if names.syntax_of(page.path) is not :html | :xml { continue }
+
     :document(written) = sources[index].contents else continue
     bytes = page.rewritten else panic("every document is rewritten")
     found.append(policies.blocked_styles(page.path, written.bytes, bytes))

@@ -1,10 +1,11 @@
-// Matches the references in a page or a stylesheet to the site's files.
+// Matches the references in a page, a stylesheet or a script to the site's files.
 import glob
 import ./names
 import ./naming { Link }
 import ./pages { Findings }
 import ./problems { Problem, Stopped, stopped }
 import ./references { Location, Reference }
+import ./scripts
 import ./stylesheets
 import ./texts { is_utf16 }
 
@@ -25,7 +26,8 @@ pub fn Catalog.of(paths: [Text], routes: [Text]) -> Catalog {
 // Returns the file's references to assets, or fails with all of those that lead to nothing.
 pub fn Catalog.links_in(self, path: Str, bytes: [u8]) -> List<Link> {
   claim fails
-    == (is_utf16(bytes) or any target in local_targets(path, bytes) { not @serves(target) })
+    == (has_refused_encoding(path, bytes)
+      or any target in local_targets(path, bytes) { not @serves(target) })
 
   // A picture, a script or a stylesheet is a file of the site, unless a program answers for it.
   claim if succeeds {
@@ -57,7 +59,7 @@ pub fn Catalog.links_in(self, path: Str, bytes: [u8]) -> List<Link> {
     }
   }
 
-  if is_utf16(bytes) { fail stopped(path, :utf16) }
+  if has_refused_encoding(path, bytes) { fail stopped(path, :utf16) }
 
   targets = local_targets(path, bytes)
   missing = targets.filter(target => not @serves(target))
@@ -74,6 +76,11 @@ pub fn Catalog.links_in(self, path: Str, bytes: [u8]) -> List<Link> {
 
 spec fn Catalog.has_asset(self, path: Text) -> Bool { names.is_asset(path) and @indexes.has(path) }
 
+// A script in UTF-16 can't be a module, so it's published as it is.
+fn has_refused_encoding(path: Str, bytes: [u8]) -> Bool {
+  is_utf16(bytes) and names.syntax_of(path) is not :script
+}
+
 // A reference that stays on the site, and the path that it leads to.
 pub data Target { reference: Reference, path: Text }
 
@@ -82,7 +89,8 @@ pub fn local_targets(path: Str, bytes: [u8]) -> List<Target> {
     :html => pages.references_in(bytes, is_xml: false)
     :xml => pages.references_in(bytes, is_xml: true)
     :css => Findings { references: stylesheets.references_in(bytes) }
-    :opaque => Findings {}
+    :script if not is_utf16(bytes) => Findings { references: scripts.references_in(bytes) }
+    :script | :opaque => Findings {}
   }
 
   here = Location.local(path)

@@ -31,6 +31,17 @@ test "a folder is answered by any of its index pages" {
   expect site.links_in("b.html", "<a href=/><a href=give><a href=give/>").is_empty()
 }
 
+test "an import is followed from its script, and needs its very file or a route" {
+  expect assets_in("css/b.js", `import "./a.png"; import "/a.png"`) == ["css/a.png", "a.png"]
+  for url in ["./report.pdf", "/api/a.js", "//a.example/a.js"] {
+    expect assets_in("b.mjs", "import '{url}'").is_empty()
+  }
+
+  for url in ["./a", "./thanks", "./give", "./give/"] {
+    expect assets_in("b.mjs", "import '{url}'") fails Stopped { .. }
+  }
+}
+
 test "each kind of document is read by its own rules" {
   markup = `<title/><image href="a.png"/>`  // In HTML, that title never ends.
   expect assets_in(each("b.svg", "b.xhtml"), markup) == ["a.png"]

@@ -194,7 +194,7 @@ test "a disk with no hard links gets copies, and one that can't swap is refused"
 
 test "an asset that a script names is published under that name too" with scenarios {
   with_site(() => {
-    write_file("site/app.js", `import "./js/card.js"`)
+    write_file("site/app.js", `new Worker("./js/card.js")`)
     write_file("site/js/card.js", "card()")
     note = "sitestamp: js/card.js: is also published without a checksum, as app.js mentions it\n"
     expect run_command("site out").stderr == note
@@ -639,5 +639,140 @@ test "a URL in an @supports condition is only a mention" with scenarios {
     write_file("site/css/main.css", css.replace("color: teal", "mask: url(gone.svg)"))
     result = run_command("site out")
     expect result.exit_code == 1 and result.stderr.contains("gone.svg")
+  })
+}
+
+fn with_files(files: [(Str, Str)], scene: fn()) {
+  scenarios.run(main, autostart: false, () => {
+    for (path, text) in files { write_file("site/{path}", text) }
+    scene()
+  })
+}
+
+fn released(counts: Str) -> CommandResult { CommandResult { stdout: "released: {counts}\n" } }
+
+// Expects a release to be stopped, and returns what it reports.
+fn refusal() -> Text {
+  result = run_command("site out")
+  expect result.exit_code == 1 and result.stdout == ""
+  result.stderr
+}
+
+test "a change renames each script that leads to it, and a missing import stops it" with scenarios {
+  home = """
+    <link rel="modulepreload" href="js/fees.js">
+    <script type="module" src="js/app.js"></script>
+    """
+
+  with_files(
+    [
+      ("index.html", home),
+      ("js/app.js", "import \{ rate } from \"./fees.js\";\nimport \"./menu.js\";\n"),
+      ("js/fees.js", "export * from '../lib/rate.mjs';\n"),
+      ("lib/rate.mjs", "export const rate = 2;\n"),
+      ("js/menu.js", "export \{};\n"),
+    ],
+    () => {
+      expect run_command("site out") == released("4 assets, 1 other file, 0 carried along")
+      first = release()
+      write_file("site/lib/rate.mjs", "export const rate = 3;\n")
+      expect run_command("site out") == released("4 assets, 1 other file, 3 carried along")
+      expect release()["js/menu.js"] == "js/menu.{stamp_for("export \{};\n")}.js"
+      expect served(first["js/fees.js"]) == "export * from '../{first["lib/rate.mjs"]}';\n"
+      expect served(first["lib/rate.mjs"]) == "export const rate = 2;\n"
+
+      write_file("site/js/menu.js", "export \{};\nconst open = () => import(`./gone.js`);\n")
+      expect refusal().starts_with("sitestamp: js/menu.js:2: refers to \"./gone.js\"")
+    },
+  )
+}
+
+test "imported JSON keeps its name, and routes and mentions need no file" with scenarios {
+  script = [
+    `import "lit";`,
+    `import "https://cdn.example/gone.js";`,
+    `import "/api/config.js";`,
+    `import rates from "./rates.json" with { type: "json" };`,
+    `// import "./gone.js"`,
+    `const a = 'import "./gone.js"', b = /import("..\/gone.js")/,`,
+    "  c = `import \"./gone.js\"`;",
+    `loader.import("./gone.js");`,
+    `import("./gone.js" + a);`,
+    `new URL("./gone/", import.meta.url);`,
+  ].join("\n")
+
+  home = """
+    <script type="module" src="app.js"></script>
+    <script type="text/plain">import "./gone.js";</script>
+    """
+
+  with_files([("index.html", home), ("app.js", script), ("rates.json", "\{}\n")], () => {
+    expect run_command("site out --route api/*")
+      == released("1 asset, 2 other files, 0 carried along")
+    expect served("app.{stamp_for(script)}.js") == script
+  })
+}
+
+test "a script's plain copy has the rewritten bytes" with scenarios {
+  with_files([("app.js", "import './fees.js'"), ("fees.js", "abc")], () => {
+    _ = release("--keep app.js")
+    expect served("app.js") == "import './fees.ba7816bf8f01cfea.js'"
+    expect served("fees.js") is none
+  })
+}
+
+test "a loop through a script, a stylesheet and an SVG shares one checksum" with scenarios {
+  with_files(
+    [
+      ("a.js", `import a from "./a.css" with { type: "css" }`),
+      ("a.css", "url(a.svg)"),
+      ("a.svg", `<svg><script href="a.js"/></svg>`),
+    ],
+    () => {
+      expect Set.of(release().map((_, name) => copy name.cut_last('.').0)).size == 1
+    },
+  )
+}
+
+test "a script's integrity is checked only if the script is rewritten" with scenarios {
+  tag = each(
+    `<script type="module" src="app.js" integrity="@"></script>`,
+    `<link rel="modulepreload" href="app.js" integrity="@">`,
+  )
+
+  with_files(
+    [
+      ("index.html", tag.replace("@", "sha256-SyKYYxIb7Gvl2Zq78/LwjIy4vSuZxhVUHl2pO1j/IMc=")),
+      ("fees.html", tag.replace("app.js", "fees.js").replace("@", written_hash)),
+      ("app.js", `import{fee}from"./fees.js?v=1";// import "./fees.js"` + "\n"),
+      ("fees.js", "export const fee = 2;\n"),
+    ],
+    () => {
+      hash = "sha256-Ha7/n098Hs5JgDUvmFyqvdXNiY4ykhYn03Qf3c9pf38="
+      expect refusal().words().has(hash)
+      write_file("site/index.html", tag.replace("@", hash))
+      _ = release()
+    },
+  )
+}
+
+test "an output folder from before imports were followed goes on working" with scenarios {
+  app = "import './fees.js'"
+  with_files([("app.js", app), ("fees.js", "abc")], () => {
+    old_files: List<(Text, history.Role, Text)> = [
+      ("app.{stamp_for(app)}.js", :stamped, app),
+      ("fees.ba7816bf8f01cfea.js", :stamped, "abc"),
+      ("fees.js", :plain_copy, "abc"),
+    ]
+
+    var own: history.Files = Map()
+    for (name, role, text) in old_files {
+      write_file("out/current/site/{name}", text)
+      own[name] = history.Entry { role, digest: codec.hex(sha256.sha256(text)) }
+    }
+
+    write_file("out/current/release.json", json.encode(Release.empty().next(own)))
+    expect run_command("site out") == released("2 assets, 0 other files, 2 carried along")
+    for (name, _, text) in old_files { expect served(name) == text }
   })
 }

@@ -1,4 +1,4 @@
-// Finds assets' names where they can't be rewritten, as in a script's import or a full URL. Such an
+// Finds assets' names where they can't be rewritten, as in a script's fetch or a full URL. Such an
 // asset has to stay available under its own name too.
 //
 // A script can put any folder before a name, so only file names are compared. Finding too many

@@ -18,7 +18,7 @@ pub spec fn sha256_in_hex(bytes: [u8]) -> Digest {
 }
 
 // How a file's references are written. Those in an `opaque` file are never rewritten.
-pub type Syntax = html | xml | css | opaque
+pub type Syntax = html | xml | css | script | opaque
 
 pub fn file_name(path: Str) -> Str {
   (before, after) = path.cut_last('/')
@@ -42,6 +42,7 @@ pub fn syntax_of(path: Str) -> Syntax {
     "html" | "htm" => :html
     "svg" | "xhtml" => :xml
     "css" => :css
+    "js" | "mjs" => :script
     else => :opaque
   }
 }

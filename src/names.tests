@@ -36,6 +36,8 @@ test "a file's extension says how it is read" {
   expect syntax_of("a/INDEX.HTM") == :html
   expect syntax_of("a.svg") == :xml
   expect syntax_of("a.css") == :css
+  expect syntax_of(each("a.js", "a.MJS")) == :script
+  expect syntax_of("a.cjs") == :opaque
   expect syntax_of("a.css.map") == :opaque
 }
 

@@ -8,7 +8,7 @@ import ./problems { Problem }
 // Returns a problem for each style that some policy lists as it's written, but not as published.
 pub fn blocked_styles(path: Str, written: [u8], published: [u8]) -> List<Problem> {
   syntax = names.syntax_of(path)
-  if syntax is :css or written == published or not may_have_policy(written) { return [] }
+  if written == published or not may_have_policy(written) { return [] }
 
   before = pages.references_in(written, is_xml: syntax is :xml)
   if before.policies.is_empty() { return [] }

@@ -27,7 +27,8 @@ pub type Site {
 pub fn Site.read(take folder: io.Folder, routes: [Text]) -> Site {
   claim if succeeds { Catalog.links_in never failed }
 
-  // Every page, stylesheet and SVG has been checked, against the very files that are returned.
+  // Every page, stylesheet, script and SVG has been checked, against the very files that are
+  // returned.
   claim if succeeds {
     catalog = Catalog.of(result.sources.map(source => source.path), routes)
     every source in result.sources { is_checked(source.path, source.contents, catalog) }
@@ -101,7 +102,8 @@ fn read_file(
   }
 
   links = catalog.links_in(path, bytes)
-  mentioned = assets.mentioned_in(path, bytes, links)
+  text = texts.text_of(path, bytes)  // It differs only for UTF-16, which has no links.
+  mentioned = assets.mentioned_in(path, text, links)
   (:document(Document { bytes, links }), mentioned)
 }
 
