@@ -36,8 +36,12 @@ const most_layers = 3
 
 // Returns the names that are in the file at `path`, other than in its `links`.
 pub fn AssetNames.mentioned_in(self, path: Str, bytes: [u8], links: [Link]) -> Set<Text> {
+  // With its extension joined to its stem, a link names nothing, even as a.css.js would a.css.
   var text = copy bytes
-  for link in links { text[link.at] = '/' }  // Without its dot, a link names nothing.
+  for link in links {
+    text[link.at] = '_'
+    if bytes[link.at..].starts_with(`\.`) { text[link.at + 1] = '_' }
+  }
 
   var search = Search { assets: self, own_name: names.file_name(path) }, start = 0
   while start < text.size {

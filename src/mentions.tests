@@ -58,6 +58,12 @@ test "a reference that's rewritten isn't a mention" {
   expect mentioned("pay.js pay.js", [Link { at: 3, target: 1 }]) == ["pay.js"]
 }
 
+test "nor is the start of one, however its dot is written" {
+  text = "import './a.css{each(".", `\.`, `\x2e`, "%2E")}js'"
+  assets = AssetNames.of(["a.css.js", "a.css", "a.css_.js"])
+  expect assets.mentioned_in("b.js", text, [Link { at: 15, target: 0 }]).is_empty()
+}
+
 test "a file mentions itself only in quotes" {
   expect mentioned("/* app.js v2 */").is_empty()
   expect mentioned("new Worker('app.js')") == ["app.js"]
