@@ -76,6 +76,8 @@ const samples: List<Text> = [
   `<svg><style>b{c:url(&#97;&period;png)}</style><use href="a.png#b.c"/><![CDATA[a.png]]></svg>`,
   `<iframe srcdoc="&lt;img src=a&amp;#46;png>"></iframe><base href=css/>`,
   `<meta http-equiv=refresh content="1.5;url='./a.png'"><script>"a.png"</script>`,
+  `import{a}from"./\x61\u002epng";<script>new URL('css/a\56png?b.c',import.meta.url)</script>`,
+  `<svg><script>import(&quot;./a\&#46;png");<![CDATA[import"/a]]>.png"</script></svg>`,
 ]
 
 const damage = `<>"'\&#;%./ =()a`
@@ -92,7 +94,7 @@ test "each stamp leads a reference to the stamped file, and disturbs no other" (
       bytes.insert(Int(at) % bytes.size, damage[Int(byte) % damage.size])
     }
 
-    for path in ["b.html", "b.svg", "b.css"] {
+    for path in ["b.html", "b.svg", "b.css", "b.js"] {
       var stamped = copy bytes
       for link in reverse site.links_in(path, bytes) {
         stamped = concat([stamped[..link.at], ".{stamp}", stamped[link.at..]])
@@ -109,7 +111,7 @@ test "each stamp leads a reference to the stamped file, and disturbs no other" (
   }
 }
 
-expect samples.map(sample => assets_in("b.html", sample).size) == [3, 2, 2, 1, 1]
+expect samples.map(sample => assets_in("b.html", sample).size) == [3, 2, 2, 1, 1, 1, 2]
 
 test "a gallery's folder doesn't hide that its picture is missing" {
   site = Catalog.of(["gala.jpg/index.html"], [])
@@ -150,6 +152,7 @@ test "a page answers under another name only where a browser could use a page" {
     "<style>a\{b:url(@)}</style>",
     "<td background='@'>",
     "<image href='@'>",
+    "<script>import './@'</script>",
   ] {
     expect site.links_in("b.html", markup.replace("@", url)) fails Stopped { .. }
 
@@ -197,6 +200,8 @@ test "every kind of reference is rewritten or refused, whatever surrounds it" {
     "<image src='@'/>",
     "<a href='@'/>",
     "<p style='a:url(@)'/>",
+    "<script>import('@')</script>",
+    "<script type='module'>new URL('@', import.meta.url)</script>",
     "<thead background='@'/>",
     "<tbody background='@'/>",
     "<tfoot background='@'/>",

@@ -662,6 +662,7 @@ test "a change renames each script that leads to it, and a missing import stops 
   home = """
     <link rel="modulepreload" href="js/fees.js">
     <script type="module" src="js/app.js"></script>
+    <script type="module">import "./js/menu.js";</script>
     """
 
   with_files(

@@ -2,6 +2,7 @@
 import html
 import html/scan
 import ./references { Decoded, Reference }
+import ./scripts
 import ./stylesheets
 
 // Each list is in order. `base` is the URL of the first <base>, which applies to every reference.
@@ -104,9 +105,18 @@ fn Reader.start_tag(edit self) {
       @at = scan.raw_text_end(@page, start, tag.full_name)
       @read_style_element(tag_start, start, @at)
     }
+    "script" => {
+      @at = if @is_xml {
+        xml_text_end(@page, start)
+      } else {
+        scan.raw_text_end(@page, start, "script")
+      }
+
+      @read_script_element(tag, start, @at)
+    }
     // XML has no raw text, and nor does an SVG's title.
     "title" if @follows_xml_rules() => {}
-    "script" | "textarea" | "title" | "xmp" | "iframe" | "noembed" | "noframes" if not @is_xml => {
+    "textarea" | "title" | "xmp" | "iframe" | "noembed" | "noframes" if not @is_xml => {
       @at = scan.raw_text_end(@page, start, tag.full_name)
     }
     else => {}
@@ -125,26 +135,87 @@ fn Reader.read_style_element(edit self, tag_start: Size, start: Size, end: Size)
   @findings.styles.push(Style { at: tag_start, text: @style_text(css) })
 }
 
+fn Reader.read_script_element(edit self, tag: Tag, start: Size, end: Size) {
+  if @has_script_file(tag) or not is_javascript(@script_type(tag)) { return }
+
+  found = if @follows_xml_rules() {
+    text = xml_text(@page, start, end)
+    scripts.references_in(text.bytes).map(reference => reference.moved(at => text.offsets[at]))
+  } else {
+    scripts.references_in(@page[start..end]).map(reference => reference.moved(at => start + at))
+  }
+
+  @findings.references.append(found)
+}
+
+// A browser ignores the text of such a script.
+fn Reader.has_script_file(self, tag: Tag) -> Bool {
+  tag.attributes.any(attribute => {
+    name = @name_of(attribute)
+    if @open_svgs > 0 { name is "href" | "xlink:href" } else { name == "src" }
+  })
+}
+
+// In lower case, by HTML's rules.
+fn Reader.script_type(self, tag: Tag) -> Text {
+  has_type = tag.attributes.any(attribute => @name_of(attribute) == "type")
+  written = @value_of(tag, if has_type { "type" } else { "language" }).lower_ascii()
+  if written.is_empty() { return "text/javascript" }
+  if has_type { written.trim() } else { "text/{written}" }
+}
+
+fn is_javascript(script_type: Str) -> Bool {
+  match script_type.cut('/') {
+    ("module", none) => true
+    ("text" | "application", some("javascript" | "x-javascript")) => true
+    ("text" | "application", some("ecmascript" | "x-ecmascript")) => true
+    ("text", some("javascript1.0" | "javascript1.1" | "javascript1.2" | "javascript1.3")) => true
+    ("text", some("javascript1.4" | "javascript1.5" | "jscript" | "livescript")) => true
+    else => false
+  }
+}
+
 // A page's character set isn't read, so what isn't UTF-8 is taken for Latin-1.
 fn Reader.style_text(self, css: [u8]) -> List<u8> {
   text = scan.normalize_text(css.utf8() else Text.from_latin1(css))
-  if @follows_xml_rules() { xml_text(text) } else { text.into_bytes() }
+  if @follows_xml_rules() { xml_text(text, 0, text.size).bytes } else { text.into_bytes() }
+}
+
+// Returns where the next tag begins, other than in a comment or in CDATA.
+fn xml_text_end(page: [u8], start: Size) -> Size {
+  var at = start
+  loop {
+    at += page[at..].find_or_end('<')
+    at = section_end(page, at) else return at
+  }
+}
+
+// Returns where the comment or the CDATA that begins at `at` ends, if one does begin there.
+fn section_end(page: [u8], at: Size) -> Size? {
+  (_, after) = if page[at..].strip_prefix("<!--") is some(comment) {
+    comment.cut_bytes("-->")
+  } else {
+    (try page[at..].strip_prefix("<![CDATA[")).cut_bytes("]]>")
+  }
+
+  if after is some(rest) { page.size - rest.size } else { page.size }
 }
 
 // Leaves out comments, takes CDATA as it is, and decodes the rest.
-fn xml_text(markup: [u8]) -> List<u8> {
-  var text = List<u8>(), rest = markup
-  while not rest.is_empty() {
-    if rest.strip_prefix("<![CDATA[") is some(section) {
-      (inside, after) = section.cut_bytes("]]>")
-      text.extend(inside)
-      rest = after else break
-    } else if rest.strip_prefix("<!--") is some(comment) {
-      rest = comment.cut_bytes("-->").1 else break
+fn xml_text(page: [u8], start: Size, end: Size) -> Decoded {
+  var text = Decoded.new(), at = start
+  while at < end {
+    if section_end(page[..end], at) is some(next) {
+      if page[at..next].strip_prefix("<![CDATA[") is some(section) {
+        first = next - section.size
+        for nth, byte in section.cut_bytes("]]>").0 { text.add([byte], first + nth) }
+      }
+
+      at = next
     } else {
-      end = 1 + rest[1..].find_or_end('<')
-      text.extend(unescape(rest, 0, end).bytes)
-      rest = rest[end..]
+      next = at + 1 + page[at + 1..end].find_or_end('<')
+      text.append(unescape(page, at, next))
+      at = next
     }
   }
 

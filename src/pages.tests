@@ -115,6 +115,58 @@ test "XML may have a stylesheet before it, and prefixes on its names" {
   expect urls_in(svg, true) == ["a.css", "b.css", "c.png"]
 }
 
+test "an inline script is read just if a browser would take it for JavaScript" {
+  script = `<script @>import("./a.js?b&amp;c")</script>`
+  for attributes in [
+    "",
+    "type",
+    "type=' Module '",
+    "type=text/javascript",
+    "TYPE=Application/X-ECMAScript",
+    "language=JavaScript1.2",
+    "type='' language=vbscript",
+    "nomodule",
+  ] {
+    expect urls_in(script.replace("@", attributes)) == ["./a.js?b&amp;c"]
+  }
+
+  for attributes in [
+    "type=text/plain", "type=application/ld+json", "type=text/babel", "type=' '", "type=javascript",
+    "type='text/javascript;charset=utf-8'", "language=vbscript", "src",
+  ] {
+    expect urls_in(script.replace("@", attributes)).is_empty()
+  }
+}
+
+test "an event attribute isn't read, and nor is the text of a script that has a file" {
+  page = each(
+    `<a href=b.js onclick="@">`,
+    "<script src=b.js>@</script>",
+    "<svg><script xlink:href='b.js'>@</script></svg>",
+  )
+
+  expect urls_in(page.replace("@", "import('./a.js')"), each(false, true)) == ["b.js"]
+}
+
+test "a script's bad syntax ends with its element" {
+  page = "<script>{each("`", "/*", "'", "import")}</script><script>import './a.js'</script>"
+  expect urls_in("{page}<img src='b.png'/>", each(false, true)) == ["./a.js", "b.png"]
+}
+
+test "a script in SVG or XHTML may have entities, comments and CDATA" {
+  svg = """
+    <svg><script>a &lt; import(&quot;./a&#46;js&quot;)<!--
+    import("./no.js") -->//<![CDATA[
+    "<image href='no.png'/>&quot;"; import("./b.js")]]>; import("./c.js")</script></svg>
+    """
+
+  found = references_in(svg, each(false, true)).references
+  expect found.size == 3
+  for nth, dot in ["&#46;", `.js")]]>`, `.js")</`] {
+    expect found[nth].stamp_at == svg.find_bytes(dot)
+  }
+}
+
 test "a damaged page still gives references that are in order" (edits: List<(u8, u8)>, size: u8) {
   var page = concat([
     `<!--a--></><img srcset="a.png 1x,b.png" style='c:url(d&#46;png)'><svg><![CDATA[]]>`,

@@ -14,6 +14,11 @@ pub fn Decoded.add(edit self, bytes: [u8], offset: Size) {
   @offsets.grow_by(bytes.size, offset)
 }
 
+pub fn Decoded.append(edit self, next: Decoded) {
+  @bytes.extend(next.bytes)
+  @offsets.extend(next.offsets)
+}
+
 // - `at` is where the URL begins in its file, and `stamp_at` is where its path's last dot does.
 // - `frame_bases` has the <base> of each srcdoc that it's in, from the outside in.
 // - `may_be_page` is false where a browser needs a picture, a stylesheet or the like.
