@@ -23,11 +23,13 @@ pub fn Catalog.of(paths: [Text], routes: [Text]) -> Catalog {
   Catalog { indexes, routes }
 }
 
-// Returns the file's references to assets, or fails with all of those that lead to nothing.
+// Returns the file's references to assets, or fails with all of those that lead to nothing, and the
+// local keys in its import maps.
 pub fn Catalog.links_in(self, path: Str, bytes: [u8]) -> List<Link> {
   claim fails
-    == (has_refused_encoding(path, bytes)
-      or any target in local_targets(path, bytes) { not @serves(target) })
+    == (has_refused_encoding(path, bytes) or any target in local_targets(path, bytes) {
+      target.reference.is_map_key or not @serves(target)
+    })
 
   // A picture, a script or a stylesheet is a file of the site, unless a program answers for it.
   claim if succeeds {
@@ -62,11 +64,12 @@ pub fn Catalog.links_in(self, path: Str, bytes: [u8]) -> List<Link> {
   if has_refused_encoding(path, bytes) { fail stopped(path, :utf16) }
 
   targets = local_targets(path, bytes)
-  missing = targets.filter(target => not @serves(target))
-  if not missing.is_empty() {
+  refused = targets.filter(target => target.reference.is_map_key or not @serves(target))
+  if not refused.is_empty() {
     fail Stopped {
-      problems: describe(missing, path, bytes, target => {
-        :missing(target.reference.url.utf8_lossy(), target.path)
+      problems: describe(refused, path, bytes, target => {
+        url = target.reference.url.utf8_lossy()
+        if target.reference.is_map_key { :map_key(url) } else { :missing(url, target.path) }
       }),
     }
   }

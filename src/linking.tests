@@ -78,6 +78,7 @@ const samples: List<Text> = [
   `<meta http-equiv=refresh content="1.5;url='./a.png'"><script>"a.png"</script>`,
   `import{a}from"./\x61\u002epng";<script>new URL('css/a\56png?b.c',import.meta.url)</script>`,
   `<svg><script>import(&quot;./a\&#46;png");<![CDATA[import"/a]]>.png"</script></svg>`,
+  `<script type=importmap>{"imports":{"a":".\/a\u002epng"},"scopes":{"/":{"a":"/a.png"}}}</script>`,
 ]
 
 const damage = `<>"'\&#;%./ =()a`
@@ -96,6 +97,11 @@ test "each stamp leads a reference to the stamped file, and disturbs no other" (
 
     for path in ["b.html", "b.svg", "b.css", "b.js"] {
       var stamped = copy bytes
+      if local_targets(path, bytes).any(target => target.reference.is_map_key) {
+        expect site.links_in(path, bytes) fails Stopped { .. }
+        continue
+      }
+
       for link in reverse site.links_in(path, bytes) {
         stamped = concat([stamped[..link.at], ".{stamp}", stamped[link.at..]])
       }
@@ -111,7 +117,7 @@ test "each stamp leads a reference to the stamped file, and disturbs no other" (
   }
 }
 
-expect samples.map(sample => assets_in("b.html", sample).size) == [3, 2, 2, 1, 1, 1, 2]
+expect samples.map(sample => assets_in("b.html", sample).size) == [3, 2, 2, 1, 1, 1, 2, 2]
 
 test "a gallery's folder doesn't hide that its picture is missing" {
   site = Catalog.of(["gala.jpg/index.html"], [])
@@ -212,4 +218,12 @@ test "every kind of reference is rewritten or refused, whatever surrounds it" {
     expect assets_in(path, text.replace("@", "./a.png")) == ["css/a.png"]
     expect assets_in(path, text.replace("@", "./gone.png")) fails Stopped { .. }
   }
+}
+
+test "an import map is followed from its page's base" {
+  map = `<script type=ImportMap>{"imports": {"@": "./a.png"}}</script>`
+  expect assets_in("b.html", "<base href=css/>{map}") == ["css/a.png"]
+  expect assets_in("give/b.html", map) fails Stopped { .. }
+  expect assets_in("b.html", map.replace("@", "//a.example/a.js")) == ["a.png"]
+  expect assets_in("b.html", "<base href=//a.example>{map.replace("@", "/a.js")}").is_empty()
 }

@@ -777,3 +777,39 @@ test "an output folder from before imports were followed goes on working" with s
     for (name, _, text) in old_files { expect served(name) == text }
   })
 }
+
+test "an import map leads to a loop, which is renamed along with its picture" with scenarios {
+  home = `<script type="importmap">{"imports":{"a":"./a.js","lib/":"./lib/"}}</script>`
+    + `<script type="module">import "a";</script>`
+
+  with_files(
+    [
+      ("index.html", home),
+      ("a.js", "import \"./b.js\";\n"),
+      ("b.js", "import \"/a.js\";\nexport const logo = new URL(\"logo.png\", import.meta.url);\n"),
+      ("logo.png", "one\n"),
+    ],
+    () => {
+      expect run_command("site out") == released("3 assets, 1 other file, 0 carried along")
+      write_file("site/logo.png", "two\n")
+      expect run_command("site out") == released("3 assets, 1 other file, 3 carried along")
+      expect live_page() == home.replace("a.js", release()["a.js"])
+    },
+  )
+}
+
+test "a local key in an import map stops the release, even if it's a file or a route"
+    with scenarios {
+  key = each("./a.js", "/api/a.js")
+  home = "<script type=importmap>\{\"imports\": \{\n\"{key}\":\n\"./gone.js\"}}</script>"
+  with_files([("index.html", home), ("a.js", "")], () => {
+    stderr = """
+      sitestamp: index.html:2: has an import map whose key "{key}" is a local URL, which renaming would defeat. Use a bare name, or a scope that ends in /
+      sitestamp: index.html:3: refers to "./gone.js", but the site has nothing at /gone.js
+      sitestamp: nothing was released
+
+      """
+
+    expect run_command("site out --route api/*") == CommandResult { exit_code: 1, stderr }
+  })
+}

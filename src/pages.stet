@@ -1,6 +1,7 @@
 // Finds the references in HTML, XHTML and SVG, and the styles and policies that they may affect.
 import html
 import html/scan
+import ./import_maps
 import ./references { Decoded, Reference }
 import ./scripts
 import ./stylesheets
@@ -136,13 +137,14 @@ fn Reader.read_style_element(edit self, tag_start: Size, start: Size, end: Size)
 }
 
 fn Reader.read_script_element(edit self, tag: Tag, start: Size, end: Size) {
-  if @has_script_file(tag) or not is_javascript(@script_type(tag)) { return }
+  kind = script_kind(@script_type(tag)) else return
+  if @has_script_file(tag) { return }
 
   found = if @follows_xml_rules() {
     text = xml_text(@page, start, end)
-    scripts.references_in(text.bytes).map(reference => reference.moved(at => text.offsets[at]))
+    kind.references_in(text.bytes).map(reference => reference.moved(at => text.offsets[at]))
   } else {
-    scripts.references_in(@page[start..end]).map(reference => reference.moved(at => start + at))
+    kind.references_in(@page[start..end]).map(reference => reference.moved(at => start + at))
   }
 
   @findings.references.append(found)
@@ -164,14 +166,24 @@ fn Reader.script_type(self, tag: Tag) -> Text {
   if has_type { written.trim() } else { "text/{written}" }
 }
 
-fn is_javascript(script_type: Str) -> Bool {
+type ScriptKind = code | import_map
+
+fn script_kind(script_type: Str) -> ScriptKind? {
   match script_type.cut('/') {
-    ("module", none) => true
-    ("text" | "application", some("javascript" | "x-javascript")) => true
-    ("text" | "application", some("ecmascript" | "x-ecmascript")) => true
-    ("text", some("javascript1.0" | "javascript1.1" | "javascript1.2" | "javascript1.3")) => true
-    ("text", some("javascript1.4" | "javascript1.5" | "jscript" | "livescript")) => true
-    else => false
+    ("importmap", none) => :import_map
+    ("module", none) => :code
+    ("text" | "application", some("javascript" | "x-javascript")) => :code
+    ("text" | "application", some("ecmascript" | "x-ecmascript")) => :code
+    ("text", some("javascript1.0" | "javascript1.1" | "javascript1.2" | "javascript1.3")) => :code
+    ("text", some("javascript1.4" | "javascript1.5" | "jscript" | "livescript")) => :code
+    else => none
+  }
+}
+
+fn ScriptKind.references_in(self, text: [u8]) -> List<Reference> {
+  match self {
+    :code => scripts.references_in(text)
+    :import_map => import_maps.references_in(text)
   }
 }
 

@@ -4,6 +4,7 @@ pub data Problem { path: Text, line: Int? = none, reason: Reason }
 
 pub type Reason =
   | missing(url: Text, target: Text)
+  | map_key(key: Text)
   | blocked(target: Text, hash: Text)
   | style_blocked(hash: Text)
   | env_file
@@ -33,6 +34,8 @@ pub fn Problem.message(self) -> Text {
 fn Reason.message(self) -> Text {
   match self {
     :missing(url, target) => "refers to \"{url}\", but the site has nothing at /{target}"
+    :map_key(key) => "has an import map whose key \"{key}\" is a local URL, which renaming would "
+      + "defeat. Use a bare name, or a scope that ends in /"
     :blocked(target, hash) =>
       "has an integrity that may block {target}, which is rewritten. Use just {hash}"
     :style_blocked(hash) => "has a style that's rewritten, so the page's Content-Security-Policy "

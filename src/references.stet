@@ -23,6 +23,7 @@ pub fn Decoded.append(edit self, next: Decoded) {
 // - `frame_bases` has the <base> of each srcdoc that it's in, from the outside in.
 // - `may_be_page` is false where a browser needs a picture, a stylesheet or the like.
 // - `integrity` lists the hashes that a browser will accept for the file.
+// - `is_map_key` marks a key in an import map, which a renamed file's URL would no longer match.
 pub data Reference {
   url: List<u8>,
   at: Size,
@@ -30,6 +31,7 @@ pub data Reference {
   frame_bases: List<List<u8>> = [],
   may_be_page: Bool = false,
   integrity: Text = "",
+  is_map_key: Bool = false,
 }
 
 // Reads `start..end` as a URL, without the spaces that a browser drops. It's none if that's blank.
