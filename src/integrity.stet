@@ -1,5 +1,5 @@
 // A browser blocks a file that doesn't match the hash in its link's `integrity`, and rewriting
-// a stylesheet or a script changes its hash. A page's policy may block a style in the same way.
+// a stylesheet or a script changes its hash. A page's policy may block an inline one likewise.
 import codec
 import sha256
 import ./linking { Target, describe, local_targets }
@@ -20,7 +20,7 @@ pub fn fail_if_blocked(sources: [Source], files: [Named]) {
 
     :document(written) = sources[index].contents else continue
     bytes = page.rewritten else panic("every document is rewritten")
-    found.append(policies.blocked_styles(page.path, written.bytes, bytes))
+    found.append(policies.blocked_elements(page.path, written.bytes, bytes))
     if not bytes.lower_ascii().contains("integrity") { continue }
 
     targets = local_targets(page.path, bytes)

@@ -138,3 +138,36 @@ test "rewriting a damaged page leaves its styles to be compared" (edits: List<(u
   _ = Catalog.of(["a.png"], []).links_in("b.html", page) catch _ { return }
   expect refusals(page).first() == (1, published_hash(css))
 }
+
+const code = `import("./a.png")`
+const import_map = `{"imports":{"a":"./a.png"}}`
+
+// Each kind of element that's rewritten: its name, its attributes and its text.
+const elements: List<(Text, Text, Text)> = [
+  ("style", "", css),
+  ("script", "", code),
+  ("script", "type='module'", code),
+  ("script", "type='importmap'", import_map),
+]
+
+test "each kind of element is checked, in a page or its frame" {
+  (name, attributes, text) = each(elements)
+  element = "<script>other</script>\n<{name} {attributes}>{text}</{name}>"
+  body = each(element, framed(element))
+  expect refusals(meta("{name}-src '{hash_for(text)}'") + body) == [(2, published_hash(text))]
+  expect refusals(meta("{name}-src '{published_hash(text)}'") + body).is_empty()
+}
+
+test "a script is hashed as a browser reads it" (pieces: List<Piece>) {
+  (path, around, is_xml) =
+    each(("b.html", "@", false), ("b.html", "<svg>@</svg>", true), ("b.xhtml", "@", true))
+
+  var written = "{code};", text = "{code};"
+  for piece in pieces {
+    written.add(piece.written)
+    text.add(if is_xml { piece.in_xml } else { piece.in_html })
+  }
+
+  page = meta("script-src '{hash_for(text)}'") + around.replace("@", "<script>{written}</script>")
+  expect refusals(page, path) == [(1, published_hash(text))]
+}

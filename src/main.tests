@@ -813,3 +813,18 @@ test "a local key in an import map stops the release, even if it's a file or a r
     expect run_command("site out --route api/*") == CommandResult { exit_code: 1, stderr }
   })
 }
+
+test "an import map that its page's policy would block stops the release" with scenarios {
+  home = `<meta http-equiv="Content-Security-Policy" content="script-src '@'">`
+    + "\n"
+    + `<script type="importmap">{"imports":{"fees":"./fees.js"}}</script>`
+
+  written = home.replace("@", "sha256-mjUXQ7ma0zk+SGBKipXnyyNWSBir+S/c1XVlz5C579M=")
+  with_files([("index.html", written), ("fees.js", "export const fee = 2;\n")], () => {
+    hash = "sha256-MDL84HHME8uqLVZQJbo45x4gVnlMG0HDlGgjd1WB12w="
+    expect refusal().starts_with("sitestamp: index.html:2: has a script that's rewritten")
+    expect refusal().words().has(hash)
+    write_file("site/index.html", home.replace("@", hash))
+    _ = release()
+  })
+}

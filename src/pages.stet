@@ -1,4 +1,4 @@
-// Finds the references in HTML, XHTML and SVG, and the styles and policies that they may affect.
+// Finds the references in HTML, XHTML and SVG, and the elements and policies that they affect.
 import html
 import html/scan
 import ./import_maps
@@ -10,17 +10,19 @@ import ./stylesheets
 pub data Findings {
   references: List<Reference> = [],
   base: List<u8>? = none,
-  styles: List<Style> = [],
+  inlines: List<Inline> = [],
   policies: List<Policy> = [],
 }
 
-// A <style> element: where its tag begins, and its text as a browser hashes it.
-pub data Style { at: Size, text: List<u8> }
+// A style, a script or an import map: where its tag begins, and its text as a browser hashes it.
+pub data Inline { element: Element, at: Size, text: List<u8> }
+
+pub type Element = style | script
 
 // A Content-Security-Policy in a <meta>. `first..=last` is the page or the srcdoc that it's in.
 pub data Policy { text: Text, first: Size, last: Size }
 
-pub fn Policy.covers(self, style: Style) -> Bool { @first <= style.at <= @last }
+pub fn Policy.covers(self, item: Inline) -> Bool { @first <= item.at <= @last }
 
 pub fn references_in(page: [u8], is_xml: Bool) -> Findings {
   var reader = Reader { page, is_xml }
@@ -113,7 +115,7 @@ fn Reader.start_tag(edit self) {
         scan.raw_text_end(@page, start, "script")
       }
 
-      @read_script_element(tag, start, @at)
+      @read_script_element(tag, tag_start, start, @at)
     }
     // XML has no raw text, and nor does an SVG's title.
     "title" if @follows_xml_rules() => {}
@@ -133,10 +135,10 @@ fn Reader.read_style_element(edit self, tag_start: Size, start: Size, end: Size)
   }
 
   @findings.references.append(found)
-  @findings.styles.push(Style { at: tag_start, text: @style_text(css) })
+  @findings.inlines.push(Inline { element: :style, at: tag_start, text: @hashed_text(css) })
 }
 
-fn Reader.read_script_element(edit self, tag: Tag, start: Size, end: Size) {
+fn Reader.read_script_element(edit self, tag: Tag, tag_start: Size, start: Size, end: Size) {
   kind = script_kind(@script_type(tag)) else return
   if @has_script_file(tag) { return }
 
@@ -148,6 +150,8 @@ fn Reader.read_script_element(edit self, tag: Tag, start: Size, end: Size) {
   }
 
   @findings.references.append(found)
+  text = @hashed_text(@page[start..end])
+  @findings.inlines.push(Inline { element: :script, at: tag_start, text })
 }
 
 // A browser ignores the text of such a script.
@@ -188,8 +192,8 @@ fn ScriptKind.references_in(self, text: [u8]) -> List<Reference> {
 }
 
 // A page's character set isn't read, so what isn't UTF-8 is taken for Latin-1.
-fn Reader.style_text(self, css: [u8]) -> List<u8> {
-  text = scan.normalize_text(css.utf8() else Text.from_latin1(css))
+fn Reader.hashed_text(self, written: [u8]) -> List<u8> {
+  text = scan.normalize_text(written.utf8() else Text.from_latin1(written))
   if @follows_xml_rules() { xml_text(text, 0, text.size).bytes } else { text.into_bytes() }
 }
 
@@ -332,8 +336,8 @@ fn Reader.read_inner_page(edit self, page: Decoded) {
     @findings.references.push(moved)
   }
 
-  for style in found.styles {
-    @findings.styles.push(Style { ..style, at: page.offsets[style.at] })
+  for item in found.inlines {
+    @findings.inlines.push(Inline { ..item, at: page.offsets[item.at] })
   }
 
   for policy in found.policies {

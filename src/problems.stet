@@ -6,7 +6,7 @@ pub type Reason =
   | missing(url: Text, target: Text)
   | map_key(key: Text)
   | blocked(target: Text, hash: Text)
-  | style_blocked(hash: Text)
+  | element_blocked(element: Text, hash: Text)
   | env_file
   | private
   | utf16
@@ -38,8 +38,8 @@ fn Reason.message(self) -> Text {
       + "defeat. Use a bare name, or a scope that ends in /"
     :blocked(target, hash) =>
       "has an integrity that may block {target}, which is rewritten. Use just {hash}"
-    :style_blocked(hash) => "has a style that's rewritten, so the page's Content-Security-Policy "
-      + "would block it. Have the policy list {hash}"
+    :element_blocked(element, hash) => "has a {element} that's rewritten, so the page's "
+      + "Content-Security-Policy would block it. Have the policy list {hash}"
     :env_file => "is a .env file, which may hold secrets. Move it out of the site"
     :private => "is private, as neither its group nor others may read it. "
       + "Move it out of the site, or make it readable"
