@@ -80,7 +80,7 @@ test "a style in Latin-1 is hashed as UTF-8" {
 
 data Lists { written: Bool, published: Bool }
 
-test "a page is refused just if some policy lists only the old hash" (policies: List<Lists>) {
+test "a page is refused just if some policy lacks the new hash" (policies: List<Lists>) {
   var page = ""
   for lists in policies {
     var policy = "style-src '{hash_for("other")}'"
@@ -89,7 +89,7 @@ test "a page is refused just if some policy lists only the old hash" (policies: 
     page.add(meta(policy))
   }
 
-  is_stale = policies.any(lists => lists.written and not lists.published)
+  is_stale = policies.any(lists => not lists.published)
   expect refusals("{page}<style>other</style>{style}").size == Int(is_stale)
 }
 
@@ -170,4 +170,44 @@ test "a script is hashed as a browser reads it" (pieces: List<Piece>) {
 
   page = meta("script-src '{hash_for(text)}'") + around.replace("@", "<script>{written}</script>")
   expect refusals(page, path) == [(1, published_hash(text))]
+}
+
+type Directive = absent | no_hash | other_hash | written | published
+
+test "every mix of directives is judged by the written hash, and by the one that governs" {
+  (name, attributes, text) = each(elements)
+  nonce = each("", "nonce=''", "nonce='a'")
+  chosen = [each(Directive.all), each(Directive.all), each(Directive.all)]
+  other = if name == "style" { "script" } else { "style" }
+  for unrelated in Directive.all {
+    directives = [
+      ("{other}-src", unrelated),
+      ("default-src", chosen[2]),
+      ("{name}-SRC-elem", chosen[0]),
+      ("{name}-src", chosen[1]),
+    ]
+
+    policy = directives
+      .map(((label, directive)) => match directive {
+        :absent => ""
+        :no_hash => "{label} 'self' 'sha384-{"A".repeat(64)}'"
+        :other_hash => "{label} '{hash_for("other")}'"
+        :written => "{label} '{hash_for(text)}'"
+        :published => "{label} '{hash_for("other")}' '{published_hash(text)}'"
+      })
+      .join("; ")
+
+    listed = directives.map(((_, directive)) => directive)
+    governing = chosen.first_where(directive => directive != :absent)
+    is_refused = (listed.has(:written) and not listed.has(:published))
+      or (governing is some(:other_hash | :written) and nonce != "nonce='a'")
+    page = "{meta(policy)}<{name} {attributes} {nonce}>{text}</{name}><{name}>same</{name}>"
+    expect refusals(page).size == Int(is_refused)
+  }
+}
+
+test "the first of a repeated directive governs, even if it's empty" {
+  stale = "style-src '{hash_for("other")}'"
+  expect refusals(meta("{stale};style-src '{published_hash(css)}'") + style).size == 1
+  expect refusals(meta("style-src;{stale}") + style).is_empty()
 }

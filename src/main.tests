@@ -819,8 +819,13 @@ test "an import map that its page's policy would block stops the release" with s
     + "\n"
     + `<script type="importmap">{"imports":{"fees":"./fees.js"}}</script>`
 
-  written = home.replace("@", "sha256-mjUXQ7ma0zk+SGBKipXnyyNWSBir+S/c1XVlz5C579M=")
-  with_files([("index.html", written), ("fees.js", "export const fee = 2;\n")], () => {
+  listed = each(
+    "sha256-mjUXQ7ma0zk+SGBKipXnyyNWSBir+S/c1XVlz5C579M=",  // As it's written.
+    "sha256-2Y19vCaCJQgMYFgrTJNQBMxLJixzb+n2XAQby+tIS5A=",  // As it was published with a fee of 1.
+  )
+
+  stale = home.replace("@", listed)
+  with_files([("index.html", stale), ("fees.js", "export const fee = 2;\n")], () => {
     hash = "sha256-MDL84HHME8uqLVZQJbo45x4gVnlMG0HDlGgjd1WB12w="
     expect refusal().starts_with("sitestamp: index.html:2: has a script that's rewritten")
     expect refusal().words().has(hash)

@@ -15,7 +15,7 @@ pub data Findings {
 }
 
 // A style, a script or an import map: where its tag begins, and its text as a browser hashes it.
-pub data Inline { element: Element, at: Size, text: List<u8> }
+pub data Inline { element: Element, at: Size, text: List<u8>, has_nonce: Bool }
 
 pub type Element = style | script
 
@@ -106,7 +106,7 @@ fn Reader.start_tag(edit self) {
     "template" => @open_templates += 1
     "style" => {
       @at = scan.raw_text_end(@page, start, tag.full_name)
-      @read_style_element(tag_start, start, @at)
+      @read_style_element(tag, tag_start, start, @at)
     }
     "script" => {
       @at = if @is_xml {
@@ -126,7 +126,7 @@ fn Reader.start_tag(edit self) {
   }
 }
 
-fn Reader.read_style_element(edit self, tag_start: Size, start: Size, end: Size) {
+fn Reader.read_style_element(edit self, tag: Tag, tag_start: Size, start: Size, end: Size) {
   css = @page[start..end]
   found = if @follows_xml_rules() and not css.contains("<![CDATA[") {
     css_references(unescape(@page, start, end))
@@ -135,7 +135,7 @@ fn Reader.read_style_element(edit self, tag_start: Size, start: Size, end: Size)
   }
 
   @findings.references.append(found)
-  @findings.inlines.push(Inline { element: :style, at: tag_start, text: @hashed_text(css) })
+  @add_inline(:style, tag, tag_start, css)
 }
 
 fn Reader.read_script_element(edit self, tag: Tag, tag_start: Size, start: Size, end: Size) {
@@ -150,8 +150,12 @@ fn Reader.read_script_element(edit self, tag: Tag, tag_start: Size, start: Size,
   }
 
   @findings.references.append(found)
-  text = @hashed_text(@page[start..end])
-  @findings.inlines.push(Inline { element: :script, at: tag_start, text })
+  @add_inline(:script, tag, tag_start, @page[start..end])
+}
+
+fn Reader.add_inline(edit self, element: Element, tag: Tag, at: Size, written: [u8]) {
+  has_nonce = not @value_of(tag, "nonce").is_empty()
+  @findings.inlines.push(Inline { element, at, text: @hashed_text(written), has_nonce })
 }
 
 // A browser ignores the text of such a script.
