@@ -6,6 +6,7 @@ import os
 import pathlib
 import random
 import re
+import shutil
 import subprocess
 import time
 import urllib.parse
@@ -32,6 +33,8 @@ def release():
 def urls_in(name, text):
     if name.endswith(".css"):
         return re.findall(r"url\((.*?)\)", text)
+    if name.endswith(".js"):
+        return re.findall(r'import\("(.*?)"\)', text)
     found = []
     parser = html.parser.HTMLParser()
     parser.handle_starttag = lambda _, pairs: found.extend(v for k, v in pairs if k == "href")
@@ -57,17 +60,18 @@ def live_page():
     return (LIVE / "index.html").read_bytes()
 
 
-def random_edits():
-    """Edits a tangle of stylesheets many times, and checks the rules after each release."""
+def random_edits(ending, rule, here=""):
+    """Edits a tangle of stylesheets or scripts, and checks the rules after each release."""
+    shutil.rmtree(SITE, ignore_errors=True)
     rng = random.Random(1)
-    sheets = [f"{rng.choice(['', 'a/', 'a/b c/', 'd#/'])}{n} %.css" for n in range(16)]
+    sheets = [f"{rng.choice(['', 'a/', 'a/b c/', 'd#/'])}{n} %.{ending}" for n in range(16)]
     imports = {}
 
     def edit(sheet, version):
         imports[sheet] = rng.sample(sheets, rng.randrange(4))
         folder = os.path.dirname(sheet) or "."
-        urls = [rng.choice(["/" + to, os.path.relpath(to, folder)]) for to in imports[sheet]]
-        rules = "".join(f"@import url({urllib.parse.quote(url)}?v=1.0);" for url in urls)
+        urls = [rng.choice(["/" + to, here + os.path.relpath(to, folder)]) for to in imports[sheet]]
+        rules = "".join(rule.format(f"{urllib.parse.quote(url)}?v=1.0") for url in urls)
         write(sheet, f"/* {version} */{rules}")
 
     for sheet in sheets:
@@ -130,7 +134,25 @@ def many_names_on_a_line():
     assert (LIVE / "é.png").exists()
 
 
-random_edits()
+def large_scripts():
+    """A bundle of 10 MB on one line is rewritten, and so is what follows deep or broken syntax."""
+    write("fee.js", "abc")
+    call = 'import("./fee.js");'
+    scripts = {
+        "bundle.js": ("if(a)/[/'\"]/.test(`${b/2}'`);" * 6 + call) * 50_000,
+        "deep.js": "`${(" * 200_000 + call,
+        "unclosed.js": "a=/[" * 500_000 + "\n" + call,
+    }
+    for name, text in scripts.items():
+        write(name, text)
+    names = release()
+    for name, text in scripts.items():
+        assert (LIVE / names[name]).read_text() == text.replace("fee.js", names["fee.js"])
+
+
+random_edits("js", 'import("{}");', here="./")
+random_edits("css", "@import url({});")
 rival_runs()
 many_names_on_a_line()
 long_chain_and_loop()
+large_scripts()
