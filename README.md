@@ -1,6 +1,6 @@
 # sitestamp
 
-Copies a website, puts a checksum in each asset's name, and rewrites the references in its pages, stylesheets and SVG, so that a browser never pairs a new page with a stylesheet that it remembers. It runs on Linux.
+Copies a website, puts a checksum in each asset's name, and rewrites the references in its pages, stylesheets, scripts and SVG, so that a browser never pairs a new page with an old asset that it remembers. It runs on Linux.
 
 Build it with `stet release -o out/sitestamp`. Then:
 
@@ -28,12 +28,27 @@ The exit code is 0 if the release is live, 1 if it was stopped and the live one 
 ## What gets renamed
 Stylesheets, scripts, pictures, fonts, sound and video are assets, going by their extensions, which src/names.stet lists. Pages and all other files, such as robots.txt, JSON and PDFs, keep their names. They're never carried along, and a change to one renames nothing. The checksum is the first 16 hex digits of the published file's SHA-256. Assets that refer to one another in a loop share one checksum, which covers them all.
 
-Full URLs aren't rewritten, and nor are `@supports` conditions, scripts, JSON, PHP or other text files. If an asset's file name appears in such a place, the asset is published under its own name as well, and you're told so. Don't let browsers cache those copies for long.
+Full URLs aren't rewritten, and nor are `@supports` conditions, most strings in scripts, JSON, PHP or other text files. If an asset's file name appears in such a place, the asset is published under its own name as well, and you're told so. Don't let browsers cache those copies for long.
 
 - `--keep 'email/*'` does the same for assets whose names a script computes, or that are linked to from elsewhere.
 - `--route 'api/*'` allows references to paths that your server answers without a file. Any other reference to a missing local file stops the release, with its file and line.
 
 Both may be repeated. A pattern is a whole path from the top of the site, and its `*` matches slashes too.
+
+## Scripts
+These are references in `.js` and `.mjs` files, and in inline JavaScript:
+- `import "x"`, `import … from "x"`, `export … from "x"` and `import("x")`, where x begins `/`, `./` or `../`. No extension is guessed.
+- `new URL("x", import.meta.url)`, where x has an asset's extension.
+
+The x has to be one whole string, in quotes, or in backticks without `${`. It's followed from the script's own place, or from an inline script's page and its `<base>`. Bad syntax stops nothing.
+
+**What isn't followed** is only a mention: bare names such as `"lit"` or `"lib/x.js"`, computed names, `fetch("x")`, `new Worker("x")`, a method called `import`, event attributes, scripts of other types, `.cjs` files, scripts in UTF-16, and whatever is in a comment, another string, a template's text or a regular expression. A module that's loaded both by a mention and by a reference has two URLs, and runs twice.
+
+**Regular expressions** are told from divisions by one rule: a `/` divides if it follows a value, and otherwise begins a regular expression, if that's closed on its line. A value ends with a name, a literal, `]`, a postfix `++` or `--`, or a `)` other than that of an `if`, `for`, `while` or `with`. It never ends with `}`, or with a keyword such as `return`. So write `({}) / 2`, and end an import with `;` if a regular expression comes next. A misread `/` can hide a reference, or make one of a mention.
+
+**In an import map,** each address under `imports` or `scopes` that begins `/`, `./` or `../` is a reference, unless it ends in `/`. A key that's a local URL, such as `"./a.js"` or `"/lib/"`, stops the release, since renaming would defeat it. Only a scope that ends in `/` may be one.
+
+**Source maps aren't adjusted,** so columns after a checksum on the same line are off.
 
 ## What's carried along
 When any asset is added, removed or changed, the previous release's own assets stay for visitors who still have its pages, and older ones go. Copies under an asset's own name count too. So two quick releases that both change assets can still break a page that was loaded before them.
@@ -41,9 +56,13 @@ When any asset is added, removed or changed, the previous release's own assets s
 Any number of releases that change no asset go on carrying whatever the live one carried, except for an asset whose place is needed by one of your files or folders.
 
 ## Hashes in pages
-These are never rewritten, but rewriting a stylesheet changes its hash. If a link to it has an `integrity`, that has to be the SHA-256 of the published bytes. Otherwise the release stops, and tells you the hash to use.
+These are never rewritten, but rewriting a stylesheet or a script changes its hash. If a `<link>` or a `<script>` for it has an `integrity`, that has to be the SHA-256 of the published bytes. Otherwise the release stops, and tells you the hash to use.
 
-The same goes for a `<style>` element that's rewritten, if a `<meta http-equiv="Content-Security-Policy">` in its page lists its SHA-256 as written but not as published. Add the new hash, and keep the written one too, or you won't be told when the style's assets next change. Other kinds of hash, `style` attributes and policies sent as headers aren't checked.
+The same goes for a `<style>`, an inline script or an import map that's rewritten, if a `<meta http-equiv="Content-Security-Policy">` in its page does either of these:
+- It lists the element's SHA-256 as written, but not as published.
+- Its governing directive lists any SHA-256 but not the published one, and the element has no `nonce`. For a script, that's the first present of `script-src-elem`, `script-src` and `default-src`, and likewise for a style.
+
+Other kinds of hash, `style` attributes and policies sent as headers aren't checked.
 
 ## Private files
 These stop the release, and are reported together with any missing files:
@@ -72,8 +91,8 @@ Each promise below says what's proved, and then where the proof stops.
 - Proved: when an asset is renamed, each unedited file that refers to it comes out with other bytes. Unless SHA-256 itself collides, such an asset is therefore renamed too, or the release is refused. That a changed loop is renamed, and not refused, is only tested, and the limit about sixteen `?` is an exception.
 
 **A missing file stops the release.**
-- Proved: every page, stylesheet and SVG that's read is checked against the site's own list of files, and nothing goes live if a reference that was found leads to nothing. An asset that's embedded has to be a file of the site, unless a route or an index.php answers for it.
-- Only tested: listing and reading the files, telling their kinds apart, finding references, telling which of them embed a file, working out where each leads, and which page answers a link.
+- Proved: every page, stylesheet, script and SVG that's read is checked against the site's own list of files, and nothing goes live if a reference that was found leads to nothing, or if a local key was found in an import map. An asset that's embedded has to be a file of the site, unless a route or an index.php answers for it.
+- Only tested: listing and reading the files, telling their kinds apart, finding references and keys, telling which of them embed a file, working out where each leads, and which page answers a link.
 
 **Secrets don't go live.**
 - Proved: no file that a release takes from the site is named `.env`, or has a name that begins `.env.`. That doesn't cover assets that were live already, and are carried along.
@@ -82,6 +101,10 @@ Each promise below says what's proved, and then where the proof stops.
 **The previous release's assets stay.**
 - Proved: the record lists all of the previous release's checksum names to be served, and repeating a release drops none of them. If no asset changes, it lists every asset that the live record did, unless a file or folder needs its place. If one does, it lists nothing older than the previous release's own. Every file that it lists is put in the draft, except an old asset that wasn't found in the live tree.
 - Only tested: finding names in scripts, choosing the assets that keep their own names too, carrying those copies along, and that an old asset does give way.
+
+**A page gets only its own release's scripts, each under one name.**
+- Proved: every reference that was found to an asset gets the one checksum in that asset's name, and the next release's record still lists that name with the same SHA-256.
+- Only tested: finding a script's references, and that a page's imports load the same files after the next release.
 
 **Visitors see one whole release.**
 - Proved: apart from making the output folder and the swap itself, files and folders are made and removed only in the draft. It's synced to the disk before it's swapped in, and a release only succeeds once the swap has been synced too.
