@@ -26,8 +26,9 @@ pub fn Catalog.of(paths: [Text], routes: [Text]) -> Catalog {
 // Returns the file's references to assets, or fails with all of those that lead to nothing, and the
 // local keys in its import maps.
 pub fn Catalog.links_in(self, path: Str, bytes: [u8]) -> List<Link> {
+  spec is_unreadable = is_utf16(bytes) and names.syntax_of(path) is not :script
   claim fails
-    == (has_refused_encoding(path, bytes) or any target in local_targets(path, bytes) {
+    == (is_unreadable or any target in local_targets(path, bytes) {
       target.reference.is_map_key or not @serves(target)
     })
 
@@ -61,7 +62,8 @@ pub fn Catalog.links_in(self, path: Str, bytes: [u8]) -> List<Link> {
     }
   }
 
-  if has_refused_encoding(path, bytes) { fail stopped(path, :utf16) }
+  // A script in UTF-16 can't be a module, so it's published as it is.
+  if is_utf16(bytes) and names.syntax_of(path) is not :script { fail stopped(path, :utf16) }
 
   targets = local_targets(path, bytes)
   refused = targets.filter(target => target.reference.is_map_key or not @serves(target))
@@ -78,11 +80,6 @@ pub fn Catalog.links_in(self, path: Str, bytes: [u8]) -> List<Link> {
 }
 
 spec fn Catalog.has_asset(self, path: Text) -> Bool { names.is_asset(path) and @indexes.has(path) }
-
-// A script in UTF-16 can't be a module, so it's published as it is.
-fn has_refused_encoding(path: Str, bytes: [u8]) -> Bool {
-  is_utf16(bytes) and names.syntax_of(path) is not :script
-}
 
 // A reference that stays on the site, and the path that it leads to.
 pub data Target { reference: Reference, path: Text }

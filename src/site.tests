@@ -94,6 +94,13 @@ test "any text is searched, whatever it's called and however it's stored" (
   expect read_site().mentioned_by.get("logo.png") == path
 }
 
+test "an import in UTF-16 is only a mention" {
+  Fs.write_file("site/app.js", in_utf16("import('./fees.js')", each(false, true)))
+  put("fees.js", "")
+  site = read_site()
+  expect site.sources[0].links().is_empty() and site.mentioned_by.get("fees.js") == "app.js"
+}
+
 test "a binary file isn't searched, and one that can't be decompressed stops nothing" {
   put("press.zip", "PK\0 'logo.png'")
   put("a.js.gz", "damaged")
