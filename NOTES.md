@@ -1,7 +1,7 @@
 # Notes
 
 ## Open questions
-- **Should a script in UTF-16 stop the release, as a stylesheet does?** It doesn't, since it's published today and can't be a module. But an `import()` in it is only a mention, so its target gets a plain copy, and may be missing.
+- **Should `--skip` withdraw an asset that's already live, even if that breaks a page that a visitor has open?** The ticket wants skipped files off the live site, but rules 4 and 9 keep released assets there, so they win. A skipped page, or any other file that isn't an asset, goes at once. A skipped asset is carried along like one that was deleted from the site, until a later release changes an asset. That goes even for one that no page seems to use, since a script may compute its name. Meanwhile it counts as carried along, and each run that skips it says so. Deleting it from `current/site/` withdraws it at once.
 
 ## Rules that must always hold
 1. A published checksum name never means different bytes, however many releases later.
@@ -14,6 +14,7 @@
 8. A stopped release leaves the live one exactly as it was.
 9. A release that changes no asset takes none away from visitors, unless a file or folder needs its place.
 10. Through the references that are followed, a page gets only its own release's scripts, each under one name, even if it imports them after the next release has gone live.
+11. A release takes nothing from a skipped file, and editing one changes nothing that's published.
 
 ## Other rules
 - Every page, stylesheet, script and SVG is checked, even one that nothing uses, and so are links between pages. A form's `action` isn't.
@@ -27,9 +28,10 @@
 - `favicon.ico`, `apple-touch-icon*.png` and the assets in `.well-known/` are always published under their own names too.
 - A mention that can't be rewritten counts for every asset with that file name, in any folder, even if it's escaped as in a URL, a script, CSS or HTML, up to three times over. The note about it is printed when that copy is new or has changed.
 - Every text file is searched for mentions, even in UTF-16. One of an unknown kind is text if its first 8,000 bytes have no zero. Known kinds are searched inside gzip too, but not zstd or Brotli.
-- `.git`, `.hg`, `.svn` and empty folders are left out, and stop nothing. Nor does a private folder that holds only those. Other hidden files are published, and so is a folder called `.env`.
+- `.git`, `.hg`, `.svn` and empty folders are left out, and stop nothing. Nor does a private folder that holds only those, or skipped files, if it can be listed. Other hidden files are published, and so is a folder called `.env`.
+- A `--skip` pattern that ends in `/` matches no ordinary file. It does match a symbolic link, wherever that leads, since links aren't followed to find out. The site's own folder has no path, so `--skip /` matches nothing.
 - A `.env` is named even inside a private folder. Nothing private is read, so its own references aren't checked. A reference into a private folder that the program can't list is reported as missing.
-- These stop a release: an empty site; a symbolic link, a pipe or a device in it; a page or a stylesheet in UTF-16; a compressed page such as `index.html.gz`; and a change to the site during the run.
+- These stop a release: an empty site; a symbolic link, a pipe or a device in it; a page or a stylesheet in UTF-16; a compressed page such as `index.html.gz`; and a change to the site during the run. What's skipped doesn't count as part of the site.
 - The output's file system has to be able to exchange two folders, which NFS can't. Runs with the same output take turns.
 - An unchanged file keeps its live time and permissions, where hard links work.
 - The next release undoes edits and additions to the live tree. If an asset that's to be carried was edited there, the release stops. If it was deleted, the release goes on with a note. A live file that can't be read, or was replaced by a link, stops a release that would serve its name.
