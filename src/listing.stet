@@ -3,17 +3,18 @@ import file_details
 import io
 import ./names
 import ./problems { Problem, stopped }
+import ./skipping { skips_file, skips_folder }
 
 // `private_top` is the topmost private folder that the file is in, or else its own path if it's
 // private itself.
 pub data Listed { entry: io.Entry, private_top: Text? }
 
-// Version control's files and empty folders are left out. A private folder that we can't look
-// into is listed in place of its files.
-pub fn list_files(site: io.Folder) -> List<Listed> {
+// Version control's files, what's skipped and empty folders are left out. A private folder that we
+// can't look into is listed in place of its files.
+pub fn list_files(site: io.Folder, skipped: [Text]) -> List<Listed> {
   var unread = Map<Text, io.Error>()
   entries = site.walk(
-    enter: path => not is_version_control(path),
+    enter: path => not is_version_control(path) and not skips_folder(skipped, path),
     on_failure: (path, error) => unread[path] = error,
   )
 
@@ -21,7 +22,7 @@ pub fn list_files(site: io.Folder) -> List<Listed> {
   var files = List<Listed>(), private_tops = Map<Text, Text>()
   for entry in entries {
     path = entry.name
-    if is_version_control(path) { continue }
+    if is_version_control(path) or skips_entry(skipped, entry) { continue }
 
     // The entries are sorted, so a folder comes before what's in it.
     if names.folder_of(path) is some(parent) and private_tops.get(parent) is some(top) {
@@ -40,6 +41,12 @@ pub fn list_files(site: io.Folder) -> List<Listed> {
 }
 
 fn is_version_control(path: Str) -> Bool { names.file_name(path) is ".git" | ".hg" | ".svn" }
+
+// A link may stand for a folder, and isn't followed to find out.
+fn skips_entry(skipped: [Text], entry: io.Entry) -> Bool {
+  if entry.stat.kind is :folder | :link { return skips_folder(skipped, entry.name) }
+  skips_file(skipped, entry.name)
+}
 
 const group_or_others_may_read = 0o044
 

@@ -13,14 +13,19 @@ import ./site { Site }
 
 // Copies the website in SITE to OUT/current/site, with a checksum in each asset's name.
 data Options {
-  site: cli.File,      // the folder that you edit
-  out: cli.File,       // the folder for releases: use the same one each time
-  routes: List<Text>,  // paths that the server answers without a file, such as 'api/*'
-  kept: List<Text>,    // assets to publish under their own names too, such as 'email/*'
+  site: cli.File,       // the folder that you edit
+  out: cli.File,        // the folder for releases: use the same one each time
+  routes: List<Text>,   // paths that the server answers without a file, such as 'api/*'
+  kept: List<Text>,     // assets to publish under their own names too, such as 'email/*'
+  skipped: List<Text>,  // files or folders to leave out, such as drafts or '*.md'
 }
 
 Options is cli.Cli {
-  site as "SITE", out as "OUT", routes as "--route PATTERN", kept as "--keep PATTERN"
+  site as "SITE",
+  out as "OUT",
+  routes as "--route PATTERN",
+  kept as "--keep PATTERN",
+  skipped as "--skip PATTERN"
 }
 
 // Nothing goes live unless its references and its names have passed their checks.
@@ -32,7 +37,7 @@ claim before Output.go_live(_) { integrity.fail_if_blocked returned _ }
 
 // The record that goes live is the one that follows the live record, for the site that was read.
 claim before naming.name_all(sources) {
-  any Site.read(_, _) returned site { identical(site.sources, sources) }
+  any Site.read(_, _, _) returned site { identical(site.sources, sources) }
 }
 
 claim before Release.next(previous, _) {
@@ -108,7 +113,8 @@ fn run(options: Options) {
     fail cli.invalid("sitestamp", "neither SITE nor OUT may be inside the other")
   }
 
-  summary = publishing.publish(source, Output.open(out), options.routes, options.kept)
+  summary =
+    publishing.publish(source, Output.open(out), options.routes, options.kept, options.skipped)
   for note in summary.notes { say(note) }
   io.write_stdout("{summary.line()}\n") catch e {
     say("the release is live, but its summary was lost: {e.unquoted()}")

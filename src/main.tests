@@ -652,8 +652,8 @@ fn with_files(files: [(Str, Str)], scene: fn()) {
 fn released(counts: Str) -> CommandResult { CommandResult { stdout: "released: {counts}\n" } }
 
 // Expects a release to be stopped, and returns what it reports.
-fn refusal() -> Text {
-  result = run_command("site out")
+fn refusal(options: Str = "") -> Text {
+  result = run_command("site out {options}".trim())
   expect result.exit_code == 1 and result.stdout == ""
   result.stderr
 }
@@ -832,4 +832,105 @@ test "an import map that its page's policy would block stops the release" with s
     write_file("site/index.html", home.replace("@", hash))
     _ = release()
   })
+}
+
+fn served_names() -> List<Text> { tree_at("out/current/site").keys() }
+
+test "a library's unbuilt source stops each release that doesn't skip it" with scenarios {
+  with_files(
+    [
+      ("index.html", "<script type=\"module\" src=\"vendor/lib/dist/lib.js\"></script>\n"),
+      ("vendor/lib/dist/lib.js", "export const fee = 2;\n"),
+      ("vendor/lib/src/index.js", "import \"./factory\";\n"),
+      ("vendor/lib/src/factory.js", "export \{};\n"),
+    ],
+    () => {
+      expect run_command("site out --skip vendor/*/src/*")
+        == released("1 asset, 1 other file, 0 carried along")
+      expect not io.exists("out/current/site/vendor/lib/src")
+      expect release("--skip vendor/*/src/*").keys() == ["vendor/lib/dist/lib.js"]
+      expect refusal().contains("vendor/lib/src/index.js:1")
+    },
+  )
+}
+
+test "each pattern skips just what it matches, even a .env or an icon" with scenarios {
+  with_files(
+    [
+      ("index.html", "Give\n"),
+      (".env", "KEY=1\n"),
+      ("node_modules/x/index.js", "export \{};\n"),
+      ("node_modules.html", "About\n"),
+      ("notes.md", "x\n"),
+      ("a/b/todo.md", "x\n"),
+      ("favicon.ico", "ico\n"),
+    ],
+    () => {
+      options = "--skip .env --skip node_modules --skip *.md --skip favicon.ico"
+      expect run_command("site out {options} --skip no/such/*")
+        == released("0 assets, 2 other files, 0 carried along")
+      expect served_names() == ["index.html", "node_modules.html"]
+
+      write_file("site/api/.env", "KEY=2\n")
+      expect refusal(options).starts_with("sitestamp: api/.env: ")
+    },
+  )
+}
+
+test "skipping a released draft takes it off the site, and then it isn't read" with scenarios {
+  with_files(
+    [
+      ("index.html", "<link rel=\"stylesheet\" href=\"m.css\">\n"),
+      ("m.css", "a \{ color: teal }\n"),
+      ("drafts/new.html", "<link rel=\"stylesheet\" href=\"../m.css\">\n"),
+    ],
+    () => {
+      expect run_command("site out") == released("1 asset, 2 other files, 0 carried along")
+      expect run_command("site out --skip drafts/")
+        == released("1 asset, 1 other file, 0 carried along")
+      expect not io.exists("out/current/site/drafts")
+
+      before = tree_at("out/current")
+      write_file(
+        "site/drafts/new.html",
+        "<img src=\"gone.png\">\n<script>fetch(\"/m.css\")</script>\n",
+      )
+      write_file("site/drafts/new.png", "png\n")
+      expect run_command("site out --skip /drafts/* --keep drafts/*")
+        == CommandResult { stdout: "unchanged: 1 asset, 1 other file, 0 carried along\n" }
+      expect tree_at("out/current") == before
+    },
+  )
+}
+
+test "skipping every file stops the release" with scenarios {
+  with_files([("index.html", "Give\n")], () => {
+    expect refusal("--skip *").contains("has no files")
+  })
+}
+
+test "what's skipped may change at any moment of a release" with scenarios {
+  set_time_limit(120s)
+  with_files(
+    [("index.html", "Give"), ("notes.md", ""), ("todo.md", ""), ("drafts/a/b.css", "")],
+    () => {
+      operation = each(1..=most_operations)
+      (result, edited) = sim.pause_at_file_operation(
+        operation,
+        1s,
+        () => run_command("site out --skip drafts/ --skip *.md"),
+        _ => {
+          write_file("site/notes.md", "newer")
+          write_file("site/new.md", "")
+          remove_file("site/todo.md")
+          io.remove_tree("site/drafts")
+          true
+        },
+      )
+
+      if operation == most_operations { expect edited is none }
+      expect result == released("0 assets, 1 other file, 0 carried along")
+      expect served_names() == ["index.html"]
+    },
+  )
 }

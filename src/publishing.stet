@@ -12,7 +12,13 @@ import ./site { Site }
 // `notes` are what the author should know, though it didn't stop the release.
 pub data Summary { release: Release, is_new: Bool, carried: Int, notes: List<Text> }
 
-pub fn publish(take source: io.Folder, out: Output, routes: [Text], kept: [Text]) -> Summary {
+pub fn publish(
+  take source: io.Folder,
+  out: Output,
+  routes: [Text],
+  kept: [Text],
+  skipped: [Text],
+) -> Summary {
   claim before Release.next(earlier, _) {
     last Output.live_release returned live and identical(earlier, live else Release.empty())
   }
@@ -38,7 +44,7 @@ pub fn publish(take source: io.Folder, out: Output, routes: [Text], kept: [Text]
   }
 
   previous = out.live_release() else Release.empty()
-  site = Site.read(source, routes)
+  site = Site.read(source, routes, skipped)
   files = naming.name_all(site.sources)
   integrity.fail_if_blocked(site.sources, files)
   release = previous.next(own_files(files, site, kept))

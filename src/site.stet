@@ -10,11 +10,13 @@ import ./problems { Stopped, stopped }
 import ./texts
 
 // - `mentioned_by`: for each asset's file name that's used but not rewritten, a file that uses it.
+// - `skipped`: patterns for the files that are left out, as if they weren't there.
 // - `listing`: how the files looked just before they were read.
 pub type Site {
   pub readonly folder: io.Folder,
   pub readonly sources: List<Source>,
   pub readonly mentioned_by: Map<Text, Text>,
+  skipped: List<Text>,
   listing: List<Listed>,
 }
   // Only sources are published, and none is a .env, with or without an ending.
@@ -24,7 +26,7 @@ pub type Site {
   }
 
 // Fails with the problems of all the files, so that their author can mend them in one go.
-pub fn Site.read(take folder: io.Folder, routes: [Text]) -> Site {
+pub fn Site.read(take folder: io.Folder, routes: [Text], skipped: [Text]) -> Site {
   claim if succeeds { Catalog.links_in never failed }
 
   // Every page, stylesheet, script and SVG has been checked, against the very files that are
@@ -34,7 +36,7 @@ pub fn Site.read(take folder: io.Folder, routes: [Text]) -> Site {
     every source in result.sources { is_checked(source.path, source.contents, catalog) }
   }
 
-  listing = list_files(folder)
+  listing = list_files(folder, skipped)
   if listing.is_empty() { fail stopped(folder.name, :empty) }
 
   paths = listing.map(file => file.entry.name)
@@ -62,7 +64,7 @@ pub fn Site.read(take folder: io.Folder, routes: [Text]) -> Site {
   }
 
   if not found.is_empty() { fail Stopped { problems: found } }
-  Site { folder, sources, mentioned_by, listing }
+  Site { folder, sources, mentioned_by, skipped, listing }
 }
 
 spec fn is_checked(path: Text, contents: Contents, catalog: Catalog) -> Bool {
@@ -75,7 +77,7 @@ spec fn is_checked(path: Text, contents: Contents, catalog: Catalog) -> Bool {
 
 // An edit that's saved during a run could pair a new page with an old stylesheet.
 pub fn Site.fail_if_changed(self) {
-  if list_files(@folder) != @listing { fail stopped(@folder.name, :changed) }
+  if list_files(@folder, @skipped) != @listing { fail stopped(@folder.name, :changed) }
 }
 
 // Also returns the assets' names that the file mentions.

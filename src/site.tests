@@ -5,10 +5,16 @@ import system { FakeDisk }
 with Fs, Disk, FileInfo, FileControl = FakeDisk.new()
 
 fn put(path: Str, text: Str) { Fs.write_file("site/{path}", text) }
-fn read_site() -> Site { Site.read(io.Folder.open_to_read("site"), []) }
 
-fn refused_paths() -> List<Text> {
-  _ = read_site() catch Stopped(failure) { return failure.problems.map(problem => problem.path) }
+fn read_site(skipped: [Text] = []) -> Site {
+  Site.read(io.Folder.open_to_read("site"), [], skipped)
+}
+
+fn refused_paths(skipped: [Text] = []) -> List<Text> {
+  _ = read_site(skipped) catch Stopped(failure) {
+    return failure.problems.map(problem => problem.path)
+  }
+
   []
 }
 
@@ -184,5 +190,61 @@ test "what's made private after the site was read is noticed" {
   put("a/b.csv", "")
   site = read_site()
   file_details.set_metadata(io.Folder.open_to_edit("site"), each("a", "a/b.csv"), mode: 0o700)
+  expect site.fail_if_changed() fails Stopped { .. }
+}
+
+fn paths_in(site: Site) -> List<Text> { site.sources.map(source => source.path) }
+
+test "a skipped file stops nothing, whatever it is" {
+  put("index.html", "")
+  put("x/.env", "")
+  put("x/old.html", "<img src=gone.png>")
+  put("x/old.html.gz", "")
+  Fs.write_file("site/x/old.css", in_utf16("", false))
+  file_details.make_symlink("../../secret", "site/x/link.txt")
+  file_details.chmod("site/x/old.html", each(0o644, 0o600, 0))
+  file_details.chmod("site/x", each(0o755, 0o700))
+  expect paths_in(read_site([each("x", "x/", "x/*", "x/*.*")])) == ["index.html"]
+}
+
+test "nor does a skipped folder that we can't look into" {
+  put("index.html", "")
+  put("a/b/c.csv", "")
+  file_details.chmod("site", each(0o755, 0o700))
+  file_details.chmod("site/a/b", each(0, 0o055, 0o600, 0o100))
+  expect paths_in(read_site([each("a", "a/b", "a/b/", "a/b/*")])) == ["index.html"]
+}
+
+test "nor one that's a link" {
+  put("index.html", "")
+  Fs.write_file("elsewhere/a.html", "")
+  file_details.make_symlink(each("../elsewhere", "../nowhere"), "site/drafts")
+  expect paths_in(read_site([each("drafts", "drafts/", "drafts/*")])) == ["index.html"]
+}
+
+test "what isn't skipped is refused as before" {
+  for path in [".env", "api/.env", "private/a.md", "private/b.csv", "notes"] { put(path, "") }
+  file_details.chmod("site/private", 0o700)
+  file_details.chmod("site/notes", 0o600)
+  expect refused_paths([".env", "*.md", "notes/"]) == ["api/.env", "notes", "private"]
+}
+
+test "a reference to a skipped file is one to a missing file" {
+  put("drafts/index.html", "")
+  put("drafts/a.png", "")
+  put("index.html", each("<img src=drafts/a.png>", "<a href=drafts>", "<a href=drafts/index.html>"))
+  expect refused_paths().is_empty()
+  expect refused_paths(["drafts"]) == ["index.html"]
+}
+
+test "only a change to what isn't skipped is noticed" {
+  for path in ["a/index.html", "a/notes.md", "drafts/a.css"] { put(path, "old") }
+  site = read_site(["*.md", "drafts/"])
+  put("a/notes.md", "newer")
+  put("b/notes.md", "")
+  io.remove_tree("site/drafts")
+  site.fail_if_changed()
+
+  put(each("a/index.html", "drafts"), "newer")
   expect site.fail_if_changed() fails Stopped { .. }
 }
