@@ -540,14 +540,17 @@ test "a .env and a private folder stop the release, along with any missing file"
     file_details.chmod("site/.env", 0o600)
     file_details.chmod("site/private", 0o700)
     stderr = """
-      sitestamp: .env: is a .env file, which may hold secrets. Move it out of the site
-      sitestamp: private: is private, as neither its group nor others may read it. Move it out of the site, or make it readable
+      sitestamp: .env: is a .env file, which may hold secrets. Leave it out with --skip, or move it out of the site
+      sitestamp: private: is private, as neither its group nor others may read it. Leave it out with --skip, move it out of the site, or make it readable
       sitestamp: thanks.html:1: refers to "gone.png", but the site has nothing at /gone.png
       sitestamp: nothing was released
 
       """
 
     expect run_command("site out") == CommandResult { exit_code: 1, stderr }
+    expect tree_at("out/current") == before
+
+    _ = release("--skip .env --skip private --skip thanks.html")
     expect tree_at("out/current") == before
   })
 }

@@ -40,9 +40,10 @@ fn Reason.message(self) -> Text {
       "has an integrity that may block {target}, which is rewritten. Use just {hash}"
     :element_blocked(element, hash) => "has a {element} that's rewritten, so the page's "
       + "Content-Security-Policy would block it. Have the policy list {hash}"
-    :env_file => "is a .env file, which may hold secrets. Move it out of the site"
+    :env_file => "is a .env file, which may hold secrets. "
+      + "Leave it out with --skip, or move it out of the site"
     :private => "is private, as neither its group nor others may read it. "
-      + "Move it out of the site, or make it readable"
+      + "Leave it out with --skip, move it out of the site, or make it readable"
     :utf16 => "is in UTF-16, so its references can't be rewritten. Save it as UTF-8"
     :name_reused => "is already the published name of an asset with other bytes"
     :not_a_file => "is a link, a pipe or a device. Only files and folders can be published"
