@@ -273,6 +273,7 @@ type Change =
   | edit_page(Bool)
   | keep_script(Bool)
   | keep_logo(Bool)
+  | skip_script(Bool)
   | lose_logo
   | repeat
 
@@ -291,6 +292,7 @@ data ModelSite {
   page: Text = page,
   has_script: Bool = true,
   keeps_logo: Bool = false,
+  skips_script: Bool = false,
 }
 
 // The whole tree for this site, worked out from the README alone.
@@ -302,7 +304,7 @@ fn ModelSite.tree(self) -> Map<Text, Text> {
   tree["css/main.{stamp_for(css)}.css"] = css
   tree[logo] = @logo
   if @keeps_logo { tree["logo.png"] = @logo }
-  if @has_script { tree["app.{stamp_for("pay()")}.js"] = "pay()" }
+  if @has_script and not @skips_script { tree["app.{stamp_for("pay()")}.js"] = "pay()" }
   tree
 }
 
@@ -324,12 +326,16 @@ test "the live tree is exactly this release and the assets before its own" (chan
         :edit_page(is_new) => model.page = if is_new { "{page}!" } else { page }
         :keep_script(has_script) => model.has_script = has_script
         :keep_logo(is_kept) => model.keeps_logo = is_kept
+        :skip_script(is_skipped) => model.skips_script = is_skipped
         :lose_logo | :repeat => {}
       }
 
       write_file("site/logo.png", model.logo)
       write_file("site/index.html", model.page)
-      write_file("site/app.js", "pay()")
+      write_file(
+        "site/app.js",
+        if model.skips_script { "import './gone.js', 'logo.png'" } else { "pay()" },
+      )
       if not model.has_script { remove_file("site/app.js") }
       if change == :lose_logo { remove_file("site/logo.png") }
 
@@ -337,7 +343,9 @@ test "the live tree is exactly this release and the assets before its own" (chan
       for name, text in model.tree() { expected[name] = text }
 
       written = tree_at("site")
-      command = if model.keeps_logo { "site out --keep logo.png" } else { "site out" }
+      var command = "site out"
+      if model.keeps_logo { command.add(" --keep logo.png") }
+      if model.skips_script { command.add(" --skip app.js") }
       expect run_command(command).exit_code == if change == :lose_logo { 1 } else { 0 }
       expect tree_at("out/current/site") == expected
       expect tree_at("site") == written
@@ -936,4 +944,52 @@ test "what's skipped may change at any moment of a release" with scenarios {
       expect served_names() == ["index.html"]
     },
   )
+}
+
+const draft_picture = "drafts/new.ba7816bf8f01cfea.png"
+
+fn with_released_draft(scene: fn()) {
+  with_site(() => {
+    write_file("site/drafts/new.html", "<img src=new.png>")
+    write_file("site/drafts/new.png", "abc")
+    write_file("site/drafts/plan.pdf", "plan")
+    _ = release("--keep drafts/*")
+    scene()
+  })
+}
+
+fn served_drafts() -> List<Text> { served_names().filter(name => name.starts_with("drafts/")) }
+
+fn still_carried(name: Str) -> Text {
+  "sitestamp: {name}: is skipped, but is still carried along for visitors who have an earlier page. "
+    + "To withdraw it now, delete it from the live tree\n"
+}
+
+test "a skipped draft's assets stay, with a note, until an asset changes" with scenarios {
+  with_released_draft(() => {
+    options = each("--skip drafts", "--skip */new.png --skip */new.html --skip *.pdf")
+    write_file("site/drafts/new.png", "edited")
+    stderr = still_carried(draft_picture) + still_carried("drafts/new.png")
+    for verb in ["released", "unchanged"] {
+      expect run_command("site out {options}")
+        == CommandResult { stdout: "{verb}: 3 assets, 1 other file, 2 carried along\n", stderr }
+      expect served_drafts() == [draft_picture, "drafts/new.png"]
+      expect served(draft_picture) == "abc" and served("drafts/new.png") == "abc"
+    }
+
+    expect not release(options).has("drafts/new.png")
+    write_file("site/app.js", "second")
+    expect run_command("site out {options}") == released("3 assets, 1 other file, 1 carried along")
+    expect not io.exists("out/current/site/drafts")
+  })
+}
+
+test "deleting them from the live tree withdraws them at once" with scenarios {
+  with_released_draft(() => {
+    _ = release("--skip drafts")
+    io.remove_tree("out/current/site/drafts")
+    result = run_command("site out --skip drafts")
+    expect result.stdout == "unchanged: 3 assets, 1 other file, 0 carried along\n"
+    expect not result.stderr.contains("still carried") and served_drafts().is_empty()
+  })
 }

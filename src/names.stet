@@ -70,6 +70,13 @@ pub fn stamped(path: Str, stamp: Stamp) -> Text {
   "{stem}.{stamp}.{ending}"
 }
 
+// Undoes `stamped`. Returns none for a name with too few dots to have come from it.
+pub fn unstamped(name: Str) -> Text? {
+  (stamped_stem, some(ending)) = name.cut_last('.') else return none
+  (stem, some(_)) = stamped_stem.cut_last('.') else return none
+  "{stem}.{ending}"
+}
+
 // The claims about names all call `stamped`, so this says that it can't lose the stamp.
 pub proof fn a_name_shows_its_stamp(path: Str, stamp: Stamp) {
   require stamped(path, stamp) returns _

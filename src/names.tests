@@ -42,3 +42,8 @@ test "a file's extension says how it is read" {
 }
 
 expect stamped("v1.2/app.min.JS", "0123456789abcdef") == "v1.2/app.min.0123456789abcdef.JS"
+
+test "a stamp can be taken out again" {
+  path = each("a.css", "v1.2/lib.min.JS", "é/a..png", "a.0123456789abcdef.png")
+  expect unstamped(stamped(path, "0123456789abcdef")) == path
+}

@@ -8,6 +8,7 @@ import ./naming { Named }
 import ./output { Output }
 import ./problems { stopped }
 import ./site { Site }
+import ./skipping { skips_file }
 
 // `notes` are what the author should know, though it didn't stop the release.
 pub data Summary { release: Release, is_new: Bool, carried: Int, notes: List<Text> }
@@ -59,6 +60,7 @@ pub fn publish(
     is_new: release.own != previous.own,
     carried: release.served.size - release.own.size - lost.size,
     notes: plain_copy_notes(site, previous, release)
+      + still_carried_notes(release, Set.of(lost), skipped)
       + lost.map(name => "{name}: isn't carried along, as it was deleted from the live tree"),
     release,
   }
@@ -237,6 +239,18 @@ fn plain_copy_notes(site: Site, previous: Release, release: Release) -> List<Tex
     if entry.role != :plain_copy or previous.own.get(path) == entry { return none }
     user = try site.mentioned_by.get(names.file_name(path))
     "{path}: is also published without a checksum, as {user} mentions it"
+  })
+}
+
+// Visitors may still need a released asset, so skipping it can't take it off the live site at once.
+// The author hears of that for as long as it's there.
+fn still_carried_notes(release: Release, lost: Set<Text>, skipped: [Text]) -> List<Text> {
+  release.served.filter_map((name, entry) => {
+    if release.own.has(name) or lost.has(name) { return none }
+    path = if entry.role == :stamped { try names.unstamped(name) } else { name }
+    if not skips_file(skipped, path) { return none }
+    "{name}: is skipped, but is still carried along for visitors who have an earlier page. "
+      + "To withdraw it now, delete it from the live tree"
   })
 }
 
