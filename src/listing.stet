@@ -3,7 +3,7 @@ import file_details
 import io
 import ./names
 import ./problems { Problem, stopped }
-import ./skipping { skips_file, skips_folder }
+import ./skipping { is_skipped, skips_file, skips_folder }
 
 // `private_top` is the topmost private folder that the file is in, or else its own path if it's
 // private itself.
@@ -12,6 +12,10 @@ pub data Listed { entry: io.Entry, private_top: Text? }
 // Version control's files, what's skipped and empty folders are left out. A private folder that we
 // can't look into is listed in place of its files.
 pub fn list_files(site: io.Folder, skipped: [Text]) -> List<Listed> {
+  claim if succeeds {
+    every file in result { not is_skipped(skipped, file.entry.name) }
+  }
+
   var unread = Map<Text, io.Error>()
   entries = site.walk(
     enter: path => not is_version_control(path) and not skips_folder(skipped, path),
@@ -44,8 +48,8 @@ fn is_version_control(path: Str) -> Bool { names.file_name(path) is ".git" | ".h
 
 // A link may stand for a folder, and isn't followed to find out.
 fn skips_entry(skipped: [Text], entry: io.Entry) -> Bool {
-  if entry.stat.kind is :folder | :link { return skips_folder(skipped, entry.name) }
   skips_file(skipped, entry.name)
+    or (entry.stat.kind is :folder | :link and skips_folder(skipped, entry.name))
 }
 
 const group_or_others_may_read = 0o044

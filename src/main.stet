@@ -10,6 +10,7 @@ import ./output { NotDurable, Output, is_in_draft }
 import ./problems { Stopped }
 import ./publishing
 import ./site { Site }
+import ./skipping { is_skipped }
 
 // Copies the website in SITE to OUT/current/site, with a checksum in each asset's name.
 data Options {
@@ -105,6 +106,11 @@ fn main() -> u8 {
 
 fn run(options: Options) {
   claim if succeeds { Output.go_live returned _ }
+
+  // A release is made only from files that the command line doesn't skip.
+  claim before naming.name_all(sources) {
+    every source in sources { not is_skipped(options.skipped, source.path) }
+  }
 
   site = options.site.path()
   out = options.out.path()

@@ -7,6 +7,7 @@ import ./mentions { AssetNames }
 import ./names { Digest }
 import ./naming { Contents, Document, Source }
 import ./problems { Stopped, stopped }
+import ./skipping { is_skipped }
 import ./texts
 
 // - `mentioned_by`: for each asset's file name that's used but not rewritten, a file that uses it.
@@ -34,6 +35,13 @@ pub fn Site.read(take folder: io.Folder, routes: [Text], skipped: [Text]) -> Sit
   claim if succeeds {
     catalog = Catalog.of(result.sources.map(source => source.path), routes)
     every source in result.sources { is_checked(source.path, source.contents, catalog) }
+  }
+
+  // No skipped file is read, or becomes a source.
+  claim before io.Folder.open(path: path) { not is_skipped(skipped, path) }
+  claim before io.Folder.read(path: path) { not is_skipped(skipped, path) }
+  claim if succeeds {
+    every source in result.sources { not is_skipped(skipped, source.path) }
   }
 
   listing = list_files(folder, skipped)

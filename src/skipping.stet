@@ -1,8 +1,18 @@
 // Tells which paths the author's --skip patterns leave out of the site.
 import ./linking { matches_any }
 
-// A file is skipped if a pattern matches it, or any folder that it's in.
+// Whether a pattern matches the file, or a folder that it's in, with or without its final slash.
+pub spec fn is_skipped(patterns: [Text], path: Str) -> Bool {
+  matches_any(patterns, path) or any slash, byte in path.bytes {
+    byte == '/'
+      and (matches_any(patterns, path[..slash]) or matches_any(patterns, path[..slash + 1]))
+  }
+}
+
 pub fn skips_file(patterns: [Text], path: Str) -> Bool {
+  claim result == is_skipped(patterns, path)
+  claim if patterns.is_empty() { not result }
+
   for at, byte in path.bytes {
     if byte != '/' { continue }
     if matches_any(patterns, path[..at]) or matches_any(patterns, path[..at + 1]) { return true }
@@ -12,4 +22,8 @@ pub fn skips_file(patterns: [Text], path: Str) -> Bool {
 }
 
 // Whether all that the folder could ever hold is skipped, so that it needn't be looked into.
-pub fn skips_folder(patterns: [Text], path: Str) -> Bool { skips_file(patterns, "{path}/") }
+pub fn skips_folder(patterns: [Text], path: Str) -> Bool {
+  claim if patterns.is_empty() { not result }
+
+  skips_file(patterns, "{path}/")
+}
