@@ -21,8 +21,8 @@ def write(path, text):
     (SITE / path).write_bytes(text.encode())
 
 
-def start():
-    return subprocess.Popen([PROGRAM, "site", "www"], stdout=subprocess.DEVNULL)
+def start(*options):
+    return subprocess.Popen([PROGRAM, "site", "www", *options], stdout=subprocess.DEVNULL)
 
 
 def release():
@@ -115,6 +115,25 @@ def rival_runs():
         browse(old_page)
 
 
+def busy_skipped_files():
+    """Skipped files, folders and links come and go while releases list the site."""
+    before = release()
+    for _ in range(20):
+        run = start("--skip", "*.tmp", "--skip", "cache*/")
+        while run.poll() is None:
+            for n in range(10):
+                write(f"{n}.tmp", "")
+                write(f"cache{n}/a.css", "url(gone.png)")
+            for n in range(10):
+                (SITE / f"{n}.tmp").unlink()
+                shutil.rmtree(SITE / f"cache{n}")
+                (SITE / f"cache{n}").symlink_to("..")
+            for n in range(10):
+                (SITE / f"cache{n}").unlink()
+        assert run.returncode == 0
+        assert json.loads((LIVE.parent / "names.json").read_bytes()) == before
+
+
 def long_chain_and_loop():
     """A chain of 5,000 stylesheets leads into a loop of 5,000 more."""
     write("index.html", "<link href=big/0.css>")
@@ -153,6 +172,7 @@ def large_scripts():
 random_edits("js", 'import("{}");', here="./")
 random_edits("css", "@import url({});")
 rival_runs()
+busy_skipped_files()
 many_names_on_a_line()
 long_chain_and_loop()
 large_scripts()

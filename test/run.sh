@@ -51,10 +51,11 @@ reader, writer = os.pipe()
 os.close(reader)
 subprocess.run([os.environ["PROGRAM"], "site", "www"], stdout=writer, check=True)'
 
-# A named pipe is refused, and not waited for.
+# A named pipe is refused unless it's skipped, and is never waited for.
 mkfifo site/pipe.css
 expect_exit 1 "$PROGRAM" site www
 expect_text err 'pipe.css: is a link, a pipe or a device'
+expect_exit 0 "$PROGRAM" site www --skip pipe.css
 rm site/pipe.css
 
 # A private folder is refused, unless the whole site is private.
@@ -75,3 +76,4 @@ test ! -e site/www
 
 expect_exit 0 "$PROGRAM" --help
 expect_text out usage
+expect_text out '--skip PATTERN'
