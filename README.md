@@ -35,6 +35,18 @@ Full URLs aren't rewritten, and nor are `@supports` conditions, most strings in 
 
 Both may be repeated. A pattern is a whole path from the top of the site, and its `*` matches slashes too.
 
+## Leaving files out
+    $ out/sitestamp site www --skip drafts --skip .env --skip '*.md' --skip 'vendor/*/src'
+
+`--skip` takes the same patterns, and may be repeated. One that matches a folder's path, with or without a final `/`, skips everything in that folder. So `.env` skips just the one at the top, and `'*/.env'` those below it. A pattern that matches nothing is no error. Patterns aren't remembered, so give them on every run.
+
+A skipped file is treated as if it weren't in the site:
+- It isn't published, mapped or counted, even if it's `favicon.ico` or `--keep` matches it.
+- It isn't read, so its references aren't checked, and its mentions cause no copies. It may be a `.env`, private, unreadable or a symbolic link, and may change during the run. So may a skipped folder.
+- A reference to it from a file that isn't skipped stops the release, as for any missing file. So does skipping every file.
+
+**If it's already live,** a page or any other file that isn't an asset goes with that release. **An asset doesn't go at once:** it's carried along for visitors who have an earlier page, until a later release changes an asset. Each run that skips it names it meanwhile. To withdraw it now, delete it from `current/site/`.
+
 ## Scripts
 These are references in `.js` and `.mjs` files, and in inline JavaScript:
 - `import "x"`, `import … from "x"`, `export … from "x"` and `import("x")`, where x begins `/`, `./` or `../`. No extension is guessed.
@@ -65,11 +77,11 @@ The same goes for a `<style>`, an inline script or an import map that's rewritte
 Other kinds of hash, `style` attributes and policies sent as headers aren't checked.
 
 ## Private files
-These stop the release, and are reported together with any missing files:
+Unless they're skipped, these stop the release, and are reported together with any missing files:
 - A file named `.env`, or whose name begins `.env.`, in any folder and with any permissions.
 - A file or folder in the site that neither its group nor others may read. Just the topmost is named. If the site's own folder is like that, everything is taken to be private by habit, and permissions stop nothing.
 
-Other hidden files are published, apart from `.git`, `.hg` and `.svn`. An asset that's already live is carried along like any other once you take it out of the site. To withdraw it at once, delete it from `current/site/` too.
+Other hidden files are published, apart from `.git`, `.hg` and `.svn`. An asset that's already live is carried along like any other once you skip it or take it out of the site. To withdraw it at once, delete it from `current/site/` too.
 
 ## Other limits
 - Published files take their permissions from the umask, so CGI scripts aren't supported.
@@ -98,6 +110,10 @@ Each promise below says what's proved, and then where the proof stops.
 - Proved: no file that a release takes from the site is named `.env`, or has a name that begins `.env.`. That doesn't cover assets that were live already, and are carried along.
 - Only tested: reading permissions, refusing what's private, and what's reported.
 
+**A release takes nothing from a skipped file.**
+- Proved: no file that a release takes from the site is matched by a `--skip` pattern, or is in a folder that is. No such file is opened to check its references or find its mentions. That doesn't cover assets that were live already, and are carried along.
+- Only tested: whether one pattern matches one path, that every other file is still published, that nothing skipped can stop a release by its permissions or by changing, and the notes about assets that are still carried.
+
 **The previous release's assets stay.**
 - Proved: the record lists all of the previous release's checksum names to be served, and repeating a release drops none of them. If no asset changes, it lists every asset that the live record did, unless a file or folder needs its place. If one does, it lists nothing older than the previous release's own. Every file that it lists is put in the draft, except an old asset that wasn't found in the live tree.
 - Only tested: finding names in scripts, choosing the assets that keep their own names too, carrying those copies along, and that an old asset does give way.
@@ -113,4 +129,4 @@ Each promise below says what's proved, and then where the proof stops.
 **Your files come out as you wrote them.**
 - Proved: each reference that was found to an asset is marked once, and nothing else is. Rewriting inserts the checksum from that asset's name at each mark, and changes no other byte. No other kind of file is renamed.
 - Only tested: that the mark is at the right place in its URL, however that's spelled, what's written to names.json, and which `integrity` hashes and policies are refused.
-- Checked on every run: the site's files kept their sizes and times during the run. The program has no permission to write outside the output folder.
+- Checked on every run: the site's files, apart from skipped ones, kept their sizes and times during the run. The program has no permission to write outside the output folder.
