@@ -92,41 +92,48 @@ Other hidden files are published, apart from `.git`, `.hg` and `.svn`. An asset 
 - A loop's checksum is worked out with sixteen `?` in place of its own. An edit whose only effect is to exchange such text with a real reference is refused as a reused name.
 
 ## What's proved and what's tested
-Each promise below says what's proved, and then where the proof stops.
+The proofs start from the files as they were read, and from the references that were found in them. So these are only tested, for every promise below:
+- Listing, reading, hashing and copying files, and telling their kinds apart.
+- Finding references and mentions, and working out where each reference leads.
+- Whether a `--skip`, `--keep` or `--route` pattern matches a path.
 
-**A checksum name never gets other bytes.** A copy under an asset's own name does, whenever the asset changes.
-- Proved: each run starts from the live record, and the record that it works out is the one that goes live. That never forgets a published name, or lists it with another SHA-256. A release that would is refused. A rewritten file is listed with the SHA-256 of the bytes that are written.
-- Checked on every run: each file that's copied or reused has the SHA-256 that the record gives it. That no file skips this check is proved, but the reading, hashing and copying are only tested, and so is reading a record back as it was written.
+**A checksum name never gets other bytes,** as long as you keep `current`. A copy under an asset's own name changes whenever the asset does.
+- Proved: each release's record keeps every name that the live record has ever published, with the same SHA-256. A release that would give one other bytes is refused. A rewritten file is recorded with the SHA-256 of the bytes that are written.
+- Checked on every run: each file that's copied or reused has the SHA-256 in the record. It's proved that no file misses this check.
+- Only tested: that a record is read back as it was written.
 
 **A change renames exactly the assets that depend on it.**
-- Proved: an asset keeps its name and its bytes if neither it nor anything that it leads to has changed, whatever else is edited, added or removed. A loop shares one checksum, and any other asset's is the start of its published SHA-256. These proofs suppose that the files have different paths, and that the loops were found and ordered correctly. Finding them is only tested, on every way to link three files, and on random ways to link six.
-- Proved: when an asset is renamed, each unedited file that refers to it comes out with other bytes. Unless SHA-256 itself collides, such an asset is therefore renamed too, or the release is refused. That a changed loop is renamed, and not refused, is only tested, and the limit about sixteen `?` is an exception.
+- Proved: an asset keeps its name and its bytes if neither it nor anything that it leads to has changed. The assets in a loop share one checksum, and any other asset's is the start of its published SHA-256. All this supposes that the loops were found and ordered correctly, and that no file was listed twice.
+- Proved: when an asset is renamed, each unedited file that refers to it comes out with other bytes. So an asset that refers to it is renamed too, or the release is refused, unless SHA-256 itself collides.
+- Only tested: finding and ordering the loops, and that a changed loop is renamed rather than refused. The limit about sixteen `?` is an exception to that.
 
-**A missing file stops the release.**
-- Proved: every page, stylesheet, script and SVG that's read is checked against the site's own list of files, and nothing goes live if a reference that was found leads to nothing, or if a local key was found in an import map. An asset that's embedded has to be a file of the site, unless a route or an index.php answers for it.
-- Only tested: listing and reading the files, telling their kinds apart, finding references and keys, telling which of them embed a file, working out where each leads, and which page answers a link.
+**A reference to a missing file stops the release.** A mention of one doesn't, and PHP, `.shtml` and `.svgz` files have only mentions.
+- Proved: every HTML page, stylesheet, script and SVG is checked against the site's list of files. Nothing goes live if a reference leads to nothing, or if a local key was found in an import map. An embedded asset has to be a file of the site, unless a route or an index.php answers for it.
+- Only tested: telling an embedded file from a link, and which page answers a link.
 
-**Secrets don't go live.**
-- Proved: no file that a release takes from the site is named `.env`, or has a name that begins `.env.`. That doesn't cover assets that were live already, and are carried along.
-- Only tested: reading permissions, refusing what's private, and what's reported.
+**A `.env` or a private file doesn't go live,** unless it's an asset that's live already and is carried along. Other secrets, such as `.env~`, `prod.env` or `.htpasswd`, are published unless they're private or skipped.
+- Proved: a release takes no file from the site that's named `.env`, or whose name begins `.env.`.
+- Only tested: refusing private files, and what's reported. No file counts as private if the site's own folder is, as with mode 700 or 711.
 
-**A release takes nothing from a skipped file.**
-- Proved: no file that a release takes from the site is matched by a `--skip` pattern, or is in a folder that is. No such file is opened to check its references or find its mentions. That doesn't cover assets that were live already, and are carried along.
-- Only tested: whether one pattern matches one path, that every other file is still published, that nothing skipped can stop a release by its permissions or by changing, and the notes about assets that are still carried.
+**A release takes nothing from a skipped file.** Here too, an asset that's live already is carried along.
+- Proved: a release takes no file from the site that a `--skip` pattern matches, or that's in a folder that one matches. No such file is opened to look for references or mentions.
+- Only tested: that every other file is still published, that nothing skipped can stop a release by its permissions or by changing, and the notes about skipped assets that are still carried.
 
 **The previous release's assets stay.**
-- Proved: the record lists all of the previous release's checksum names to be served, and repeating a release drops none of them. If no asset changes, it lists every asset that the live record did, unless a file or folder needs its place. If one does, it lists nothing older than the previous release's own. Every file that it lists is put in the draft, except an old asset that wasn't found in the live tree.
-- Only tested: finding names in scripts, choosing the assets that keep their own names too, carrying those copies along, and that an old asset does give way.
+- Proved: a release keeps all of the previous release's checksum names, and repeating it drops none. The exception is an old asset that wasn't found in the live tree.
+- Proved: a release that changes no asset also keeps the older ones that were being carried, unless a file or folder needs their place. A release that changes any asset keeps none of those. Gaining or losing a copy under an asset's own name counts as a change.
+- Only tested: which assets get such a copy, that the previous release's copies are carried along, and that an old asset does give up its place.
 
-**A page gets only its own release's scripts, each under one name.**
-- Proved: every reference that was found to an asset gets the one checksum in that asset's name, and the next release's record still lists that name with the same SHA-256.
-- Only tested: finding a script's references, and that a page's imports load the same files after the next release.
+**A page's references load only its own release's scripts, each under one name.** A script that's loaded by a mention, such as `new Worker("w.js")`, comes from whichever release is live.
+- Proved: every reference to an asset gets the checksum in that asset's name, and the next release's record still has that name, with the same SHA-256.
+- Only tested: that a page's imports load the same files after the next release.
 
 **Visitors see one whole release.**
-- Proved: apart from making the output folder and the swap itself, files and folders are made and removed only in the draft. It's synced to the disk before it's swapped in, and a release only succeeds once the swap has been synced too.
-- Only tested: that this leaves one whole release after a kill, a power cut, a failing disk or a second run, and the exit codes.
+- Proved: apart from making the output folder and swapping the draft in, files and folders are made and removed only in the draft. The draft is synced to the disk before the swap, and a release succeeds only once the swap is synced too.
+- Checked on every run: the site's files, apart from skipped ones, kept their sizes and times during the run. This doesn't notice the site's whole folder being replaced, so an older site can then go live (see REVIEWS.md).
+- Only tested: that one whole release is left after a kill, a power cut, a failing disk or a second run, and the exit codes.
 
 **Your files come out as you wrote them.**
-- Proved: each reference that was found to an asset is marked once, and nothing else is. Rewriting inserts the checksum from that asset's name at each mark, and changes no other byte. No other kind of file is renamed.
-- Only tested: that the mark is at the right place in its URL, however that's spelled, what's written to names.json, and which `integrity` hashes and policies are refused.
-- Checked on every run: the site's files, apart from skipped ones, kept their sizes and times during the run. The program has no permission to write outside the output folder.
+- Proved: each reference to an asset has that asset's checksum inserted once, and no other byte changes. Only assets are renamed.
+- Only tested: that the checksum goes at the right place in the URL, however that's spelled, what's written to names.json, and which `integrity` hashes and policies are refused.
+- The program has no permission to write outside the output folder.
