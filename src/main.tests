@@ -993,3 +993,15 @@ test "deleting them from the live tree withdraws them at once" with scenarios {
     expect not result.stderr.contains("still carried") and served_drafts().is_empty()
   })
 }
+
+test "a private file stops the release of a site that others may only enter" with scenarios {
+  with_files([("index.html", "Give\n")], () => {
+    file_details.chmod("site", each(0o711, 0o710, 0o701))
+    _ = release()
+    before = tree_at("out/current")
+    write_file("site/donors.csv", "Ann")
+    file_details.chmod("site/donors.csv", 0o600)
+    expect refusal().starts_with("sitestamp: donors.csv: is private")
+    expect tree_at("out/current") == before
+  })
+}
