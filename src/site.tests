@@ -132,6 +132,7 @@ data Sharing { group: Rights, others: Rights }
 
 fn Rights.digit(self) -> Int { 4 * Int(@may_read) + 2 * Int(@may_write) + Int(@may_run) }
 fn Sharing.is_shared(self) -> Bool { @group.may_read or @others.may_read }
+fn Sharing.may_be_entered(self) -> Bool { @group.may_run or @others.may_run }
 
 fn Sharing.apply_to(self, path: Path) {
   file_details.chmod(path, 0o700 + 8 * @group.digit() + @others.digit())
@@ -157,8 +158,29 @@ test "just the topmost of what's private is refused, unless the whole site is pr
   if not inner.is_shared() { expected = ["a/b"] }
   if not neighbor.is_shared() { expected.push("a/b.txt") }
   if not outer.is_shared() { expected = ["a"] }
-  if not top.is_shared() { expected = [] }
+  if not top.is_shared() and not top.may_be_entered() { expected = [] }
   expect refused_paths().sorted() == expected.sorted()
+}
+
+test "nothing private is taken from a site that anyone else may read or enter" {
+  put("a/b.csv", "")
+  private = each("a", "a/b.csv")
+  file_details.set_metadata(io.Folder.open_to_edit("site"), private, mode: each(0o700, 0o711))
+
+  // Being able to write to a folder is no way into it, and nor is its set-group-ID bit.
+  (group, others) = (each(0..8), each(0..8))
+  file_details.chmod("site", each(0o700, 0o2700) + 8 * group + others)
+  is_closed = group is 0 | 2 and others is 0 | 2
+  expect refused_paths() == if is_closed { [] } else { [private] }
+}
+
+test "a private site that's opened to others after it was read is noticed" {
+  put("a.csv", "")
+  file_details.chmod("site/a.csv", 0o600)
+  file_details.chmod("site", 0o700)
+  site = read_site()
+  file_details.chmod("site", each(0o740, 0o710, 0o704, 0o701))
+  expect site.fail_if_changed() fails Stopped { .. }
 }
 
 test "what's left out stops nothing, however private it is" {
