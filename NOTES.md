@@ -10,7 +10,7 @@
 4. A visitor who loaded a page of the previous release can still get all of its assets.
 5. Visitors see the whole old release or the whole new one, whatever goes wrong meanwhile.
 6. My files, scripts included, come out as I wrote them, apart from the checksums in their references, and my own copy of the site is never touched.
-7. A `.env`, or a file that I've made private within a readable site, never goes live.
+7. A `.env` never goes live, and nor does a file that I've made private in a site that others may read or enter.
 8. A stopped release leaves the live one exactly as it was.
 9. A release that changes no asset takes none away from visitors, unless a file or folder needs its place.
 10. Through the references that are followed, a page gets only its own release's scripts, each under one name, even if it imports them after the next release has gone live.

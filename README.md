@@ -79,7 +79,7 @@ Other kinds of hash, `style` attributes and policies sent as headers aren't chec
 ## Private files
 Unless they're skipped, these stop the release, and are reported together with any missing files:
 - A file named `.env`, or whose name begins `.env.`, in any folder and with any permissions.
-- A file or folder in the site that neither its group nor others may read. Just the topmost is named. If the site's own folder is like that, everything is taken to be private by habit, and permissions stop nothing.
+- A file or folder in the site that neither its group nor others may read. Just the topmost is named. If its group and others may neither read nor enter the site's own folder, as with mode 700 but not 711, everything is taken to be private by habit, and permissions stop nothing.
 
 Other hidden files are published, apart from `.git`, `.hg` and `.svn`. An asset that's already live is carried along like any other once you skip it or take it out of the site. To withdraw it at once, delete it from `current/site/` too.
 
@@ -113,7 +113,7 @@ The proofs start from the files as they were read, and from the references that 
 
 **A `.env` or a private file doesn't go live,** unless it's an asset that's live already and is carried along. Other secrets, such as `.env~`, `prod.env` or `.htpasswd`, are published unless they're private or skipped.
 - Proved: a release takes no file from the site that's named `.env`, or whose name begins `.env.`.
-- Only tested: refusing private files, and what's reported. No file counts as private if the site's own folder is, as with mode 700 or 711.
+- Only tested: refusing private files, and what's reported. No file counts as private if nobody else may read or enter the site's own folder, as with mode 700.
 
 **A release takes nothing from a skipped file.** Here too, an asset that's live already is carried along.
 - Proved: a release takes no file from the site that a `--skip` pattern matches, or that's in a folder that one matches. No such file is opened to look for references or mentions.

@@ -22,7 +22,7 @@ pub fn list_files(site: io.Folder, skipped: [Text]) -> List<Listed> {
     on_failure: (path, error) => unread[path] = error,
   )
 
-  is_private_by_habit = is_private(site, "")
+  is_private_by_habit = is_closed(site)
   var files = List<Listed>(), private_tops = Map<Text, Text>()
   for entry in entries {
     path = entry.name
@@ -53,10 +53,20 @@ fn skips_entry(skipped: [Text], entry: io.Entry) -> Bool {
 }
 
 const group_or_others_may_read = 0o044
+const group_or_others_may_enter = 0o011
 
 fn is_private(site: io.Folder, path: Str) -> Bool {
+  (mode_of(site, path) & group_or_others_may_read) == 0
+}
+
+// Whoever may enter a folder can open its files by name, even if they can't list it.
+fn is_closed(site: io.Folder) -> Bool {
+  (mode_of(site, "") & (group_or_others_may_read | group_or_others_may_enter)) == 0
+}
+
+fn mode_of(site: io.Folder, path: Str) -> Int {
   details = file_details.metadata_in(site, path) else fail stopped(site.name, :changed)
-  (details.mode & group_or_others_may_read) == 0
+  details.mode
 }
 
 fn is_env_file(path: Str) -> Bool {

@@ -65,6 +65,8 @@ printf Ann > site/private/donors.csv
 expect_exit 1 "$PROGRAM" site www
 expect_text err 'private: is private'
 test ! -e www/current/site/private
+chmod 711 site
+expect_exit 1 "$PROGRAM" site www
 chmod 700 site
 expect_exit 0 "$PROGRAM" site www
 expect_text www/current/site/private/donors.csv Ann
