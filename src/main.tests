@@ -1005,3 +1005,50 @@ test "a private file stops the release of a site that others may only enter" wit
     expect tree_at("out/current") == before
   })
 }
+
+test "a pattern may begin with ./, but not with the site's own path" with scenarios {
+  with_files(
+    [
+      ("index.html", "<a href=\"/api/give\">Give</a>\n"),
+      ("drafts/new.html", "Soon\n"),
+      ("drafts/new.png", "png\n"),
+    ],
+    () => {
+      expect run_command("site out --skip ./drafts --route ./api/*")
+        == released("0 assets, 1 other file, 0 carried along")
+
+      before = tree_at("out/current")
+      stderr = """
+        sitestamp: site/drafts/: is a --skip pattern that matches nothing. Patterns start at the top of the site, so use "drafts/"
+        sitestamp: nothing was released
+
+        """
+
+      expect refusal("--skip site/drafts/ --route api/*") == stderr
+      expect tree_at("out/current") == before
+    },
+  )
+}
+
+test "that goes however the site's path begins and ends" with scenarios {
+  with_files([("index.html", "Give\n"), ("notes.md", "x\n")], () => {
+    result = run_command("./site/ out --skip site/*.md")
+    expect result.exit_code == 1 and result.stderr.starts_with("sitestamp: site/*.md: ")
+  })
+}
+
+test "a site may have a folder with its own name, and a pattern may match nothing" with scenarios {
+  with_files(
+    [
+      ("index.html", "Give\n"),
+      ("drafts/a.html", "A\n"),
+      ("site/drafts/b.html", "B\n"),
+      ("site/drafts/c.png", "png\n"),
+    ],
+    () => {
+      expect run_command("site out --skip site/drafts --skip site/none")
+        == released("0 assets, 2 other files, 0 carried along")
+      expect served_names() == ["drafts/a.html", "index.html"]
+    },
+  )
+}
