@@ -1052,3 +1052,60 @@ test "a site may have a folder with its own name, and a pattern may match nothin
     },
   )
 }
+
+test "every kind of pattern means the same after / and after ./" with scenarios {
+  with_files([("index.html", "<a href=api/give>"), (".a.png", "abc"), (".env", "")], () => {
+    top = each("", "/", "./")
+    _ = release("--skip {top}.env --keep {top}.a.png --route {top}api/*")
+    expect served_names() == [".a.ba7816bf8f01cfea.png", ".a.png", "index.html"]
+  })
+}
+
+test "however a shell would name a draft, it's skipped or I'm told how to skip it" with scenarios {
+  set_time_limit(120s)
+  with_files([("web/index.html", "Give"), ("web/drafts/new.html", "Soon")], () => {
+    folder = each("site/web", "./site/web", "site/web/", "./site/web/")
+    start = each("", "./", "site/web/", "./site/web/", "{folder}/")
+    rest = each("drafts", "drafts/", "drafts/new.html", "*/new.html", "d*")
+
+    pattern = "{start}{rest}"
+    var result = run_command("{folder} out --skip {pattern}")
+    if start is not "" | "./" {
+      expect result.exit_code == 1 and not io.exists("out/current")
+      expect result.stderr.starts_with("sitestamp: {pattern}: ")
+      advice = result.stderr.split('"').get(1) else panic("no pattern is suggested")
+      result = run_command("{folder} out --skip {advice}")
+    }
+
+    expect result == released("0 assets, 1 other file, 0 carried along")
+    expect served_names() == ["index.html"]
+  })
+}
+
+test "any other pattern that matches nothing is no error" with scenarios {
+  with_files([("index.html", "Give"), ("drafts/new.html", "Soon")], () => {
+    option = each(
+      "--skip site/none",
+      "--skip site/",
+      "--skip site/index.html/",
+      "--skip sitedrafts",
+      "--skip /site/drafts",
+      "--skip other/drafts",
+      "--keep site/drafts/*",
+      "--route site/drafts/*",
+    )
+
+    expect run_command("site out {option}") == released("0 assets, 2 other files, 0 carried along")
+  })
+}
+
+test "each pattern is judged by itself, whatever the others skip" with scenarios {
+  with_files([("index.html", "Give"), ("a/b.md", ""), ("site/index.html", "")], () => {
+    _ = release("--skip site --skip site/index.html")
+
+    io.make_folders("site/empty")
+    report = refusal("--skip a --skip site/a/b.md --skip site/empty/ --skip site/index.html")
+    expect report.lines().map(line => copy line.cut_text(": is a --skip").0)
+      == ["sitestamp: site/a/b.md", "sitestamp: site/empty/", "sitestamp: nothing was released"]
+  })
+}

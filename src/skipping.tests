@@ -5,6 +5,7 @@ test "a pattern skips the files that it matches, and all that's in the folders t
     "é/drafts",
     "é/drafts/",
     "/é/drafts/",
+    "./é/drafts/",
     "é/drafts/*",
     "?/*s",
     "*/a/",
@@ -16,7 +17,8 @@ test "a pattern skips the files that it matches, and all that's in the folders t
 }
 
 test "it has to match a whole path from the top of the site" {
-  pattern = each("drafts", "drafts/", "é/draft", "é/Drafts", "new.html", "./é", "*.htm", "/", "")
+  pattern =
+    each("drafts", "drafts/", "é/draft", "é/Drafts", "new.html", "./a", "*.htm", "/", "./", "")
   expect not skips_file([pattern], "é/drafts/a/new.html")
 }
 

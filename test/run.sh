@@ -71,6 +71,12 @@ chmod 700 site
 expect_exit 0 "$PROGRAM" site www
 expect_text www/current/site/private/donors.csv Ann
 
+# A pattern that begins with the site's own path is refused, wherever the site is.
+for path in "$PWD/site" "../${PWD##*/}/./site"; do
+  expect_exit 1 "$PROGRAM" "$path" www --skip "$path/private/"
+  expect_text err 'so use "private/"'
+done
+
 # A link can't hide that the output is inside the site.
 ln -s site alias
 expect_exit 2 "$PROGRAM" site alias/www
