@@ -30,6 +30,7 @@
 - Every text file is searched for mentions, even in UTF-16. One of an unknown kind is text if its first 8,000 bytes have no zero. Known kinds are searched inside gzip too, but not zstd or Brotli.
 - `.git`, `.hg`, `.svn` and empty folders are left out, and stop nothing. Nor does a private folder that holds only those, or skipped files, if it can be listed. Other hidden files are published, and so is a folder called `.env`.
 - A `--skip` pattern that ends in `/` matches no ordinary file. It does match a symbolic link, wherever that leads, since links aren't followed to find out. The site's own folder has no path, so `--skip /` matches nothing.
+- Whether a `--skip` pattern matches anything, with or without SITE's path, is judged for each by itself. An empty folder counts, and so does what another pattern skips, but not what's inside `.git`, `.hg`, `.svn` or a folder that can't be listed. All such mistaken patterns are reported together, before any file is read.
 - A `.env` is named even inside a private folder. Nothing private is read, so its own references aren't checked. A reference into a private folder that the program can't list is reported as missing.
 - These stop a release: an empty site; a symbolic link, a pipe or a device in it; a page or a stylesheet in UTF-16; a compressed page such as `index.html.gz`; and a change to the site during the run. What's skipped doesn't count as part of the site.
 - The output's file system has to be able to exchange two folders, which NFS can't. Runs with the same output take turns.

@@ -33,12 +33,14 @@ Full URLs aren't rewritten, and nor are `@supports` conditions, most strings in 
 - `--keep 'email/*'` does the same for assets whose names a script computes, or that are linked to from elsewhere.
 - `--route 'api/*'` allows references to paths that your server answers without a file. Any other reference to a missing local file stops the release, with its file and line.
 
-Both may be repeated. A pattern is a whole path from the top of the site, and its `*` matches slashes too.
+Both may be repeated. A pattern is a whole path from the top of the site, with or without a leading `/` or `./`, and its `*` matches slashes too.
 
 ## Leaving files out
     $ out/sitestamp site www --skip drafts --skip .env --skip '*.md' --skip 'vendor/*/src'
 
-`--skip` takes the same patterns, and may be repeated. One that matches a folder's path, with or without a final `/`, skips everything in that folder. So `.env` skips just the one at the top, and `'*/.env'` those below it. A pattern that matches nothing is no error. Patterns aren't remembered, so give them on every run.
+`--skip` takes the same patterns, and may be repeated. One that matches a folder's path, with or without a final `/`, skips everything in that folder. So `.env` skips just the one at the top, and `'*/.env'` those below it. Patterns aren't remembered, so give them on every run.
+
+A pattern that matches nothing is no error, unless it would match something with SITE's path and a slash taken off its front. So `--skip site/drafts/`, as a shell completes it, stops the release, and you're told to use `drafts/`. That goes by SITE as you wrote it, ignoring a leading `./` on either, and a final `/` on SITE.
 
 A skipped file is treated as if it weren't in the site:
 - It isn't published, mapped or counted, even if it's `favicon.ico` or `--keep` matches it.
@@ -95,7 +97,7 @@ Other hidden files are published, apart from `.git`, `.hg` and `.svn`. An asset 
 The proofs start from the files as they were read, and from the references that were found in them. So these are only tested, for every promise below:
 - Listing, reading, hashing and copying files, and telling their kinds apart.
 - Finding references and mentions, and working out where each reference leads.
-- Whether a `--skip`, `--keep` or `--route` pattern matches a path.
+- Whether a `--skip`, `--keep` or `--route` pattern matches a path, and refusing a `--skip` pattern that begins with SITE's path.
 
 **A checksum name never gets other bytes,** as long as you keep `current`. A copy under an asset's own name changes whenever the asset does.
 - Proved: each release's record keeps every name that the live record has ever published, with the same SHA-256. A release that would give one other bytes is refused. A rewritten file is recorded with the SHA-256 of the bytes that are written.

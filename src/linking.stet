@@ -135,8 +135,10 @@ fn Catalog.link_to(self, target: Target) -> Link? {
 
 // A pattern covers a whole path from the top of the site, and its `*` matches slashes too.
 pub fn matches_any(patterns: [Text], path: Str) -> Bool {
-  patterns.any(pattern => glob.matches_wildcard(pattern.trim_prefix("/"), path))
+  patterns.any(pattern => glob.matches_wildcard(without_top(pattern), path))
 }
+
+fn without_top(pattern: Str) -> Str { pattern.strip_prefix("./") else pattern.trim_prefix("/") }
 
 // Returns a problem, with its line, for each of the file's targets that has a reason.
 pub fn describe(

@@ -119,8 +119,14 @@ fn run(options: Options) {
     fail cli.invalid("sitestamp", "neither SITE nor OUT may be inside the other")
   }
 
-  summary =
-    publishing.publish(source, Output.open(out), options.routes, options.kept, options.skipped)
+  summary = publishing.publish(
+    source,
+    options.site,
+    Output.open(out),
+    options.routes,
+    options.kept,
+    options.skipped,
+  )
   for note in summary.notes { say(note) }
   io.write_stdout("{summary.line()}\n") catch e {
     say("the release is live, but its summary was lost: {e.unquoted()}")

@@ -9,6 +9,7 @@ pub type Reason =
   | element_blocked(element: Text, hash: Text)
   | env_file
   | private
+  | skip_misses(instead: Text)
   | utf16
   | name_reused
   | not_a_file
@@ -44,6 +45,8 @@ fn Reason.message(self) -> Text {
       + "Leave it out with --skip, or move it out of the site"
     :private => "is private, as neither its group nor others may read it. "
       + "Leave it out with --skip, move it out of the site, or make it readable"
+    :skip_misses(instead) => "is a --skip pattern that matches nothing. "
+      + "Patterns start at the top of the site, so use \"{instead}\""
     :utf16 => "is in UTF-16, so its references can't be rewritten. Save it as UTF-8"
     :name_reused => "is already the published name of an asset with other bytes"
     :not_a_file => "is a link, a pipe or a device. Only files and folders can be published"

@@ -1,8 +1,10 @@
 // The steps of a release, from the author's folder to the live one.
+import cli
 import io
 import ./history { Entry, Files, Release }
 import ./integrity
 import ./linking { matches_any }
+import ./listing
 import ./names
 import ./naming { Named }
 import ./output { Output }
@@ -13,8 +15,10 @@ import ./skipping { skips_file }
 // `notes` are what the author should know, though it didn't stop the release.
 pub data Summary { release: Release, is_new: Bool, carried: Int, notes: List<Text> }
 
+// `source` is the folder that `site_name` led to when the run began.
 pub fn publish(
   take source: io.Folder,
+  site_name: cli.File,
   out: Output,
   routes: [Text],
   kept: [Text],
@@ -45,6 +49,7 @@ pub fn publish(
   }
 
   previous = out.live_release() else Release.empty()
+  listing.fail_if_skips_miss(source, site_name.text(), skipped)
   site = Site.read(source, routes, skipped)
   files = naming.name_all(site.sources)
   integrity.fail_if_blocked(site.sources, files)

@@ -27,3 +27,9 @@ pub fn skips_folder(patterns: [Text], path: Str) -> Bool {
 
   skips_file(patterns, "{path}/")
 }
+
+// Returns the rest of a pattern that begins with the site's own path, as a shell's completion does.
+pub fn without_site_path(pattern: Str, site_path: Str) -> Text? {
+  folder = site_path.trim_prefix("./").trim_suffix("/")
+  try pattern.trim_prefix("./").strip_prefix("{folder}/")
+}
