@@ -1109,3 +1109,27 @@ test "each pattern is judged by itself, whatever the others skip" with scenarios
       == ["sitestamp: site/a/b.md", "sitestamp: site/empty/", "sitestamp: nothing was released"]
   })
 }
+
+test "a run whose site is replaced by another folder is stopped" with scenarios {
+  with_files([("index.html", "1")], () => {
+    write_file("next/index.html", "2")
+    (result, _) = sim.pause_at_file_operation(
+      25,
+      1s,
+      () => run_command("site out"),
+      _ => {
+        io.rename("site", "old")
+        io.rename("next", "site")
+      },
+    )
+
+    stderr = """
+      sitestamp: site: changed while the release was being made
+      sitestamp: nothing was released
+
+      """
+
+    expect result == CommandResult { exit_code: 1, stderr }
+    expect not io.exists("out/current")
+  })
+}

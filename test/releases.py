@@ -1,5 +1,6 @@
 #!/usr/bin/env python3
 """Runs the built program on a real disk, and reads its output with Python's own parsers."""
+import fcntl
 import html.parser
 import json
 import os
@@ -134,6 +135,49 @@ def busy_skipped_files():
         assert json.loads((LIVE.parent / "names.json").read_bytes()) == before
 
 
+def replaced_site():
+    """The site is replaced while a run that has opened it waits its turn."""
+    for kind in ["folder", "link", "parent"]:
+        top = pathlib.Path(kind)
+        for version in "12":
+            (top / version / "site").mkdir(parents=True)
+            (top / version / "site/index.html").write_text(version)
+
+        def install(version):
+            if kind == "link":
+                (top / "next").symlink_to(version)
+                (top / "next").rename(top / "build")
+                return
+            new, place = (f"{version}/site", "build/site") if kind == "folder" else (version, "build")
+            if (top / place).exists():
+                (top / place).rename(top / "old")
+            (top / place).parent.mkdir(exist_ok=True)
+            (top / new).rename(top / place)
+
+        command = [PROGRAM, top / "build/site", top / "www"]
+        install("1")
+        (top / "www").mkdir()
+        lock = os.open(top / "www", os.O_RDONLY)
+        fcntl.flock(lock, fcntl.LOCK_EX)
+        run = subprocess.Popen(command, stdout=subprocess.DEVNULL, stderr=subprocess.PIPE)
+        while not has_open(run, top / "www"):
+            assert run.poll() is None
+        install("2")
+        os.close(lock)
+        assert b"changed while the release was being made" in run.communicate()[1], kind
+        assert run.returncode == 1 and not (top / "www/current").exists()
+
+        subprocess.run(command, stdout=subprocess.DEVNULL, check=True)
+        assert (top / "www/current/site/index.html").read_text() == "2"
+
+
+def has_open(run, path):
+    try:
+        return any(file.samefile(path) for file in pathlib.Path(f"/proc/{run.pid}/fd").iterdir())
+    except FileNotFoundError:  # It closed one meanwhile.
+        return False
+
+
 def long_chain_and_loop():
     """A chain of 5,000 stylesheets leads into a loop of 5,000 more."""
     write("index.html", "<link href=big/0.css>")
@@ -173,6 +217,7 @@ random_edits("js", 'import("{}");', here="./")
 random_edits("css", "@import url({});")
 rival_runs()
 busy_skipped_files()
+replaced_site()
 many_names_on_a_line()
 long_chain_and_loop()
 large_scripts()
