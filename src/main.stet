@@ -36,6 +36,15 @@ claim before Output.go_live(_) {
 
 claim before Output.go_live(_) { integrity.fail_if_blocked returned _ }
 
+// Syncing a large draft takes a while, so the site is looked at again once that's done.
+spec fn is_checked_since_sync() -> Bool {
+  io.Folder.sync_tree returned _
+    and after io.Folder.sync_tree(_, _) returned _ { Site.fail_if_changed returned _ }
+}
+
+claim before io.Folder.swap(_, _, _, _) { is_checked_since_sync() }
+claim before io.Folder.rename_new(_, _, _, _, _) { is_checked_since_sync() }
+
 // The record that goes live is the one that follows the live record, for the site that was read.
 claim before naming.name_all(sources) {
   any Site.read(_, _, _) returned site { identical(site.sources, sources) }

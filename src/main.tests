@@ -1133,3 +1133,83 @@ test "a run whose site is replaced by another folder is stopped" with scenarios 
     expect not io.exists("out/current")
   })
 }
+
+type Update = in_place | new_folder | new_parent | new_link
+
+// The site is build/site, and its page says 1, until an update makes that 2.
+fn Update.prepare(self) {
+  write_file("next/site/index.html", "2")
+  if self is not :new_link { return write_file("build/site/index.html", "1") }
+
+  write_file("build/first/index.html", "1")
+  file_details.make_symlink("first", "build/site")
+}
+
+fn Update.apply(self) {
+  match self {
+    :in_place => write_file("build/site/index.html", "2")
+    :new_folder => {
+      io.rename("build/site", "old")
+      io.rename("next/site", "build/site")
+    }
+    :new_parent => {
+      io.rename("build", "old")
+      io.rename("next", "build")
+    }
+    :new_link => {
+      io.remove("build/site")
+      file_details.make_symlink("../next/site", "build/site")
+    }
+  }
+}
+
+// More than a release of one page makes.
+const most_operations_for_page = 130
+
+test "however and whenever the site is updated, the newer one ends up live" with scenarios {
+  set_time_limit(120s)
+  with_files([], () => {
+    (update, operation) = (each(Update.all), each(1..=most_operations_for_page))
+    update.prepare()
+    (_, second) = sim.pause_at_file_operation(
+      operation,
+      1s,
+      () => run_command("build/site out"),
+      _ => {
+        update.apply()
+        run_command("build/site out")
+      },
+    )
+
+    if operation == most_operations_for_page { expect second is none }
+    expect (second?.exit_code else 0) == 0
+    expect live_page() == if second is none { "1" } else { "2" }
+  })
+}
+
+test "a run that was still drafting releases the updated site, or changes nothing" with scenarios {
+  set_time_limit(120s)
+  with_files([("index.html", "0")], () => {
+    (update, operation) = (each(Update.all), each(1..=most_operations_for_page))
+    update.prepare()
+    _ = release()
+    before = tree_at("out/current")
+    (result, was_drafting) = sim.pause_at_file_operation(
+      operation,
+      1s,
+      () => run_command("build/site out"),
+      _ => {
+        update.apply()
+        not io.exists("out/.sitestamp-spare/site/index.html")
+      },
+    )
+
+    if operation == most_operations_for_page { expect was_drafting is none }
+    if result.exit_code != 0 {
+      expect result.exit_code == 1 and result.stderr.contains("changed while")
+      expect tree_at("out/current") == before
+    } else if was_drafting == true {
+      expect live_page() == "2"
+    }
+  })
+}
