@@ -15,6 +15,7 @@
 9. A release that changes no asset takes none away from visitors, unless a file or folder needs its place.
 10. Through the references that are followed, a page gets only its own release's scripts, each under one name, even if it imports them after the next release has gone live.
 11. A release takes nothing from a skipped file, and editing one changes nothing that's published.
+12. A run never puts an earlier state of my site live over a later one.
 
 ## Other rules
 - Every page, stylesheet, script and SVG is checked, even one that nothing uses, and so are links between pages. A form's `action` isn't.
@@ -34,6 +35,7 @@
 - A `.env` is named even inside a private folder. Nothing private is read, so its own references aren't checked. A reference into a private folder that the program can't list is reported as missing.
 - These stop a release: an empty site; a symbolic link, a pipe or a device in it; a page or a stylesheet in UTF-16; a compressed page such as `index.html.gz`; and a change to the site during the run. What's skipped doesn't count as part of the site.
 - The output's file system has to be able to exchange two folders, which NFS can't. Runs with the same output take turns.
+- A run stops if SITE is replaced while it waits its turn. A relative SITE is followed from the run's working folder, even if that has been moved. So start a release from outside whatever a build replaces.
 - An unchanged file keeps its live time and permissions, where hard links work.
 - The next release undoes edits and additions to the live tree. If an asset that's to be carried was edited there, the release stops. If it was deleted, the release goes on with a note. A live file that can't be read, or was replaced by a link, stops a release that would serve its name.
 - A file can't take the name of a folder that has the previous release's own assets in it, nor a folder that of such an asset. Release once without either. An older asset gives way with no note, and the others stay, even one that refers to it.

@@ -15,7 +15,7 @@ Build it with `stet release -o out/sitestamp`. Then:
     $ out/sitestamp site www
     released: 1 asset, 1 other file, 1 carried along
 
-Use the same output folder each time. A release is drafted beside the live one, and swapped in by one system call.
+Use the same output folder each time. A release is drafted beside the live one, and swapped in by one system call. It stops if the site has changed by then, or if SITE leads to another folder, as when a build replaces it or moves a link.
 
 | In the output folder | What it is |
 |-|-|
@@ -132,8 +132,11 @@ The proofs start from the files as they were read, and from the references that 
 
 **Visitors see one whole release.**
 - Proved: apart from making the output folder and swapping the draft in, files and folders are made and removed only in the draft. The draft is synced to the disk before the swap, and a release succeeds only once the swap is synced too.
-- Checked on every run: the site's files, apart from skipped ones, kept their sizes and times during the run. This doesn't notice the site's whole folder being replaced, so an older site can then go live (see REVIEWS.md).
 - Only tested: that one whole release is left after a kill, a power cut, a failing disk or a second run, and the exit codes.
+
+**An earlier state of the site never goes live over a later one.**
+- Checked on every run: the site's files, apart from skipped ones, kept their sizes and times during the run, and SITE still leads to the folder that was read. It's proved that nothing goes live unless this check has passed since the draft was synced.
+- Only tested: what that check notices, and that runs take turns.
 
 **Your files come out as you wrote them.**
 - Proved: each reference to an asset has that asset's checksum inserted once, and no other byte changes. Only assets are renamed.

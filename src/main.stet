@@ -5,6 +5,7 @@ import io
 import system
 import ./history { Release }
 import ./integrity
+import ./listing
 import ./naming
 import ./output { NotDurable, Output, is_in_draft }
 import ./problems { Stopped }
@@ -37,13 +38,10 @@ claim before Output.go_live(_) {
 claim before Output.go_live(_) { integrity.fail_if_blocked returned _ }
 
 // Syncing a large draft takes a while, so the site is looked at again once that's done.
-spec fn is_checked_since_sync() -> Bool {
-  io.Folder.sync_tree returned _
-    and after io.Folder.sync_tree(_, _) returned _ { Site.fail_if_changed returned _ }
+claim before Output.go_live(_) {
+  Output.sync_draft returned _
+    and after Output.sync_draft(_) returned _ { Site.fail_if_changed returned _ }
 }
-
-claim before io.Folder.swap(_, _, _, _) { is_checked_since_sync() }
-claim before io.Folder.rename_new(_, _, _, _, _) { is_checked_since_sync() }
 
 // The record that goes live is the one that follows the live record, for the site that was read.
 claim before naming.name_all(sources) {
@@ -70,7 +68,7 @@ claim before Output.begin_draft(_, drafted, _) {
 }
 
 // Only the swap changes the live release. All else is written to the draft, before that's synced.
-spec fn may_write(path: Str) -> Bool { is_in_draft(path) and not Output.go_live called }
+spec fn may_write(path: Str) -> Bool { is_in_draft(path) and not Output.sync_draft called }
 
 claim before io.Folder.remove_tree(path: path) { may_write(path) }
 claim before io.Folder.make_folders(path: path) { may_write(path) }
@@ -128,14 +126,9 @@ fn run(options: Options) {
     fail cli.invalid("sitestamp", "neither SITE nor OUT may be inside the other")
   }
 
-  summary = publishing.publish(
-    source,
-    options.site,
-    Output.open(out),
-    options.routes,
-    options.kept,
-    options.skipped,
-  )
+  output = Output.open(out)  // This may wait a long time for other runs.
+  listing.fail_if_skips_miss(source, options.site.text(), options.skipped)
+  summary = publishing.publish(source, site, output, options.routes, options.kept, options.skipped)
   for note in summary.notes { say(note) }
   io.write_stdout("{summary.line()}\n") catch e {
     say("the release is live, but its summary was lost: {e.unquoted()}")

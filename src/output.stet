@@ -150,14 +150,19 @@ fn Output.create(self, path: Str, bytes: [u8]) {
   file.close()
 }
 
+pub fn Output.sync_draft(self) {
+  claim if succeeds {
+    io.Folder.sync_tree(path: spare) returned _ and io.Folder.sync returned _
+  }
+
+  @folder.sync_tree(spare)
+  @folder.sync()
+}
+
 // The new release is live, but a power cut could bring the old one back.
 pub data NotDurable { cause: io.Error }
 
 pub fn Output.go_live(self) {
-  claim before io.Folder.swap(_, _, _, _) { io.Folder.sync_tree(path: spare) returned _ }
-  claim before io.Folder.rename_new(_, _, _, _, _) { io.Folder.sync_tree(path: spare) returned _ }
-  claim before io.Folder.swap(_, _, _, _) { io.Folder.sync returned _ }
-
   // It returns only once the draft is live, and that has been synced too.
   claim if succeeds {
     io.Folder.swap(from: spare, to: current) returned true
@@ -172,8 +177,6 @@ pub fn Output.go_live(self) {
     after io.Folder.rename_new(_, _, _, _, _) returned _ { io.Folder.sync returned _ }
   }
 
-  @folder.sync_tree(spare)
-  @folder.sync()
   if not @folder.exists(current) {
     @folder.rename_new(spare, current, durable: false)
   } else if not @folder.swap(spare, current, durable: false) {

@@ -1,10 +1,8 @@
 // The steps of a release, from the author's folder to the live one.
-import cli
 import io
 import ./history { Entry, Files, Release }
 import ./integrity
 import ./linking { matches_any }
-import ./listing
 import ./names
 import ./naming { Named }
 import ./output { Output }
@@ -15,10 +13,10 @@ import ./skipping { skips_file }
 // `notes` are what the author should know, though it didn't stop the release.
 pub data Summary { release: Release, is_new: Bool, carried: Int, notes: List<Text> }
 
-// `source` is the folder that `site_name` led to when the run began.
+// `source` is the folder that `site_path` led to when the run began.
 pub fn publish(
   take source: io.Folder,
-  site_name: cli.File,
+  site_path: Path,
   out: Output,
   routes: [Text],
   kept: [Text],
@@ -49,7 +47,6 @@ pub fn publish(
   }
 
   previous = out.live_release() else Release.empty()
-  listing.fail_if_skips_miss(source, site_name.text(), skipped)
   site = Site.read(source, routes, skipped)
   files = naming.name_all(site.sources)
   integrity.fail_if_blocked(site.sources, files)
@@ -59,7 +56,8 @@ pub fn publish(
   add_own_files(out, site, files, release.own)
   lost = carry_along(out, release)
 
-  site.fail_if_changed()
+  out.sync_draft()
+  site.fail_if_changed(site_path)
   out.go_live()
   Summary {
     is_new: release.own != previous.own,

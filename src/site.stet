@@ -83,9 +83,16 @@ spec fn is_checked(path: Text, contents: Contents, catalog: Catalog) -> Bool {
   }
 }
 
-// An edit that's saved during a run could pair a new page with an old stylesheet.
-pub fn Site.fail_if_changed(self) {
-  if list_files(@folder, @skipped) != @listing { fail stopped(@folder.name, :changed) }
+// An edit that's saved during a run could pair a new page with an old stylesheet. And if `path` now
+// leads to another folder, a later run may already have released that one.
+pub fn Site.fail_if_changed(self, path: Path) {
+  if list_files(@folder, @skipped) != @listing or not is_at(@folder, path) {
+    fail stopped(@folder.name, :changed)
+  }
+}
+
+fn is_at(folder: io.Folder, path: Path) -> Bool {
+  folder.stat() is some(opened) and io.stat(path) is some(found) and found.is_same_file(opened)
 }
 
 // Also returns the assets' names that the file mentions.

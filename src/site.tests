@@ -50,9 +50,22 @@ test "an empty site is refused" {
 test "a file that's edited or added after the site was read is noticed" {
   put("a.css", "old")
   site = read_site()
-  site.fail_if_changed()
+  site.fail_if_changed("site")
   put(each("a.css", "b.css"), "newer")
-  expect site.fail_if_changed() fails Stopped { .. }
+  expect site.fail_if_changed("site") fails Stopped { .. }
+}
+
+test "so is a site that has been moved away, whatever took its place" {
+  put("a.css", "old")
+  site = read_site()
+  io.rename("site", "old")
+  match each(0..3) {
+    0 => {}
+    1 => Fs.write_file("site", "old")
+    else => put("a.css", "old")
+  }
+
+  expect site.fail_if_changed("site") fails Stopped { .. }
 }
 
 test "a picture that a server's include names is noticed" {
@@ -180,7 +193,7 @@ test "a private site that's opened to others after it was read is noticed" {
   file_details.chmod("site", 0o700)
   site = read_site()
   file_details.chmod("site", each(0o740, 0o710, 0o704, 0o701))
-  expect site.fail_if_changed() fails Stopped { .. }
+  expect site.fail_if_changed("site") fails Stopped { .. }
 }
 
 test "what's left out stops nothing, however private it is" {
@@ -212,7 +225,7 @@ test "what's made private after the site was read is noticed" {
   put("a/b.csv", "")
   site = read_site()
   file_details.set_metadata(io.Folder.open_to_edit("site"), each("a", "a/b.csv"), mode: 0o700)
-  expect site.fail_if_changed() fails Stopped { .. }
+  expect site.fail_if_changed("site") fails Stopped { .. }
 }
 
 fn paths_in(site: Site) -> List<Text> { site.sources.map(source => source.path) }
@@ -265,8 +278,8 @@ test "only a change to what isn't skipped is noticed" {
   put("a/notes.md", "newer")
   put("b/notes.md", "")
   io.remove_tree("site/drafts")
-  site.fail_if_changed()
+  site.fail_if_changed("site")
 
   put(each("a/index.html", "drafts"), "newer")
-  expect site.fail_if_changed() fails Stopped { .. }
+  expect site.fail_if_changed("site") fails Stopped { .. }
 }

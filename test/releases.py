@@ -137,22 +137,22 @@ def busy_skipped_files():
 
 def replaced_site():
     """The site is replaced while a run that has opened it waits its turn."""
-    for kind in ["folder", "link", "parent"]:
+    for kind in ["folder", "link", "parent", "parent-link"]:
         top = pathlib.Path(kind)
         for version in "12":
             (top / version / "site").mkdir(parents=True)
             (top / version / "site/index.html").write_text(version)
 
         def install(version):
-            if kind == "link":
-                (top / "next").symlink_to(version)
-                (top / "next").rename(top / "build")
-                return
-            new, place = (f"{version}/site", "build/site") if kind == "folder" else (version, "build")
-            if (top / place).exists():
-                (top / place).rename(top / "old")
-            (top / place).parent.mkdir(exist_ok=True)
-            (top / new).rename(top / place)
+            below = "site" if kind in ["folder", "link"] else ""
+            new, place = top / version / below, top / "build" / below
+            place.parent.mkdir(exist_ok=True)
+            if place.exists():
+                place.rename(top / "old")
+            if kind.endswith("link"):
+                place.symlink_to(new.resolve())
+            else:
+                new.rename(place)
 
         command = [PROGRAM, top / "build/site", top / "www"]
         install("1")
