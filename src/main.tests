@@ -1213,3 +1213,23 @@ test "a run that was still drafting releases the updated site, or changes nothin
     }
   })
 }
+
+test "a + stands for a space in a mention, but not in a reference's path" with scenarios {
+  with_files(
+    [
+      ("index.html", "<img src=\"thumb.php?f=our+team.jpg\">\n"),
+      ("thumb.php", "<?php readfile(basename($_GET[\"f\"]));\n"),
+      ("our team.jpg", "jpg\n"),
+    ],
+    () => {
+      stderr =
+        "sitestamp: our team.jpg: is also published without a checksum, as index.html mentions it\n"
+      expect run_command("site out")
+        == CommandResult { ..released("1 asset, 2 other files, 0 carried along"), stderr }
+      expect served("our team.jpg") == "jpg\n"
+
+      write_file("site/index.html", "<img src=\"our+team.jpg\">\n")
+      expect refusal().contains("the site has nothing at /our+team.jpg")
+    },
+  )
+}
