@@ -129,6 +129,40 @@ test "any character in a name or beside it may be escaped, and then escaped agai
   }
 }
 
+// As PHP's urlencode and JavaScript's URLSearchParams write it.
+fn in_query(text: Str) -> Text { text.percent_encode().replace("%20", "+") }
+
+test "any space in a name may be a +, under or over any other escapes" (
+  parts: List<u8>,
+  pluses: u64,
+  chosen: u64,
+) {
+  name =
+    "x {parts.first_items(9).map(part => name_parts[Int(part) % name_parts.size]).join("")}.png"
+  var written = ""
+  for nth, character in name.char_list() {
+    written.push_char(if character == ' ' and ((pluses >> nth) & 1) == 1 { '+' } else { character })
+  }
+
+  var texts = List<Text>()
+  for query in [written, in_query(name), in_query(in_query("https://a.example/{name}"))] {
+    for spelling in Spelling.all { texts.push(spelling.escape("?f={query}&w=1", chosen)) }
+  }
+
+  assets = AssetNames.of([name])
+  for text in texts {
+    expect assets.mentioned_in("a.html", text, []).keys() == [name]
+  }
+}
+
+test "a + may be a name's own, but a space never stands for one" {
+  assets = AssetNames.of(["a b.png", "a+b.png", "c++ d.png"])
+  expect assets.mentioned_in("a.js", "'a+b.png'", []).keys() == ["a b.png", "a+b.png"]
+  expect assets.mentioned_in("a.js", each("'a b.png'", "a%20b.png"), []).keys() == ["a b.png"]
+  expect assets.mentioned_in("a.js", "c%2B%2B+d.png", []).keys() == ["c++ d.png"]
+  expect assets.mentioned_in("a.html", "a+b.png", [Link { at: 3, target: 1 }]).is_empty()
+}
+
 test "a file may be in Latin-1" {
   text = concat(["'caf", [0xe9], ".png'"])
   expect AssetNames.of(["café.png"]).mentioned_in("a.php", text, []).keys() == ["café.png"]
