@@ -27,7 +27,7 @@
 - Each of a page's policies is judged by itself, wherever it is in the page. It covers the page's `srcdoc` frames too. A style or a script that isn't UTF-8 is hashed as Latin-1.
 - A rewritten style, script or import map stops the release if a policy lists its written hash in any directive, and its published one in none, even if it has a `nonce`. Without a `nonce`, it also stops if its governing directive lists any SHA-256 but not the published one. An empty `nonce` is none, and of a repeated directive the first governs.
 - `favicon.ico`, `apple-touch-icon*.png` and the assets in `.well-known/` are always published under their own names too.
-- A mention that can't be rewritten counts for every asset with that file name, in any folder, even if it's escaped as in a URL, a script, CSS or HTML, up to three times over. The note about it is printed when that copy is new or has changed.
+- A mention that can't be rewritten counts for every asset with that file name, in any folder, even if it's escaped as in a URL, a script, CSS or HTML, up to three times over. A `+` in it may stand for a space or for itself, wherever it's written, but in a reference's path it means only itself. The note about it is printed when that copy is new or has changed.
 - Every text file is searched for mentions, even in UTF-16. One of an unknown kind is text if its first 8,000 bytes have no zero. Known kinds are searched inside gzip too, but not zstd or Brotli.
 - `.git`, `.hg`, `.svn` and empty folders are left out, and stop nothing. Nor does a private folder that holds only those, or skipped files, if it can be listed. Other hidden files are published, and so is a folder called `.env`.
 - A `--skip` pattern that ends in `/` matches no ordinary file. It does match a symbolic link, wherever that leads, since links aren't followed to find out. The site's own folder has no path, so `--skip /` matches nothing.

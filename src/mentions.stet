@@ -8,20 +8,33 @@ import ./escapes
 import ./names
 import ./naming { Link }
 
-// `tails` has what follows each byte of a name that isn't in a word, as `png` and `logo.png` do in
-// `our logo.png`.
-pub type AssetNames { all: Set<List<u8>>, tails: Set<List<u8>> }
+// `all` lists the names by their keys. `tails` has what follows each byte of a key that isn't in a
+// word, as `png` and `logo.png` do in `our logo.png`.
+pub type AssetNames { all: Map<List<u8>, Set<List<u8>>>, tails: Set<List<u8>> }
+
+// A query writes a space as +, but a name may have a + of its own. A key has a space for both.
+fn key_of(name: [u8]) -> List<u8> { name.replace("+", " ") }
+
+// The two have the same key.
+fn may_stand_for(written: [u8], name: [u8]) -> Bool {
+  for at, byte in written {
+    if byte == ' ' and name[at] == '+' { return false }
+  }
+
+  true
+}
 
 const word_bytes = ascii_set_where(c => c is 'a'..='z' | 'A'..='Z' | '0'..='9' | '-' | '_')
 
 pub fn AssetNames.of(paths: [Text]) -> AssetNames {
-  var all = Set<List<u8>>(), tails = Set<List<u8>>()
+  var all = Map<List<u8>, Set<List<u8>>>(), tails = Set<List<u8>>()
   for path in paths {
     if not names.is_asset(path) { continue }
     name = system.encode_file_name(names.file_name(path)) else panic("it came from a listing")
-    all.add(name)
-    for at, byte in name {
-      if not word_bytes.has(byte) { tails.add(name[at + 1..]) }
+    key = key_of(name)
+    all.get_or_insert(key, Set()).add(name)
+    for at, byte in key {
+      if not word_bytes.has(byte) { tails.add(key[at + 1..]) }
     }
   }
 
@@ -65,8 +78,10 @@ fn Search.read(edit self, text: [u8], layers: Size) {
 fn Search.read_plainly(edit self, text: [u8]) {
   var at = 0
   while text[at..].find('.') is some(distance) {
-    at = text.skip(at + distance + 1, word_bytes)
-    if has_extension_at(text, at) { continue }  // app.js.map doesn't name app.js.
+    after_dot = at + distance + 1
+    at = text.skip(after_dot, word_bytes)
+    if not @assets.tails.has(text[after_dot..at]) { continue }  // Most dots begin no extension.
+    if has_extension_at(text, at) { continue }                  // app.js.map doesn't name app.js.
 
     // A file's own name is usually just the title in its first comment.
     ends_url = text.get(at) is some('"' | '\'' | '`' | '\\' | '?' | '#' | ')')
@@ -88,8 +103,14 @@ fn AssetNames.ending(self, text: [u8]) -> List<Text> {
     if before is some(byte) and word_bytes.has(byte) { continue }
 
     tail = text[start..]
-    if before != '.' and @all.has(tail) { found.push(system.decode_file_name(tail)) }
-    if not @tails.has(tail) { break }
+    key = key_of(tail)
+    if before != '.' and @all.get(key) is some(alike) {
+      for name in alike {
+        if may_stand_for(tail, name) { found.push(system.decode_file_name(name)) }
+      }
+    }
+
+    if not @tails.has(key) { break }
   }
 
   found
