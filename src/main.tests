@@ -1233,3 +1233,30 @@ test "a + stands for a space in a mention, but not in a reference's path" with s
     },
   )
 }
+
+test "a reference before a base that changes where it leads stops the release" with scenarios {
+  link = "<link rel=\"stylesheet\" href=\"m.css\">\n"
+  base = "<base href=\"/app/\">\n"
+  with_files(
+    [
+      ("index.html", "<title>Give</title>\n{link}{base}"),
+      ("m.css", "a\{}\n"),
+      ("app/m.css", "b\{}\n"),
+    ],
+    () => {
+      stderr = """
+        sitestamp: index.html:2: refers to "m.css" before a <base> that changes where it leads. Put <base> first
+        sitestamp: nothing was released
+
+        """
+
+      expect refusal() == stderr and not io.exists("out/current")
+
+      write_file("site/index.html", "{link.replace("m.css", "/m.css")}{base}{link}")
+      write_file("site/thanks.html", "{link}<base href=\"/\">\n")
+      expect run_command("site out") == released("2 assets, 2 other files, 0 carried along")
+      expect live_page().ends_with(link.replace("m.css", "m.ef2a875407aca2dd.css"))
+      expect served("thanks.html")?.contains("m.5f546eb4606b5c2b.css") == true
+    },
+  )
+}
