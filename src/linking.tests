@@ -14,7 +14,8 @@ fn assets_in(path: Str, text: Str) -> List<Text> {
 
 test "a reference is followed from its own file, or from the page's base" {
   expect assets_in("css/a.css", "url(a.png) url(../a.png)") == ["css/a.png", "a.png"]
-  expect assets_in("b.html", "<img src=a.png><base href=css/><a href=#top>") == ["css/a.png"]
+  expect assets_in("b.html", "<a href=#top><base href=css/><img src=a.png><a href=#top>")
+    == ["css/a.png"]
   expect assets_in("b.html", "<base href=//cdn.example><img src=/a.png>").is_empty()
   expect assets_in("b.html", `<iframe srcdoc="<base href=//a.example><img src=a.png>">`).is_empty()
   expect assets_in("b.html", "<base href=' css/ '><img src=a.png>") == ["css/a.png"]
@@ -74,7 +75,7 @@ const samples: List<Text> = [
   `<img srcset="a.png 1x,css/a%2Epng" src=' a&#46;png?v=1.2'><a href=thanks.html title=a.png>`,
   `<p style="b:url(&quot;\61\2e png&quot;)"><style>b{c:url(a\.png)}/* url(a.png) */</style>`,
   `<svg><style>b{c:url(&#97;&period;png)}</style><use href="a.png#b.c"/><![CDATA[a.png]]></svg>`,
-  `<iframe srcdoc="&lt;img src=a&amp;#46;png>"></iframe><base href=css/>`,
+  `<base href=css/><iframe srcdoc="&lt;img src=a&amp;#46;png>"></iframe>`,
   `<meta http-equiv=refresh content="1.5;url='./a.png'"><script>"a.png"</script>`,
   `import{a}from"./\x61\u002epng";<script>new URL('css/a\56png?b.c',import.meta.url)</script>`,
   `<svg><script>import(&quot;./a\&#46;png");<![CDATA[import"/a]]>.png"</script></svg>`,
@@ -196,7 +197,8 @@ const surroundings: List<(Text, Text)> = [
   ("css/b.xhtml", "<textarea><![CDATA[ </textarea><!-- ]]></textarea>@"),
   ("b.html", `<base href=css/><iframe srcdoc="@">`),
   ("b.html", `<iframe srcdoc="<base href=css/>@">`),
-  ("b.html", `<iframe srcdoc="@<base href=../>"></iframe><base href=css/more/>`),
+  ("b.html", `<base href=css/more/><iframe srcdoc="<base href=../>@"></iframe>`),
+  ("css/b.html", "@<base href=/css/other.html>"),
 ]
 
 test "every kind of reference is rewritten or refused, whatever surrounds it" {
@@ -226,4 +228,68 @@ test "an import map is followed from its page's base" {
   expect assets_in("give/b.html", map) fails Stopped { .. }
   expect assets_in("b.html", map.replace("@", "//a.example/a.js")) == ["a.png"]
   expect assets_in("b.html", "<base href=//a.example>{map.replace("@", "/a.js")}").is_empty()
+}
+
+// None stands for no <base>.
+const bases: List<Text?> = [none, "", "/", "css/", "/css/", "../", "javascript:;", "//a.example/"]
+
+// Writes a <base> before or after some markup.
+fn around(markup: Str, base: Text?, is_first: Bool) -> Text {
+  url = base else return markup
+  if is_first { "<base href='{url}'>{markup}" } else { "{markup}<base href='{url}'>" }
+}
+
+test "a reference gets the file that a browser fetches on reaching it, or is refused" {
+  site = Catalog.of(["a.png", "css/a.png", "css/css/a.png", "css/css/css/a.png"], [])
+  (path, url) = (each("b.html", "css/b.html"), each("./a.png", "/a.png", "../a.png"))
+  (outer, is_outer_first) = (each(bases), each(false, true))
+  for markup in [
+    "<img src='@'>",
+    "<a href='@'>",
+    "<style>a\{b:url(@)}</style>",
+    "<script>import('@')</script>",
+  ] {
+    for inner in bases {
+      for is_inner_first in [false, true] {
+        var page = "\n{markup.replace("@", url)}\n"
+        if inner is not none {
+          page = "<iframe srcdoc=\"{around(page, inner, is_inner_first)}\"></iframe>"
+        }
+
+        page = around(page, outer, is_outer_first)
+
+        // A browser knows only the bases that it has passed, but the author may have meant them
+        // all.
+        var known = Location.local(path), meant = Location.local(path)
+        for (base, is_first) in [(outer, is_outer_first), (inner, is_inner_first)] {
+          written = base else continue
+          meant = meant.with_base(written)
+          if is_first { known = known.with_base(written) }
+        }
+
+        if meant == :elsewhere {
+          expect site.links_in(path, page).is_empty()
+        } else if known.follow(url) == meant.follow(url) {
+          targets =
+            site.links_in(path, page).map(link => Location.local(site.indexes.keys()[link.target]))
+          expect targets == [known.follow(url)]
+        } else {
+          expect reported(site, path, page) == [
+            "{path}:2: refers to \"{url}\" before a <base> that changes where it leads. Put <base> first",
+          ]
+        }
+      }
+    }
+  }
+}
+
+fn reported(site: Catalog, path: Str, page: Str) -> List<Text> {
+  _ = site.links_in(path, page) catch e { return e.problems.map(problem => problem.message()) }
+  []
+}
+
+test "it's the base that's blamed, whether the reference leads to a page, a route or nothing" {
+  url = each("thanks.html", "api/give", "gone.png")
+  messages = reported(catalog(), "b.html", "<a href={url}><base href={each("css/", "api/")}>")
+  expect messages.size == 1 and messages[0].ends_with("Put <base> first")
 }
