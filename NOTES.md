@@ -20,6 +20,7 @@
 ## Other rules
 - Every page, stylesheet, script and SVG is checked, even one that nothing uses, and so are links between pages. A form's `action` isn't.
 - A link or a frame to `give` is satisfied by `give.html`, or by `index.html`, `index.htm` or `index.php` in the folder `give`. Of those, only `index.php` satisfies a picture, a script or a stylesheet. Case matters.
+- A reference that a later `<base>` would lead elsewhere is refused even if it's a link or a route. One in a `srcdoc` has to come after both the frame's base and the page's. A URL that's only a fragment or a query names no file, and may come first.
 - A URL in `supports(…)`, as on an `@import`, is only a mention, like one in an `@supports` condition.
 - Inline scripts are read in XHTML, SVG and `srcdoc` too. A script's `type` or `language` is read as a browser reads it, so `text/javascript; charset=utf-8` isn't JavaScript. The text of a script with a `src`, or in SVG an `href`, is only a mention.
 - A script with bad syntax still has the references that can be made out. An import map that isn't JSON has none, and no refused keys, since a browser ignores it.

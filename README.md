@@ -88,6 +88,7 @@ Other hidden files are published, apart from `.git`, `.hg` and `.svn`. An asset 
 ## Other limits
 - Published files take their permissions from the umask, so CGI scripts aren't supported.
 - The site has to be served at the top of its host. A URL with a host, even your own, isn't checked or rewritten, and nor is one under a `<base>` that has a host.
+- Put `<base>` first. A reference that comes before it stops the release if the base changes where it leads, unless the base has a host.
 - `data-src` and `og:image` are only mentions: the asset is published under its own name too, and a missing one stops nothing.
 - A `url()` in a custom property is followed from the file that it's written in, even if another file uses it, and so may be refused as missing. Begin it with `/`.
 - A page's character set and an SVG's own entities aren't applied to its URLs, so a URL in Latin-1, or with such an entity, may be refused as missing. Write it out, with `%` escapes for UTF-8.
@@ -110,8 +111,8 @@ The proofs start from the files as they were read, and from the references that 
 - Only tested: finding and ordering the loops, and that a changed loop is renamed rather than refused. The limit about sixteen `?` is an exception to that.
 
 **A reference to a missing file stops the release.** A mention of one doesn't, and PHP, `.shtml` and `.svgz` files have only mentions.
-- Proved: every HTML page, stylesheet, script and SVG is checked against the site's list of files. Nothing goes live if a reference leads to nothing, or if a local key was found in an import map. An embedded asset has to be a file of the site, unless a route or an index.php answers for it.
-- Only tested: telling an embedded file from a link, and which page answers a link.
+- Proved: every HTML page, stylesheet, script and SVG is checked against the site's list of files. Nothing goes live if a reference leads to nothing, or was found to come before a `<base>` that changes where it leads, or if a local key was found in an import map. An embedded asset has to be a file of the site, unless a route or an index.php answers for it.
+- Only tested: telling an embedded file from a link, which page answers a link, and which references a later `<base>` changes.
 
 **A `.env` or a private file doesn't go live,** unless it's an asset that's live already and is carried along. Other secrets, such as `.env~`, `prod.env` or `.htpasswd`, are published unless they're private or skipped.
 - Proved: a release takes no file from the site that's named `.env`, or whose name begins `.env.`.

@@ -23,13 +23,13 @@ pub fn Catalog.of(paths: [Text], routes: [Text]) -> Catalog {
   Catalog { indexes, routes }
 }
 
-// Returns the file's references to assets, or fails with all of those that lead to nothing, and the
-// local keys in its import maps.
+// Returns the file's references to assets, or fails with all of those that lead to nothing or come
+// too early for a <base>, and the local keys in its import maps.
 pub fn Catalog.links_in(self, path: Str, bytes: [u8]) -> List<Link> {
   spec is_unreadable = is_utf16(bytes) and names.syntax_of(path) is not :script
   claim fails
     == (is_unreadable or any target in local_targets(path, bytes) {
-      target.reference.is_map_key or not @serves(target)
+      target.reference.is_map_key or target.is_too_early or not @serves(target)
     })
 
   // A picture, a script or a stylesheet is a file of the site, unless a program answers for it.
@@ -66,23 +66,28 @@ pub fn Catalog.links_in(self, path: Str, bytes: [u8]) -> List<Link> {
   if is_utf16(bytes) and names.syntax_of(path) is not :script { fail stopped(path, :utf16) }
 
   targets = local_targets(path, bytes)
-  refused = targets.filter(target => target.reference.is_map_key or not @serves(target))
+  refused = targets.filter(target => {
+    target.reference.is_map_key or target.is_too_early or not @serves(target)
+  })
+
   if not refused.is_empty() {
-    fail Stopped {
-      problems: describe(refused, path, bytes, target => {
-        url = target.reference.url.utf8_lossy()
-        if target.reference.is_map_key { :map_key(url) } else { :missing(url, target.path) }
-      }),
-    }
+    fail Stopped { problems: describe(refused, path, bytes, target => why_refused(target)) }
   }
 
   targets.filter_map(target => @link_to(target))
 }
 
+fn why_refused(target: Target) -> problems.Reason {
+  url = target.reference.url.utf8_lossy()
+  if target.reference.is_map_key { return :map_key(url) }
+  if target.is_too_early { :before_base(url) } else { :missing(url, target.path) }
+}
+
 spec fn Catalog.has_asset(self, path: Text) -> Bool { names.is_asset(path) and @indexes.has(path) }
 
-// A reference that stays on the site, and the path that it leads to.
-pub data Target { reference: Reference, path: Text }
+// A reference that stays on the site, and the path that it leads to. It's too early if it comes
+// before a <base>, and leads somewhere else for a browser that hasn't reached that yet.
+pub data Target { reference: Reference, path: Text, is_too_early: Bool }
 
 pub fn local_targets(path: Str, bytes: [u8]) -> List<Target> {
   found = match names.syntax_of(path) {
@@ -94,13 +99,21 @@ pub fn local_targets(path: Str, bytes: [u8]) -> List<Target> {
   }
 
   here = Location.local(path)
-  base = if found.base is some(url) { here.with_base(url) } else { here }
+  based = if found.base is some(base) { here.with_base(base.url) } else { here }
   found.references.filter_map(reference => {
     if reference.has_no_path() { return none }
-    var start = copy base
-    for url in reference.frame_bases { start = start.with_base(url) }
+
+    // The URL starts from `start` under all of its bases, and from `early` under those before it.
+    var start = copy based
+    var early = if found.base is some(base) and base.at < reference.at { based } else { here }
+    for base in reference.frame_bases {
+      start = start.with_base(base.url)
+      if base.at < reference.at { early = early.with_base(base.url) }
+    }
+
     :local(target) = start.follow(reference.url) else return none
-    Target { reference, path: target }
+    is_too_early = early != start and early.follow(reference.url) != :local(target)
+    Target { reference, path: target, is_too_early }
   })
 }
 

@@ -1255,8 +1255,8 @@ test "a reference before a base that changes where it leads stops the release" w
       write_file("site/index.html", "{link.replace("m.css", "/m.css")}{base}{link}")
       write_file("site/thanks.html", "{link}<base href=\"/\">\n")
       expect run_command("site out") == released("2 assets, 2 other files, 0 carried along")
-      expect live_page().ends_with(link.replace("m.css", "m.ef2a875407aca2dd.css"))
-      expect served("thanks.html")?.contains("m.5f546eb4606b5c2b.css") == true
+      expect live_page().ends_with(link.replace("m.css", "m.c2e78553799004b5.css"))
+      expect served("thanks.html")?.contains("m.bb4263d9ed62ec80.css") == true
     },
   )
 }

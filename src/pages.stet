@@ -2,14 +2,14 @@
 import html
 import html/scan
 import ./import_maps
-import ./references { Decoded, Reference }
+import ./references { Base, Decoded, Reference }
 import ./scripts
 import ./stylesheets
 
-// Each list is in order. `base` is the URL of the first <base>, which applies to every reference.
+// Each list is in order. `base` is the first <base>, as a browser ignores any others.
 pub data Findings {
   references: List<Reference> = [],
-  base: List<u8>? = none,
+  base: Base? = none,
   inlines: List<Inline> = [],
   policies: List<Policy> = [],
 }
@@ -279,7 +279,7 @@ fn Reader.read_attribute(edit self, tag: Tag, attribute: scan.Attribute) {
     :css => @findings.references.append(css_references(value))
     :page => @read_inner_page(value)
     :base => if @findings.base is none and @open_templates == 0 and @open_svgs == 0 {
-      @findings.base = value.bytes
+      @findings.base = Base { url: value.bytes, at: attribute.name_start }
     }
     :meta_content => match @value_of(tag, "http-equiv").lower_ascii() {
       "refresh" => if refresh_reference(value) is some(found) {
@@ -335,9 +335,9 @@ fn css_references(css: Decoded) -> List<Reference> {
 fn Reader.read_inner_page(edit self, page: Decoded) {
   found = references_in(page.bytes, is_xml: false)
   for reference in found.references {
-    var moved = reference.moved(at => page.offsets[at])
-    if found.base is some(url) { moved.frame_bases.insert(0, url) }
-    @findings.references.push(moved)
+    var framed = copy reference
+    if found.base is some(base) { framed.frame_bases.insert(0, base) }
+    @findings.references.push(framed.moved(at => page.offsets[at]))
   }
 
   for item in found.inlines {

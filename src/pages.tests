@@ -78,12 +78,12 @@ test "an element that holds only text has no tags in it" {
 
 test "the first base counts" {
   expect references_in("<base target=a><base href=/b/><base href=/c/>", false)
-    == Findings { base: copy "/b/".bytes }
+    == Findings { base: Base { url: copy "/b/".bytes, at: 21 } }
 }
 
 test "a base in a template doesn't" {
   expect references_in("<template><base href=//a.example></template><base href=/b/>", false)
-    == Findings { base: copy "/b/".bytes }
+    == Findings { base: Base { url: copy "/b/".bytes, at: 50 } }
 }
 
 test "a frame's own markup is read, with its own base" {
@@ -93,7 +93,7 @@ test "a frame's own markup is read, with its own base" {
 
   framed = references_in(`<iframe srcdoc="<base href=//a.example><img src=a.png>">`, false)
   expect framed.base is none
-  expect framed.references[0].frame_bases.map(url => url.utf8_lossy()) == ["//a.example"]
+  expect framed.references[0].frame_bases.map(base => base.url.utf8_lossy()) == ["//a.example"]
 }
 
 test "SVG follows XML's rules, in a page or on its own" {

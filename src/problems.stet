@@ -4,6 +4,7 @@ pub data Problem { path: Text, line: Int? = none, reason: Reason }
 
 pub type Reason =
   | missing(url: Text, target: Text)
+  | before_base(url: Text)
   | map_key(key: Text)
   | blocked(target: Text, hash: Text)
   | element_blocked(element: Text, hash: Text)
@@ -35,6 +36,8 @@ pub fn Problem.message(self) -> Text {
 fn Reason.message(self) -> Text {
   match self {
     :missing(url, target) => "refers to \"{url}\", but the site has nothing at /{target}"
+    :before_base(url) =>
+      "refers to \"{url}\" before a <base> that changes where it leads. Put <base> first"
     :map_key(key) => "has an import map whose key \"{key}\" is a local URL, which renaming would "
       + "defeat. Use a bare name, or a scope that ends in /"
     :blocked(target, hash) =>
