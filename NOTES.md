@@ -1,7 +1,7 @@
 # Notes
 
 ## Open questions
-- **Should `--skip` withdraw an asset that's already live, even if that breaks a page that a visitor has open?** The ticket wants skipped files off the live site, but rules 4 and 9 keep released assets there, so they win. A skipped page, or any other file that isn't an asset, goes at once. A skipped asset is carried along like one that was deleted from the site, until a later release changes an asset. That goes even for one that no page seems to use, since a script may compute its name. Meanwhile it counts as carried along, and each run that skips it says so. Deleting it from `current/site/` withdraws it at once.
+None.
 
 ## Rules that must always hold
 1. A published checksum name never means different bytes, however many releases later.
@@ -31,6 +31,7 @@
 - A mention that can't be rewritten counts for every asset with that file name, in any folder, even if it's escaped as in a URL, a script, CSS or HTML, up to three times over. A `+` in it may stand for a space or for itself, wherever it's written, but in a reference's path it means only itself. The note about it is printed when that copy is new or has changed.
 - Every text file is searched for mentions, even in UTF-16. One of an unknown kind is text if its first 8,000 bytes have no zero. Known kinds are searched inside gzip too, but not zstd or Brotli.
 - `.git`, `.hg`, `.svn` and empty folders are left out, and stop nothing. Nor does a private folder that holds only those, or skipped files, if it can be listed. Other hidden files are published, and so is a folder called `.env`.
+- A skipped asset that's already live is carried along even if no page seems to use it, since a script may compute its name.
 - A `--skip` pattern that ends in `/` matches no ordinary file. It does match a symbolic link, wherever that leads, since links aren't followed to find out. The site's own folder has no path, so `--skip /` matches nothing.
 - Whether a `--skip` pattern matches anything, with or without SITE's path, is judged for each by itself. An empty folder counts, and so does what another pattern skips, but not what's inside `.git`, `.hg`, `.svn` or a folder that can't be listed. All such mistaken patterns are reported together, before any file is read.
 - A `.env` is named even inside a private folder. Nothing private is read, so its own references aren't checked. A reference into a private folder that the program can't list is reported as missing.
