@@ -119,6 +119,11 @@ fn run(options: Options) {
     every source in sources { not is_skipped(options.skipped, source.path) }
   }
 
+  // The whole program's claim of this is proved from here.
+  claim before naming.name_all(sources) {
+    any Site.read(_, _, _) returned site { identical(site.sources, sources) }
+  }
+
   site = options.site.path()
   out = options.out.path()
   source = io.Folder.open_to_read(site)
