@@ -925,11 +925,12 @@ test "what's skipped may change at any moment of a release" with scenarios {
   with_files(
     [("index.html", "Give"), ("notes.md", ""), ("todo.md", ""), ("drafts/a/b.css", "")],
     () => {
-      operation = each(1..=most_operations)
+      // A pattern with the site's own path makes a run look at what's skipped.
+      (operation, other) = (each(1..=most_operations), each("", " --skip site/none"))
       (result, edited) = sim.pause_at_file_operation(
         operation,
         1s,
-        () => run_command("site out --skip drafts/ --skip *.md"),
+        () => run_command("site out --skip drafts/ --skip *.md{other}"),
         _ => {
           write_file("site/notes.md", "newer")
           write_file("site/new.md", "")

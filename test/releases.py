@@ -119,8 +119,8 @@ def rival_runs():
 def busy_skipped_files():
     """Skipped files, folders and links come and go while releases list the site."""
     before = release()
-    for _ in range(20):
-        run = start("--skip", "*.tmp", "--skip", "cache*/")
+    for other in [[], ["--skip", "site/none"]] * 20:
+        run = start("--skip", "*.tmp", "--skip", "cache*/", *other)
         while run.poll() is None:
             for n in range(10):
                 write(f"{n}.tmp", "")
