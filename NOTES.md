@@ -20,7 +20,7 @@ None.
 ## Other rules
 - Every page, stylesheet, script and SVG is checked, even one that nothing uses, and so are links between pages. A form's `action` isn't.
 - A link or a frame to `give` is satisfied by `give.html`, or by `index.html`, `index.htm` or `index.php` in the folder `give`. Of those, only `index.php` satisfies a picture, a script or a stylesheet. Case matters.
-- A reference that a later `<base>` would lead elsewhere is refused even if it's a link or a route. One in a `srcdoc` has to come after both the frame's base and the page's. A URL that's only a fragment or a query names no file, and may come first.
+- A reference that a later `<base>` would lead elsewhere is refused even if it's a link or a route. In a `srcdoc`, both the frame's base and the page's count. A URL that's only a fragment or a query names no file, and may come first.
 - A URL in `supports(…)`, as on an `@import`, is only a mention, like one in an `@supports` condition.
 - Inline scripts are read in XHTML, SVG and `srcdoc` too. A script's `type` or `language` is read as a browser reads it, so `text/javascript; charset=utf-8` isn't JavaScript. The text of a script with a `src`, or in SVG an `href`, is only a mention.
 - A script with bad syntax still has the references that can be made out. An import map that isn't JSON has none, and no refused keys, since a browser ignores it.
@@ -37,7 +37,7 @@ None.
 - A `.env` is named even inside a private folder. Nothing private is read, so its own references aren't checked. A reference into a private folder that the program can't list is reported as missing.
 - These stop a release: an empty site; a symbolic link, a pipe or a device in it; a page or a stylesheet in UTF-16; a compressed page such as `index.html.gz`; and a change to the site during the run. What's skipped doesn't count as part of the site.
 - The output's file system has to be able to exchange two folders, which NFS can't. Runs with the same output take turns.
-- A run stops if SITE is replaced while it waits its turn. A relative SITE is followed from the run's working folder, even if that has been moved. So start a release from outside whatever a build replaces.
+- A run stops if SITE is replaced while it waits its turn.
 - An unchanged file keeps its live time and permissions, where hard links work.
 - The next release undoes edits and additions to the live tree. If an asset that's to be carried was edited there, the release stops. If it was deleted, the release goes on with a note. A live file that can't be read, or was replaced by a link, stops a release that would serve its name.
 - A file can't take the name of a folder that has the previous release's own assets in it, nor a folder that of such an asset. Release once without either. An older asset gives way with no note, and the others stay, even one that refers to it.

@@ -135,7 +135,7 @@ The proofs start from the files as they were read, and from the references that 
 - Proved: apart from making the output folder and swapping the draft in, files and folders are made and removed only in the draft. The draft is synced to the disk before the swap, and a release succeeds only once the swap is synced too.
 - Only tested: that one whole release is left after a kill, a power cut, a failing disk or a second run, and the exit codes.
 
-**An earlier state of the site never goes live over a later one.**
+**An earlier state of the site never goes live over a later one,** as long as you start releases from outside whatever a build replaces. A relative SITE, such as `.`, is followed from the run's working folder, even if that has been moved away.
 - Checked on every run: the site's files, apart from skipped ones, kept their sizes and times during the run, and SITE still leads to the folder that was read. It's proved that nothing goes live unless this check has passed since the draft was synced.
 - Only tested: what that check notices, and that runs take turns.
 

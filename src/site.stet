@@ -52,6 +52,7 @@ pub fn Site.read(take folder: io.Folder, routes: [Text], skipped: [Text]) -> Sit
   assets = AssetNames.of(paths)
   var sources = List<Source>(), mentioned_by = Map<Text, Text>(), found = secrets_in(listing)
   for done, file in listing {
+    // Any secret is among the problems from the start, so a site that's returned has none.
     invariant if found.is_empty() {
       every listed in listing { not listed.is_secret() }
     }
