@@ -162,6 +162,7 @@ def replaced_site():
         run = subprocess.Popen(command, stdout=subprocess.DEVNULL, stderr=subprocess.PIPE)
         while not has_open(run, top / "www"):
             assert run.poll() is None
+        time.sleep(0.1)  # It also opens that for a moment before it waits.
         install("2")
         os.close(lock)
         assert b"changed while the release was being made" in run.communicate()[1], kind
