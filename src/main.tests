@@ -11,14 +11,25 @@ import server/scenarios {
 
 const page = `<link rel=stylesheet href="css/main.css?v=1"><a href="/">Give</a>`
 
-fn with_site(scene: fn()) {
+// Runs the scene on a machine that has these files in the folder `site`.
+fn with_files(files: [(Str, Str)], scene: fn()) {
   scenarios.run(main, autostart: false, () => {
-    write_file("site/index.html", page)
-    write_file("site/css/main.css", "url(../logo.png)")
-    write_file("site/logo.png", "abc")
-    write_file("site/app.js", "pay()")
+    for (path, text) in files { write_file("site/{path}", text) }
     scene()
   })
+}
+
+// The usual site. Its page leads to a stylesheet and so to a logo, and nothing uses its script.
+fn with_site(scene: fn()) {
+  with_files(
+    [
+      ("index.html", page),
+      ("css/main.css", "url(../logo.png)"),
+      ("logo.png", "abc"),
+      ("app.js", "pay()"),
+    ],
+    scene,
+  )
 }
 
 // `read_file` won't do here, as it knows a hard-linked file by only one of its names.
@@ -35,11 +46,20 @@ fn release(options: Str = "") -> Map<Text, Text> {
   json.decode<Map<Text, Text>>(read_file("out/current/names.json") else panic("there's no map"))
 }
 
+// The result of a release that has nothing to note.
+fn released(counts: Str) -> CommandResult { CommandResult { stdout: "released: {counts}\n" } }
+
+// Expects a release to be stopped, and returns what it reports.
+fn refusal(options: Str = "") -> Text {
+  result = run_command("site out {options}".trim())
+  expect result.exit_code == 1 and result.stdout == ""
+  result.stderr
+}
+
 // The checksums here came from sha256sum.
 test "a first release has stamped assets, rewritten references and a name map" with scenarios {
   with_site(() => {
-    expect run_command("site out")
-      == CommandResult { stdout: "released: 3 assets, 1 other file, 0 carried along\n" }
+    expect run_command("site out") == released("3 assets, 1 other file, 0 carried along")
     expect served("index.html") == page.replace("main.css", "main.bc3e951e7e726887.css")
     expect served("css/main.bc3e951e7e726887.css") == "url(../logo.ba7816bf8f01cfea.png)"
     expect served("logo.ba7816bf8f01cfea.png") == "abc"
@@ -82,7 +102,7 @@ test "a reference to a missing file stops the release" with scenarios {
 
       """
 
-    expect run_command("site out") == CommandResult { exit_code: 1, stderr }
+    expect refusal() == stderr
     expect served("index.html") == before
   })
 }
@@ -90,8 +110,8 @@ test "a reference to a missing file stops the release" with scenarios {
 test "a route needs no file" with scenarios {
   with_site(() => {
     write_file("site/index.html", "<a href=/pay/card>")
-    expect run_command("site out --route api/*").exit_code == 1
-    expect run_command("site out --route api/* --route pay/*").exit_code == 0
+    _ = refusal("--route api/*")
+    _ = release("--route api/* --route pay/*")
   })
 }
 
@@ -101,8 +121,7 @@ test "a checksum that collides with a published one stops the release" with scen
     logo = release()["logo.png"]
     record = read_file("out/current/release.json") else panic("there's no record")
     write_file("out/current/release.json", record.replace("f20015ad", "00000000"))
-    result = run_command("site out")
-    expect result.exit_code == 1 and result.stderr.contains("{logo}: is already the published name")
+    expect refusal().contains("{logo}: is already the published name")
   })
 }
 
@@ -110,7 +129,7 @@ test "a live folder without a good record is left alone" with scenarios {
   with_site(() => {
     path = "out/current/{each("release.json", "someone-elses.txt")}"
     write_file(path, "?")
-    expect run_command("site out").exit_code == 1
+    _ = refusal()
     expect read_file(path) == "?"
   })
 }
@@ -136,8 +155,7 @@ test "an old asset that was edited stops the release until it's deleted" with sc
     logo = release()["logo.png"]
     write_file("site/logo.png", "second")
     write_file("out/current/site/{logo}", "abd")
-    refused = run_command("site out")
-    expect refused.exit_code == 1 and refused.stderr.contains("{logo}: was altered")
+    expect refusal().contains("{logo}: was altered")
 
     remove_file("out/current/site/{logo}")
     accepted = run_command("site out")
@@ -157,7 +175,7 @@ test "an old asset that can't be read isn't taken for a deleted one" with scenar
       file_details.make_symlink("index.html", path)
     }
 
-    expect run_command("site out").exit_code == 1
+    _ = refusal()
     expect live_page() == old_page
   })
 }
@@ -187,8 +205,7 @@ test "a disk with no hard links gets copies, and one that can't swap is refused"
     expect served(logo) == "abc"
 
     main_host().edit_disk(disk => disk.supports_swaps = false)
-    result = run_command("site out")
-    expect result.exit_code == 1 and result.stderr.contains("can't exchange two folders")
+    expect refusal().contains("can't exchange two folders")
   })
 }
 
@@ -263,8 +280,7 @@ test "a plain copy can't put other bytes under a checksum name" with scenarios {
     _ = release("--keep logo.*")
     write_file("site/logo.ba7816bf8f01cfea.png", "other")
     write_file("site/logo.png", each("abc", "second"))
-    result = run_command("site out --keep logo.*")
-    expect result.exit_code == 1 and result.stderr.contains("is already the published name")
+    expect refusal("--keep logo.*").contains("is already the published name")
   })
 }
 
@@ -474,11 +490,10 @@ const written_hash = "sha384-5J4jX5hcQp5XdAoqUGA4JJp4UTVnpDmsbZRH5VMwYrlL2Q2p5OC
 test "a stylesheet that its page's integrity would block stops the release" with scenarios {
   with_site(() => {
     write_file("site/index.html", "\n<link href=css/main.css integrity='{written_hash}'>")
-    result = run_command("site out")
-    expect result.exit_code == 1 and not io.exists("out/current")
-    expect result.stderr.starts_with("sitestamp: index.html:2: ")
+    report = refusal()
+    expect report.starts_with("sitestamp: index.html:2: ") and not io.exists("out/current")
 
-    hash = result.stderr.words().first_where(word => word.starts_with("sha256-"))
+    hash = report.words().first_where(word => word.starts_with("sha256-"))
     write_file("site/index.html", "<link href=css/main.css integrity='{hash else written_hash}'>")
     _ = release()
   })
@@ -555,7 +570,7 @@ test "a .env and a private folder stop the release, along with any missing file"
 
       """
 
-    expect run_command("site out") == CommandResult { exit_code: 1, stderr }
+    expect refusal() == stderr
     expect tree_at("out/current") == before
 
     _ = release("--skip .env --skip private --skip thanks.html")
@@ -578,10 +593,10 @@ test "a style that its page's policy would block stops the release" with scenari
     before = tree_at("out/current")
     write_file("site/a.png", "png\n")
     write_file("site/index.html", page_allowing(style_as_written))
-    result = run_command("site out")
-    expect result.exit_code == 1 and tree_at("out/current") == before
-    expect result.stderr.starts_with("sitestamp: index.html:2: ")
-    expect result.stderr.words().has(style_as_published)
+    report = refusal()
+    expect tree_at("out/current") == before
+    expect report.starts_with("sitestamp: index.html:2: ")
+    expect report.words().has(style_as_published)
 
     write_file("site/index.html", page_allowing(style_as_published))
     _ = release()
@@ -594,8 +609,7 @@ test "correcting a page doesn't drop the stylesheet that visitors still need" wi
     write_file("site/css/main.css", "")
     _ = release()
     write_file("site/index.html", "{page}!")
-    expect run_command("site out")
-      == CommandResult { stdout: "released: 3 assets, 1 other file, 1 carried along\n" }
+    expect run_command("site out") == released("3 assets, 1 other file, 1 carried along")
     expect served(old_name) == "url(../logo.ba7816bf8f01cfea.png)"
   })
 }
@@ -608,13 +622,12 @@ test "an old asset holds its place for one release, and then gives way" with sce
     io.remove_tree("site/css")
     rival = each("css", "{first["css/main.css"]}/old/index.html")
     write_file("site/{rival}", "rival")
-    expect run_command("site out").exit_code == 1
+    _ = refusal()
 
     io.remove_tree("site/css")
-    expect run_command("site out").stdout == "released: 2 assets, 1 other file, 2 carried along\n"
+    expect run_command("site out") == released("2 assets, 1 other file, 2 carried along")
     write_file("site/{rival}", "rival")
-    expect run_command("site out")
-      == CommandResult { stdout: "released: 2 assets, 2 other files, 1 carried along\n" }
+    expect run_command("site out") == released("2 assets, 2 other files, 1 carried along")
     expect served(rival) == "rival"
     expect served(first["logo.png"]) == "abc"
   })
@@ -627,8 +640,7 @@ test "an asset that's still carried is checked like any other" with scenarios {
     _ = release()
     write_file("site/index.html", "{page}!")
     io.Folder.open_to_edit("out/current/site").save(logo, "abd")
-    refused = run_command("site out")
-    expect refused.exit_code == 1 and refused.stderr.contains("{logo}: was altered")
+    expect refusal().contains("{logo}: was altered")
 
     io.Folder.open_to_edit("out/current/site").remove(logo)
     accepted = run_command("site out")
@@ -648,25 +660,8 @@ test "a URL in an @supports condition is only a mention" with scenarios {
     expect served("css/x.svg") == "<svg/>"
 
     write_file("site/css/main.css", css.replace("color: teal", "mask: url(gone.svg)"))
-    result = run_command("site out")
-    expect result.exit_code == 1 and result.stderr.contains("gone.svg")
+    expect refusal().contains("gone.svg")
   })
-}
-
-fn with_files(files: [(Str, Str)], scene: fn()) {
-  scenarios.run(main, autostart: false, () => {
-    for (path, text) in files { write_file("site/{path}", text) }
-    scene()
-  })
-}
-
-fn released(counts: Str) -> CommandResult { CommandResult { stdout: "released: {counts}\n" } }
-
-// Expects a release to be stopped, and returns what it reports.
-fn refusal(options: Str = "") -> Text {
-  result = run_command("site out {options}".trim())
-  expect result.exit_code == 1 and result.stdout == ""
-  result.stderr
 }
 
 test "a change renames each script that leads to it, and a missing import stops it" with scenarios {
@@ -821,7 +816,7 @@ test "a local key in an import map stops the release, even if it's a file or a r
 
       """
 
-    expect run_command("site out --route api/*") == CommandResult { exit_code: 1, stderr }
+    expect refusal("--route api/*") == stderr
   })
 }
 
