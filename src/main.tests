@@ -56,6 +56,24 @@ fn refusal(options: Str = "") -> Text {
   result.stderr
 }
 
+// More file operations than a release makes, of the usual site and of one that has just a page.
+const most_operations = 400
+const most_operations_for_page = 130
+
+// Repeats the test, pausing the command before each of its file operations in turn, for `meanwhile`
+// to run. Returns both results. The second is none if the command ended before that operation.
+fn run_paused_at_each<T>(
+  command: Str,
+  operations: Int,
+  meanwhile: concurrent fn() -> T,
+) -> (CommandResult, T?) {
+  operation = each(1..=operations)
+  (result, answer) =
+    sim.pause_at_file_operation(operation, 1s, () => run_command(command), _ => meanwhile())
+  if operation == operations { expect answer is none }  // So no operation was left untried.
+  (result, answer)
+}
+
 // The checksums here came from sha256sum.
 test "a first release has stamped assets, rewritten references and a name map" with scenarios {
   with_site(() => {
@@ -412,24 +430,14 @@ test "a first release that's cut short can be run again" with scenarios {
   })
 }
 
-// More than a release of this site makes.
-const most_operations = 400
-
 test "a release that starts during another waits, and carries its assets" with scenarios {
   set_time_limit(120s)
   with_site(() => {
-    operation = each(1..=most_operations)
-    (first, second) = sim.pause_at_file_operation(
-      operation,
-      1s,
-      () => run_command("site out"),
-      _ => {
-        write_file("other/index.html", "other")
-        run_command("other out")
-      },
-    )
+    (first, second) = run_paused_at_each("site out", most_operations, () => {
+      write_file("other/index.html", "other")
+      run_command("other out")
+    })
 
-    if operation == most_operations { expect second is none }
     expect first.exit_code == 0 and (second?.exit_code else 0) == 0
     expect live_page() == "other" or logo_seen_from(live_page()) == "abc"
     expect served("logo.ba7816bf8f01cfea.png") == "abc"
@@ -439,12 +447,8 @@ test "a release that starts during another waits, and carries its assets" with s
 test "an asset that's edited during a release never goes out under the wrong name" with scenarios {
   set_time_limit(120s)
   with_site(() => {
-    (result, _) = sim.pause_at_file_operation(
-      each(1..=most_operations),
-      1s,
-      () => run_command("site out"),
-      _ => write_file("site/logo.png", "second"),
-    )
+    (result, _) =
+      run_paused_at_each("site out", most_operations, () => write_file("site/logo.png", "second"))
 
     if result.exit_code == 0 {
       expect (served("logo.ba7816bf8f01cfea.png"), served("logo.16367aacb67a4a01.png")) is (
@@ -468,12 +472,8 @@ fn edit_unseen(path: Path, text: Str) {
 test "nor does one whose edit keeps its size and its time" with scenarios {
   set_time_limit(120s)
   with_site(() => {
-    (result, _) = sim.pause_at_file_operation(
-      each(1..=most_operations),
-      1s,
-      () => run_command("site out"),
-      _ => edit_unseen("site/logo.png", "def"),
-    )
+    (result, _) =
+      run_paused_at_each("site out", most_operations, () => edit_unseen("site/logo.png", "def"))
 
     if result.exit_code == 0 {
       logos = (served("logo.ba7816bf8f01cfea.png"), served("logo.cb8379ac2098aa16.png"))
@@ -921,21 +921,18 @@ test "what's skipped may change at any moment of a release" with scenarios {
     [("index.html", "Give"), ("notes.md", ""), ("todo.md", ""), ("drafts/a/b.css", "")],
     () => {
       // A pattern with the site's own path makes a run look at what's skipped.
-      (operation, other) = (each(1..=most_operations), each("", " --skip site/none"))
-      (result, edited) = sim.pause_at_file_operation(
-        operation,
-        1s,
-        () => run_command("site out --skip drafts/ --skip *.md{other}"),
-        _ => {
+      other = each("", " --skip site/none")
+      (result, _) = run_paused_at_each(
+        "site out --skip drafts/ --skip *.md{other}",
+        most_operations,
+        () => {
           write_file("site/notes.md", "newer")
           write_file("site/new.md", "")
           remove_file("site/todo.md")
           io.remove_tree("site/drafts")
-          true
         },
       )
 
-      if operation == most_operations { expect edited is none }
       expect result == released("0 assets, 1 other file, 0 carried along")
       expect served_names() == ["index.html"]
     },
@@ -1107,17 +1104,19 @@ test "each pattern is judged by itself, whatever the others skip" with scenarios
 }
 
 test "a run whose site is replaced by another folder is stopped" with scenarios {
+  set_time_limit(120s)
   with_files([("index.html", "1")], () => {
     write_file("next/index.html", "2")
-    (result, _) = sim.pause_at_file_operation(
-      25,
-      1s,
-      () => run_command("site out"),
-      _ => {
+    (result, was_replaced) = run_paused_at_each("site out", most_operations_for_page, () => {
+      // A run opens the site before it makes the output folder, and checks it after drafting.
+      is_under_way = io.exists("out") and not io.exists("out/current") and not has_drafted_page()
+      if is_under_way {
         io.rename("site", "old")
         io.rename("next", "site")
-      },
-    )
+      }
+
+      is_under_way
+    })
 
     stderr = """
       sitestamp: site: changed while the release was being made
@@ -1125,10 +1124,14 @@ test "a run whose site is replaced by another folder is stopped" with scenarios 
 
       """
 
-    expect result == CommandResult { exit_code: 1, stderr }
-    expect not io.exists("out/current")
+    if was_replaced == true {
+      expect result == CommandResult { exit_code: 1, stderr }
+      expect not io.exists("out/current")
+    }
   })
 }
+
+fn has_drafted_page() -> Bool { io.exists("out/.sitestamp-spare/site/index.html") }
 
 type Update = in_place | new_folder | new_parent | new_link
 
@@ -1159,25 +1162,16 @@ fn Update.apply(self) {
   }
 }
 
-// More than a release of one page makes.
-const most_operations_for_page = 130
-
 test "however and whenever the site is updated, the newer one ends up live" with scenarios {
   set_time_limit(120s)
   with_files([], () => {
-    (update, operation) = (each(Update.all), each(1..=most_operations_for_page))
+    update = each(Update.all)
     update.prepare()
-    (_, second) = sim.pause_at_file_operation(
-      operation,
-      1s,
-      () => run_command("build/site out"),
-      _ => {
-        update.apply()
-        run_command("build/site out")
-      },
-    )
+    (_, second) = run_paused_at_each("build/site out", most_operations_for_page, () => {
+      update.apply()
+      run_command("build/site out")
+    })
 
-    if operation == most_operations_for_page { expect second is none }
     expect (second?.exit_code else 0) == 0
     expect live_page() == if second is none { "1" } else { "2" }
   })
@@ -1186,21 +1180,15 @@ test "however and whenever the site is updated, the newer one ends up live" with
 test "a run that was still drafting releases the updated site, or changes nothing" with scenarios {
   set_time_limit(120s)
   with_files([("index.html", "0")], () => {
-    (update, operation) = (each(Update.all), each(1..=most_operations_for_page))
+    update = each(Update.all)
     update.prepare()
     _ = release()
     before = tree_at("out/current")
-    (result, was_drafting) = sim.pause_at_file_operation(
-      operation,
-      1s,
-      () => run_command("build/site out"),
-      _ => {
-        update.apply()
-        not io.exists("out/.sitestamp-spare/site/index.html")
-      },
-    )
+    (result, was_drafting) = run_paused_at_each("build/site out", most_operations_for_page, () => {
+      update.apply()
+      not has_drafted_page()
+    })
 
-    if operation == most_operations_for_page { expect was_drafting is none }
     if result.exit_code != 0 {
       expect result.exit_code == 1 and result.stderr.contains("changed while")
       expect tree_at("out/current") == before
