@@ -27,7 +27,7 @@ test "every site of three files is grouped as the proofs suppose" {
 
 type Node = Int where 0 <= it < 6
 
-test "so are larger ones" (edges: List<(Node, Node)>) {
+test "sites of six files are grouped as the proofs suppose" (edges: List<(Node, Node)>) {
   sources = site_of(6, (from, to) => edges.any(edge => edge.0 == from and edge.1 == to))
   claim are_groups_of(sources, groups_in(sources))
 }

@@ -14,7 +14,7 @@ test "each address of a file is found, under imports and under any scope" {
   expect references_in(map)[3].stamp_at == map.find_bytes(`\u002e`)
 }
 
-test "a string anywhere else is passed over" {
+test "a string that's neither an address nor a URL key is passed over" {
   map = each(
     `"./a.js"`,
     `{"./a.js": "./a.js", "imports": "./a.js", "other": {"imports": {"./a.js": "./a.js"}}}`,

@@ -49,7 +49,7 @@ test "each kind of document is read by its own rules" {
   expect assets_in(each("b.html", "b.htm"), "<img src=css/a.png>{markup}") == ["css/a.png"]
 }
 
-test "a reference to anything else is refused" {
+test "a reference that no file, page or route answers is refused" {
   url = each("b.png", "A.png", "a.png/", "css", "css/", "/", "thanks/", "old.html", "api")
   expect assets_in("b.html", "<a href='{url}'>") fails Stopped { .. }
 }
@@ -177,11 +177,11 @@ test "a missing file isn't overlooked in a frame that has a base" {
   expect assets_in("b.html", page) fails Stopped { .. }
 }
 
-test "nor is it overlooked after a base that browsers ignore" {
+test "a missing file isn't overlooked after a base that browsers ignore" {
   expect assets_in("b.html", "<base href='javascript:;'><img src=gone.png>") fails Stopped { .. }
 }
 
-test "nor is it overlooked in a refresh with no semicolon" {
+test "a missing file isn't overlooked in a refresh with no semicolon" {
   refresh = "<meta http-equiv=refresh content='0 ./thanks.html'>"
   expect assets_in("give/b.html", refresh) fails Stopped { .. }
 }
@@ -288,7 +288,7 @@ fn reported(site: Catalog, path: Str, page: Str) -> List<Text> {
   []
 }
 
-test "it's the base that's blamed, whether the reference leads to a page, a route or nothing" {
+test "a late base is blamed, whether the reference leads to a page, a route or nothing" {
   url = each("thanks.html", "api/give", "gone.png")
   messages = reported(catalog(), "b.html", "<a href={url}><base href={each("css/", "api/")}>")
   expect messages.size == 1 and messages[0].ends_with("Put <base> first")

@@ -251,7 +251,7 @@ test "an asset that a script names is published under that name too" with scenar
   })
 }
 
-test "so are the icons that browsers ask for, and whatever the author keeps" with scenarios {
+test "a favicon and what --keep matches are published under their own names too" with scenarios {
   with_site(() => {
     write_file("site/favicon.ico", "icon")
     name_map = release("--keep css/*")
@@ -469,7 +469,7 @@ fn edit_unseen(path: Path, text: Str) {
   expect io.stat(path) == before
 }
 
-test "nor does one whose edit keeps its size and its time" with scenarios {
+test "an edit that keeps an asset's size and time can't give it the wrong name" with scenarios {
   set_time_limit(120s)
   with_site(() => {
     (result, _) =
@@ -633,7 +633,7 @@ test "an old asset holds its place for one release, and then gives way" with sce
   })
 }
 
-test "an asset that's still carried is checked like any other" with scenarios {
+test "an edit to an asset that's still carried stops even a page's release" with scenarios {
   with_site(() => {
     logo = release()["logo.png"]
     write_file("site/logo.png", "second")
@@ -664,7 +664,8 @@ test "a URL in an @supports condition is only a mention" with scenarios {
   })
 }
 
-test "a change renames each script that leads to it, and a missing import stops it" with scenarios {
+test "a change renames each script that leads to it, and a missing import is refused"
+    with scenarios {
   home = """
     <link rel="modulepreload" href="js/fees.js">
     <script type="module" src="js/app.js"></script>
@@ -977,7 +978,7 @@ test "a skipped draft's assets stay, with a note, until an asset changes" with s
   })
 }
 
-test "deleting them from the live tree withdraws them at once" with scenarios {
+test "deleting skipped assets from the live tree withdraws them at once" with scenarios {
   with_released_draft(() => {
     _ = release("--skip drafts")
     io.remove_tree("out/current/site/drafts")
@@ -1023,7 +1024,7 @@ test "a pattern may begin with ./, but not with the site's own path" with scenar
   )
 }
 
-test "that goes however the site's path begins and ends" with scenarios {
+test "a pattern with the site's path is refused, even if SITE is ./site/" with scenarios {
   with_files([("index.html", "Give\n"), ("notes.md", "x\n")], () => {
     result = run_command("./site/ out --skip site/*.md")
     expect result.exit_code == 1 and result.stderr.starts_with("sitestamp: site/*.md: ")
@@ -1075,7 +1076,7 @@ test "however a shell would name a draft, it's skipped or I'm told how to skip i
   })
 }
 
-test "any other pattern that matches nothing is no error" with scenarios {
+test "a pattern may match nothing, unless SITE's path is all that's in its way" with scenarios {
   with_files([("index.html", "Give"), ("drafts/new.html", "Soon")], () => {
     option = each(
       "--skip site/none",

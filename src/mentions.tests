@@ -44,7 +44,7 @@ test "any name is found in a sentence, however it's escaped" (parts: List<u8>) {
   expect AssetNames.of([name]).mentioned_in("a.json", "see ({written}) here", []).keys() == [name]
 }
 
-test "an extension may be in capitals" {
+test "a name whose extension is in capitals is found" {
   expect AssetNames.of(["GALA.JPG"]).mentioned_in("a.js", "'GALA.JPG'", []).keys() == ["GALA.JPG"]
 }
 
@@ -58,18 +58,18 @@ test "a reference that's rewritten isn't a mention" {
   expect mentioned("pay.js pay.js", [Link { at: 3, target: 1 }]) == ["pay.js"]
 }
 
-test "nor is the start of one, however its dot is written" {
+test "the start of a rewritten reference isn't a mention, however its dot is written" {
   text = "import './a.css{each(".", `\.`, `\x2e`, "%2E")}js'"
   assets = AssetNames.of(["a.css.js", "a.css", "a.css_.js"])
   expect assets.mentioned_in("b.js", text, [Link { at: 15, target: 0 }]).is_empty()
 }
 
-test "a file mentions itself only in quotes" {
+test "a file's own name counts in quotes, but not as a title in a comment" {
   expect mentioned("/* app.js v2 */").is_empty()
   expect mentioned("new Worker('app.js')") == ["app.js"]
 }
 
-test "or in a URL, which may lead to another file with the same name" {
+test "a file's own name counts in a URL, which may lead to another file with that name" {
   text = each(
     `import "../lib/app.js?v=2"`,
     `import "../lib/app.js#main"`,
@@ -163,7 +163,7 @@ test "a + may be a name's own, but a space never stands for one" {
   expect assets.mentioned_in("a.html", "a+b.png", [Link { at: 3, target: 1 }]).is_empty()
 }
 
-test "a file may be in Latin-1" {
+test "a name is found in a file that's in Latin-1" {
   text = concat(["'caf", [0xe9], ".png'"])
   expect AssetNames.of(["café.png"]).mentioned_in("a.php", text, []).keys() == ["café.png"]
 }

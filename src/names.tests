@@ -28,7 +28,7 @@ test "each format that browsers embed is an asset under all of its usual extensi
   for ending in endings.words() { expect is_asset("a.{ending}") }
 }
 
-test "pages, and files that are asked for by name, are not" {
+test "pages, and files that are asked for by name, aren't assets" {
   expect not is_asset(each("index.html", "robots.txt", "CNAME", "a.pdf", "a/.css", "a.css/b"))
 }
 

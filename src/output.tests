@@ -17,7 +17,7 @@ test "a copy is refused unless it has the digest that it was named by" {
   expect out.add_copy("a.1.png", io.open("a.png"), digest_of_abc) fails problems.Stopped { .. }
 }
 
-test "so is a live file that has to be copied, for want of hard links" {
+test "a live file that's copied for want of hard links is refused if its digest is wrong" {
   out = with_empty_draft()
   Fs.supports_links = false
   Fs.write_file("out/current/site/a.1.png", "abd")

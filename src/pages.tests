@@ -76,12 +76,12 @@ test "an element that holds only text has no tags in it" {
   expect urls_in("<{element}><img src=a.png></{element}><img src=real.png>") == ["real.png"]
 }
 
-test "the first base counts" {
+test "only the first base with a URL counts" {
   expect references_in("<base target=a><base href=/b/><base href=/c/>", false)
     == Findings { base: Base { url: copy "/b/".bytes, at: 21 } }
 }
 
-test "a base in a template doesn't" {
+test "a base in a template doesn't count" {
   expect references_in("<template><base href=//a.example></template><base href=/b/>", false)
     == Findings { base: Base { url: copy "/b/".bytes, at: 50 } }
 }

@@ -47,7 +47,7 @@ test "a slash divides after a value" {
   for value in values.words() { expect texts_of(:word, "{value} / yes / 2").has("yes") }
 }
 
-test "anywhere else, it begins a regular expression" {
+test "a slash that follows no value begins a regular expression" {
   before = each(
     "",
     "a =",
@@ -77,7 +77,7 @@ test "anywhere else, it begins a regular expression" {
   expect words.last() == "yes" and not words.has("no")
 }
 
-test "unless nothing closes it on its line" {
+test "a slash begins no regular expression if nothing closes it on its line" {
   expect texts_of(:word, "a = \{} / b\nc = /no/") == ["a", "b", "c"]
 }
 

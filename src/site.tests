@@ -55,7 +55,7 @@ test "a file that's edited or added after the site was read is noticed" {
   expect site.fail_if_changed("site") fails Stopped { .. }
 }
 
-test "so is a site that has been moved away, whatever took its place" {
+test "a site that's moved away after it was read is noticed, whatever took its place" {
   put("a.css", "old")
   site = read_site()
   io.rename("site", "old")
@@ -74,7 +74,7 @@ test "a picture that a server's include names is noticed" {
   expect read_site().mentioned_by.get("logo.png") == "header.inc"
 }
 
-test "so is one that a compressed SVG names" {
+test "a picture that a compressed SVG names is noticed" {
   Fs.write_file("site/map.svgz", gzip.compress(`<svg><image href="logo.png"/></svg>`))
   put("logo.png", "")
   expect read_site().mentioned_by.get("logo.png") == "map.svgz"
@@ -196,7 +196,7 @@ test "a private site that's opened to others after it was read is noticed" {
   expect site.fail_if_changed("site") fails Stopped { .. }
 }
 
-test "what's left out stops nothing, however private it is" {
+test "version control's files and empty folders stop nothing, however private they are" {
   for path in ["a.html", ".git/config", "theme/.hg/store"] { put(path, "") }
   io.make_folders("site/empty/inner")
   private = each(".git", ".git/config", "theme", "empty", "empty/inner")
@@ -242,7 +242,7 @@ test "a skipped file stops nothing, whatever it is" {
   expect paths_in(read_site([each("x", "x/", "x/*", "x/*.*")])) == ["index.html"]
 }
 
-test "nor does a skipped folder that we can't look into" {
+test "a skipped folder that we can't look into stops nothing" {
   put("index.html", "")
   put("a/b/c.csv", "")
   file_details.chmod("site", each(0o755, 0o700))
@@ -250,14 +250,14 @@ test "nor does a skipped folder that we can't look into" {
   expect paths_in(read_site([each("a", "a/b", "a/b/", "a/b/*")])) == ["index.html"]
 }
 
-test "nor one that's a link" {
+test "a skipped link to a folder, or to nowhere, stops nothing" {
   put("index.html", "")
   Fs.write_file("elsewhere/a.html", "")
   file_details.make_symlink(each("../elsewhere", "../nowhere"), "site/drafts")
   expect paths_in(read_site([each("drafts", "drafts/", "drafts/*")])) == ["index.html"]
 }
 
-test "what isn't skipped is refused as before" {
+test "a .env or a private file that no pattern skips is still refused" {
   for path in [".env", "api/.env", "private/a.md", "private/b.csv", "notes"] { put(path, "") }
   file_details.chmod("site/private", 0o700)
   file_details.chmod("site/notes", 0o600)

@@ -16,7 +16,7 @@ test "a pattern skips the files that it matches, and all that's in the folders t
   expect skips_file(["other", pattern], "é/drafts/a/new.html")
 }
 
-test "it has to match a whole path from the top of the site" {
+test "a pattern has to match a whole path from the top of the site" {
   pattern =
     each("drafts", "drafts/", "é/draft", "é/Drafts", "new.html", "./a", "*.htm", "/", "./", "")
   expect not skips_file([pattern], "é/drafts/a/new.html")
