@@ -2,14 +2,15 @@ const paths: List<Text> = [
   "a.png", "css/a.png", "give/index.html", "thanks.html", "report.pdf", "b.png.html",
 ]
 
-fn catalog() -> Catalog {
-  var indexes = Map<Text, Size>()
-  for index, path in paths { indexes[path] = index }
-  Catalog { indexes, routes: ["/api/*"] }
-}
+fn catalog() -> Catalog { Catalog.of(paths, ["/api/*"]) }
 
 fn assets_in(path: Str, text: Str) -> List<Text> {
   catalog().links_in(path, text).map(link => paths[link.target])
+}
+
+fn reported(site: Catalog, path: Str, page: Str) -> List<Text> {
+  _ = site.links_in(path, page) catch e { return e.problems.map(problem => problem.message()) }
+  []
 }
 
 test "a reference is followed from its own file, or from the page's base" {
@@ -28,7 +29,7 @@ test "pages, other files, routes and other sites are left as they are" {
 
 test "a folder is answered by any of its index pages" {
   index = each("index.html", "index.htm", "index.php")
-  site = Catalog { indexes: Map.of_pairs([("{index}", 0), ("give/{index}", 1)]) }
+  site = Catalog.of(["{index}", "give/{index}"], [])
   expect site.links_in("b.html", "<a href=/><a href=give><a href=give/>").is_empty()
 }
 
@@ -55,12 +56,7 @@ test "a reference that no file, page or route answers is refused" {
 }
 
 test "every missing file is reported, with its line" {
-  var messages = List<Text>()
-  _ = assets_in("css/a.css", "url(x.png)\nurl(a.png)\n\nurl(../y.png?2)") catch e {
-    messages = e.problems.map(problem => problem.message())
-  }
-
-  expect messages == [
+  expect reported(catalog(), "css/a.css", "url(x.png)\nurl(a.png)\n\nurl(../y.png?2)") == [
     `css/a.css:1: refers to "x.png", but the site has nothing at /css/x.png`,
     `css/a.css:4: refers to "../y.png?2", but the site has nothing at /y.png`,
   ]
@@ -89,7 +85,7 @@ test "each stamp leads a reference to the stamped file, and disturbs no other" (
   edit_count: u8,
 ) {
   stamp = "0123456789abcdef"
-  site = Catalog { ..catalog(), routes: ["*"] }
+  site = Catalog.of(paths, ["*"])
   for sample in samples {
     var bytes = copy sample.bytes
     for (at, byte) in edits.first_items(edit_count % 4) {
@@ -281,11 +277,6 @@ test "a reference gets the file that a browser fetches on reaching it, or is ref
       }
     }
   }
-}
-
-fn reported(site: Catalog, path: Str, page: Str) -> List<Text> {
-  _ = site.links_in(path, page) catch e { return e.problems.map(problem => problem.message()) }
-  []
 }
 
 test "a late base is blamed, whether the reference leads to a page, a route or nothing" {
