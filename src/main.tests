@@ -1,4 +1,5 @@
-// These tests run the real main on a simulated machine.
+// The helpers for running the real main on a simulated machine, and the tests of a plain release.
+// The other tests that run it are in scenes/, with a file for each subject.
 import codec
 import file_details
 import io
@@ -12,7 +13,7 @@ import server/scenarios {
 const page = `<link rel=stylesheet href="css/main.css?v=1"><a href="/">Give</a>`
 
 // Runs the scene on a machine that has these files in the folder `site`.
-fn with_files(files: [(Str, Str)], scene: fn()) {
+pub fn with_files(files: [(Str, Str)], scene: fn()) {
   scenarios.run(main, autostart: false, () => {
     for (path, text) in files { write_file("site/{path}", text) }
     scene()
@@ -20,7 +21,7 @@ fn with_files(files: [(Str, Str)], scene: fn()) {
 }
 
 // The usual site. Its page leads to a stylesheet and so to a logo, and nothing uses its script.
-fn with_site(scene: fn()) {
+pub fn with_site(scene: fn()) {
   with_files(
     [
       ("index.html", page),
@@ -33,7 +34,7 @@ fn with_site(scene: fn()) {
 }
 
 // `read_file` won't do here, as it knows a hard-linked file by only one of its names.
-fn served(name: Str) -> Text? {
+pub fn served(name: Str) -> Text? {
   io.Folder.open_to_read("out/current/site").read_text(name) catch e {
     expect e.reason is :missing
     return none
@@ -41,16 +42,16 @@ fn served(name: Str) -> Text? {
 }
 
 // Makes a release, and returns its name map.
-fn release(options: Str = "") -> Map<Text, Text> {
+pub fn release(options: Str = "") -> Map<Text, Text> {
   expect run_command("site out {options}".trim()).exit_code == 0
   json.decode<Map<Text, Text>>(read_file("out/current/names.json") else panic("there's no map"))
 }
 
 // The result of a release that has nothing to note.
-fn released(counts: Str) -> CommandResult { CommandResult { stdout: "released: {counts}\n" } }
+pub fn released(counts: Str) -> CommandResult { CommandResult { stdout: "released: {counts}\n" } }
 
 // Expects a release to be stopped, and returns what it reports.
-fn refusal(options: Str = "") -> Text {
+pub fn refusal(options: Str = "") -> Text {
   result = run_command("site out {options}".trim())
   expect result.exit_code == 1 and result.stdout == ""
   result.stderr
@@ -105,31 +106,6 @@ test "old assets stay for one more release, however often that one is repeated" 
 
     write_file("site/logo.png", "abc")
     expect release() == first
-  })
-}
-
-test "a reference to a missing file stops the release" with scenarios {
-  with_site(() => {
-    _ = release()
-    before = served("index.html")
-    write_file("site/index.html", "new")
-    remove_file("site/logo.png")
-    stderr = """
-      sitestamp: css/main.css:1: refers to "../logo.png", but the site has nothing at /logo.png
-      sitestamp: nothing was released
-
-      """
-
-    expect refusal() == stderr
-    expect served("index.html") == before
-  })
-}
-
-test "a route needs no file" with scenarios {
-  with_site(() => {
-    write_file("site/index.html", "<a href=/pay/card>")
-    _ = refusal("--route api/*")
-    _ = release("--route api/* --route pay/*")
   })
 }
 
@@ -227,81 +203,6 @@ test "a disk with no hard links gets copies, and one that can't swap is refused"
   })
 }
 
-test "an asset that a script names is published under that name too" with scenarios {
-  with_site(() => {
-    write_file("site/app.js", `new Worker("./js/card.js")`)
-    write_file("site/js/card.js", "card()")
-    note = "sitestamp: js/card.js: is also published without a checksum, as app.js mentions it\n"
-    expect run_command("site out").stderr == note
-    expect run_command("site out").stderr == ""
-    expect served("js/card.js") == "card()"
-    expect served(release()["js/card.js"]) == "card()"
-
-    for contents in ["changed()", "card()"] {
-      write_file("site/js/card.js", contents)
-      expect run_command("site out").stderr == note
-      expect served("js/card.js") == contents
-    }
-
-    // The old script still needs it for one more release.
-    write_file("site/app.js", "")
-    remove_file("site/js/card.js")
-    _ = release()
-    expect served("js/card.js") == "card()"
-  })
-}
-
-test "a favicon and what --keep matches are published under their own names too" with scenarios {
-  with_site(() => {
-    write_file("site/favicon.ico", "icon")
-    name_map = release("--keep css/*")
-    expect served("favicon.ico") == "icon"
-    expect served("css/main.css") == "url(../{name_map["logo.png"]})"
-    expect release() == name_map
-  })
-}
-
-test "each name that's asked for without a reference is kept, at the top only" with scenarios {
-  with_site(() => {
-    path = each(
-      "favicon.ico",
-      "apple-touch-icon.png",
-      "apple-touch-icon-180x180-precomposed.png",
-      ".well-known/bimi/logo.svg",
-    )
-
-    write_file("site/{path}", "icon")
-    write_file("site/old/{path}", "icon")
-    expect served(release()[path]) == "icon"
-    expect served(path) == "icon"
-    expect served("old/{path}") is none
-  })
-}
-
-test "each kind of file that may ask for an asset by name is searched" with scenarios {
-  with_site(() => {
-    kinds =
-      "js mjs json webmanifest xml xsl rss atom php shtml vtt m3u8 gltf html htm xhtml svg css"
-    for kind in kinds.words() {
-      write_file("site/user.{kind}", "\"for-{kind}.png\"")
-      write_file("site/for-{kind}.png", kind)
-    }
-
-    _ = release()
-    for kind in kinds.words() { expect served("for-{kind}.png") == kind }
-  })
-}
-
-test "a plain copy can't put other bytes under a checksum name" with scenarios {
-  with_site(() => {
-    write_file("site/logo.ba7816bf8f01cfea.png", "abc")
-    _ = release("--keep logo.*")
-    write_file("site/logo.ba7816bf8f01cfea.png", "other")
-    write_file("site/logo.png", each("abc", "second"))
-    expect refusal("--keep logo.*").contains("is already the published name")
-  })
-}
-
 type Change =
   | edit_logo(Bool)
   | edit_page(Bool)
@@ -319,7 +220,7 @@ fn tree_at(path: Path) -> Map<Text, Text> {
   Map.of(files, entry => (entry.name, folder.read_text(entry.name)))
 }
 
-fn stamp_for(text: Str) -> Text { codec.hex(sha256.sha256(text))[..16] }
+pub fn stamp_for(text: Str) -> Text { codec.hex(sha256.sha256(text))[..16] }
 
 data ModelSite {
   logo: Text = "abc",
@@ -393,7 +294,7 @@ fn logo_seen_from(html: Str) -> Text? {
   served(stylesheet.trim_prefix("url(../").trim_suffix(")"))
 }
 
-fn live_page() -> Text { served("index.html") else panic("there's no page") }
+pub fn live_page() -> Text { served("index.html") else panic("there's no page") }
 
 test "whatever fails, visitors have a whole release, and a second run finishes" with scenarios {
   set_time_limit(120s)
@@ -649,99 +550,6 @@ test "an edit to an asset that's still carried stops even a page's release" with
   })
 }
 
-test "a URL in an @supports condition is only a mention" with scenarios {
-  with_site(() => {
-    css = `@supports (mask: url(x.svg)) { a { color: teal } }`
-    write_file("site/css/main.css", css)
-    expect served(release()["css/main.css"]) == css
-
-    write_file("site/css/x.svg", "<svg/>")
-    expect served(release()["css/main.css"]) == css
-    expect served("css/x.svg") == "<svg/>"
-
-    write_file("site/css/main.css", css.replace("color: teal", "mask: url(gone.svg)"))
-    expect refusal().contains("gone.svg")
-  })
-}
-
-test "a change renames each script that leads to it, and a missing import is refused"
-    with scenarios {
-  home = """
-    <link rel="modulepreload" href="js/fees.js">
-    <script type="module" src="js/app.js"></script>
-    <script type="module">import "./js/menu.js";</script>
-    """
-
-  with_files(
-    [
-      ("index.html", home),
-      ("js/app.js", "import \{ rate } from \"./fees.js\";\nimport \"./menu.js\";\n"),
-      ("js/fees.js", "export * from '../lib/rate.mjs';\n"),
-      ("lib/rate.mjs", "export const rate = 2;\n"),
-      ("js/menu.js", "export \{};\n"),
-    ],
-    () => {
-      expect run_command("site out") == released("4 assets, 1 other file, 0 carried along")
-      first = release()
-      write_file("site/lib/rate.mjs", "export const rate = 3;\n")
-      expect run_command("site out") == released("4 assets, 1 other file, 3 carried along")
-      expect release()["js/menu.js"] == "js/menu.{stamp_for("export \{};\n")}.js"
-      expect served(first["js/fees.js"]) == "export * from '../{first["lib/rate.mjs"]}';\n"
-      expect served(first["lib/rate.mjs"]) == "export const rate = 2;\n"
-
-      write_file("site/js/menu.js", "export \{};\nconst open = () => import(`./gone.js`);\n")
-      expect refusal().starts_with("sitestamp: js/menu.js:2: refers to \"./gone.js\"")
-    },
-  )
-}
-
-test "imported JSON keeps its name, and routes and mentions need no file" with scenarios {
-  script = [
-    `import "lit";`,
-    `import "https://cdn.example/gone.js";`,
-    `import "/api/config.js";`,
-    `import rates from "./rates.json" with { type: "json" };`,
-    `// import "./gone.js"`,
-    `const a = 'import "./gone.js"', b = /import("..\/gone.js")/,`,
-    "  c = `import \"./gone.js\"`;",
-    `loader.import("./gone.js");`,
-    `import("./gone.js" + a);`,
-    `new URL("./gone/", import.meta.url);`,
-  ].join("\n")
-
-  home = """
-    <script type="module" src="app.js"></script>
-    <script type="text/plain">import "./gone.js";</script>
-    """
-
-  with_files([("index.html", home), ("app.js", script), ("rates.json", "\{}\n")], () => {
-    expect run_command("site out --route api/*")
-      == released("1 asset, 2 other files, 0 carried along")
-    expect served("app.{stamp_for(script)}.js") == script
-  })
-}
-
-test "a script's plain copy has the rewritten bytes" with scenarios {
-  with_files([("app.js", "import './fees.js'"), ("fees.js", "abc")], () => {
-    _ = release("--keep app.js")
-    expect served("app.js") == "import './fees.ba7816bf8f01cfea.js'"
-    expect served("fees.js") is none
-  })
-}
-
-test "a loop through a script, a stylesheet and an SVG shares one checksum" with scenarios {
-  with_files(
-    [
-      ("a.js", `import a from "./a.css" with { type: "css" }`),
-      ("a.css", "url(a.svg)"),
-      ("a.svg", `<svg><script href="a.js"/></svg>`),
-    ],
-    () => {
-      expect Set.of(release().map((_, name) => copy name.cut_last('.').0)).size == 1
-    },
-  )
-}
-
 test "a script's integrity is checked only if the script is rewritten" with scenarios {
   tag = each(
     `<script type="module" src="app.js" integrity="@"></script>`,
@@ -782,42 +590,6 @@ test "an output folder from before imports were followed goes on working" with s
     write_file("out/current/release.json", json.encode(Release.empty().next(own)))
     expect run_command("site out") == released("2 assets, 0 other files, 2 carried along")
     for (name, _, text) in old_files { expect served(name) == text }
-  })
-}
-
-test "an import map leads to a loop, which is renamed along with its picture" with scenarios {
-  home = `<script type="importmap">{"imports":{"a":"./a.js","lib/":"./lib/"}}</script>`
-    + `<script type="module">import "a";</script>`
-
-  with_files(
-    [
-      ("index.html", home),
-      ("a.js", "import \"./b.js\";\n"),
-      ("b.js", "import \"/a.js\";\nexport const logo = new URL(\"logo.png\", import.meta.url);\n"),
-      ("logo.png", "one\n"),
-    ],
-    () => {
-      expect run_command("site out") == released("3 assets, 1 other file, 0 carried along")
-      write_file("site/logo.png", "two\n")
-      expect run_command("site out") == released("3 assets, 1 other file, 3 carried along")
-      expect live_page() == home.replace("a.js", release()["a.js"])
-    },
-  )
-}
-
-test "a local key in an import map stops the release, even if it's a file or a route"
-    with scenarios {
-  key = each("./a.js", "/api/a.js")
-  home = "<script type=importmap>\{\"imports\": \{\n\"{key}\":\n\"./gone.js\"}}</script>"
-  with_files([("index.html", home), ("a.js", "")], () => {
-    stderr = """
-      sitestamp: index.html:2: has an import map whose key "{key}" is a local URL, which renaming would defeat. Use a bare name, or a scope that ends in /
-      sitestamp: index.html:3: refers to "./gone.js", but the site has nothing at /gone.js
-      sitestamp: nothing was released
-
-      """
-
-    expect refusal("--route api/*") == stderr
   })
 }
 
@@ -1197,51 +969,4 @@ test "a run that was still drafting releases the updated site, or changes nothin
       expect live_page() == "2"
     }
   })
-}
-
-test "a + stands for a space in a mention, but not in a reference's path" with scenarios {
-  with_files(
-    [
-      ("index.html", "<img src=\"thumb.php?f=our+team.jpg\">\n"),
-      ("thumb.php", "<?php readfile(basename($_GET[\"f\"]));\n"),
-      ("our team.jpg", "jpg\n"),
-    ],
-    () => {
-      stderr =
-        "sitestamp: our team.jpg: is also published without a checksum, as index.html mentions it\n"
-      expect run_command("site out")
-        == CommandResult { ..released("1 asset, 2 other files, 0 carried along"), stderr }
-      expect served("our team.jpg") == "jpg\n"
-
-      write_file("site/index.html", "<img src=\"our+team.jpg\">\n")
-      expect refusal().contains("the site has nothing at /our+team.jpg")
-    },
-  )
-}
-
-test "a reference before a base that changes where it leads stops the release" with scenarios {
-  link = "<link rel=\"stylesheet\" href=\"m.css\">\n"
-  base = "<base href=\"/app/\">\n"
-  with_files(
-    [
-      ("index.html", "<title>Give</title>\n{link}{base}"),
-      ("m.css", "a\{}\n"),
-      ("app/m.css", "b\{}\n"),
-    ],
-    () => {
-      stderr = """
-        sitestamp: index.html:2: refers to "m.css" before a <base> that changes where it leads. Put <base> first
-        sitestamp: nothing was released
-
-        """
-
-      expect refusal() == stderr and not io.exists("out/current")
-
-      write_file("site/index.html", "{link.replace("m.css", "/m.css")}{base}{link}")
-      write_file("site/thanks.html", "{link}<base href=\"/\">\n")
-      expect run_command("site out") == released("2 assets, 2 other files, 0 carried along")
-      expect live_page().ends_with(link.replace("m.css", "m.c2e78553799004b5.css"))
-      expect served("thanks.html")?.contains("m.bb4263d9ed62ec80.css") == true
-    },
-  )
 }
