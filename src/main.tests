@@ -7,10 +7,10 @@ import json
 import sha256
 import sim
 import server/scenarios {
-  CommandResult, main_host, power_loss, read_file, remove_file, run_command, write_file,
+  CommandResult, power_loss, read_file, remove_file, run_command, write_file,
 }
 
-const page = `<link rel=stylesheet href="css/main.css?v=1"><a href="/">Give</a>`
+pub const page = `<link rel=stylesheet href="css/main.css?v=1"><a href="/">Give</a>`
 
 // Runs the scene on a machine that has these files in the folder `site`.
 pub fn with_files(files: [(Str, Str)], scene: fn()) {
@@ -88,46 +88,6 @@ test "a first release has stamped assets, rewritten references and a name map" w
   })
 }
 
-test "old assets stay for one more release, however often that one is repeated" with scenarios {
-  with_site(() => {
-    first = release()
-    write_file("site/logo.png", "second")
-    second = release()
-    expect second["app.js"] == first["app.js"]
-    expect second["css/main.css"] != first["css/main.css"]
-    expect run_command("site out").stdout == "unchanged: 3 assets, 1 other file, 2 carried along\n"
-    expect served(first["css/main.css"]) == "url(../{first["logo.png"]})"
-    expect served(first["logo.png"]) == "abc"
-
-    write_file("site/logo.png", "third")
-    _ = release()
-    expect served(first["logo.png"]) is none
-    expect served(second["logo.png"]) == "second"
-
-    write_file("site/logo.png", "abc")
-    expect release() == first
-  })
-}
-
-// Nobody has two files whose checksums collide, so the record is made to say that they did.
-test "a checksum that collides with a published one stops the release" with scenarios {
-  with_site(() => {
-    logo = release()["logo.png"]
-    record = read_file("out/current/release.json") else panic("there's no record")
-    write_file("out/current/release.json", record.replace("f20015ad", "00000000"))
-    expect refusal().contains("{logo}: is already the published name")
-  })
-}
-
-test "a live folder without a good record is left alone" with scenarios {
-  with_site(() => {
-    path = "out/current/{each("release.json", "someone-elses.txt")}"
-    write_file(path, "?")
-    _ = refusal()
-    expect read_file(path) == "?"
-  })
-}
-
 test "a wrong command line is refused" with scenarios {
   with_site(() => {
     expect run_command(each("site", "site site", "site site/out", "site/css site")).exit_code == 2
@@ -135,158 +95,13 @@ test "a wrong command line is refused" with scenarios {
   })
 }
 
-test "a live file that was edited is made again from the site" with scenarios {
-  with_site(() => {
-    logo = release()["logo.png"]
-    write_file("out/current/site/{logo}", "abd")
-    _ = release()
-    expect served(logo) == "abc"
-  })
-}
-
-test "an old asset that was edited stops the release until it's deleted" with scenarios {
-  with_site(() => {
-    logo = release()["logo.png"]
-    write_file("site/logo.png", "second")
-    write_file("out/current/site/{logo}", "abd")
-    expect refusal().contains("{logo}: was altered")
-
-    remove_file("out/current/site/{logo}")
-    accepted = run_command("site out")
-    expect accepted.exit_code == 0 and accepted.stderr.contains("{logo}: isn't carried along")
-  })
-}
-
-test "an old asset that can't be read isn't taken for a deleted one" with scenarios {
-  with_site(() => {
-    path: Path = "out/current/site/{release()["logo.png"]}"
-    old_page = live_page()
-    write_file("site/logo.png", "second")
-    if each(false, true) {
-      file_details.chmod(path, 0)
-    } else {
-      io.remove(path)
-      file_details.make_symlink("index.html", path)
-    }
-
-    _ = refusal()
-    expect live_page() == old_page
-  })
-}
-
-test "a file may become a folder, and then a file again" with scenarios {
-  with_site(() => {
-    write_file("site/news", "none")
-    _ = release()
-    remove_file("site/news")
-    write_file("site/news/index.html", "some")
-    _ = release()
-    expect served("news/index.html") == "some"
-
-    io.remove_tree("site/news")
-    write_file("site/news", "none")
-    _ = release()
-    expect served("news") == "none"
-  })
-}
-
-test "a disk with no hard links gets copies, and one that can't swap is refused" with scenarios {
-  with_site(() => {
-    main_host().edit_disk(disk => disk.supports_links = false)
-    logo = release()["logo.png"]
-    write_file("site/logo.png", "second")
-    _ = release()
-    expect served(logo) == "abc"
-
-    main_host().edit_disk(disk => disk.supports_swaps = false)
-    expect refusal().contains("can't exchange two folders")
-  })
-}
-
-type Change =
-  | edit_logo(Bool)
-  | edit_page(Bool)
-  | keep_script(Bool)
-  | keep_logo(Bool)
-  | skip_script(Bool)
-  | lose_logo
-  | repeat
-
-type Changes = List<Change> where it.size <= 6
-
-fn tree_at(path: Path) -> Map<Text, Text> {
+pub fn tree_at(path: Path) -> Map<Text, Text> {
   folder = io.Folder.open_to_read(path)
   files = folder.walk(enter: _ => true).filter(entry => entry.stat.kind == :file)
   Map.of(files, entry => (entry.name, folder.read_text(entry.name)))
 }
 
 pub fn stamp_for(text: Str) -> Text { codec.hex(sha256.sha256(text))[..16] }
-
-data ModelSite {
-  logo: Text = "abc",
-  page: Text = page,
-  has_script: Bool = true,
-  keeps_logo: Bool = false,
-  skips_script: Bool = false,
-}
-
-// The whole tree for this site, worked out from the README alone.
-fn ModelSite.tree(self) -> Map<Text, Text> {
-  logo = "logo.{stamp_for(@logo)}.png"
-  css = "url(../{logo})"
-  var tree = Map<Text, Text>()
-  tree["index.html"] = @page.replace("main.css", "main.{stamp_for(css)}.css")
-  tree["css/main.{stamp_for(css)}.css"] = css
-  tree[logo] = @logo
-  if @keeps_logo { tree["logo.png"] = @logo }
-  if @has_script and not @skips_script { tree["app.{stamp_for("pay()")}.js"] = "pay()" }
-  tree
-}
-
-fn assets_in(take tree: Map<Text, Text>) -> Map<Text, Text> {
-  tree.retain((name, _) => name != "index.html")
-  tree
-}
-
-test "the live tree is exactly this release and the assets before its own" (changes: Changes)
-    with scenarios {
-  set_time_limit(120s)
-  with_site(() => {
-    var model = ModelSite {}, expected = model.tree()
-    _ = release()
-    for change in changes {
-      before = model.tree()
-      match change {
-        :edit_logo(is_new) => model.logo = if is_new { "new" } else { "abc" }
-        :edit_page(is_new) => model.page = if is_new { "{page}!" } else { page }
-        :keep_script(has_script) => model.has_script = has_script
-        :keep_logo(is_kept) => model.keeps_logo = is_kept
-        :skip_script(is_skipped) => model.skips_script = is_skipped
-        :lose_logo | :repeat => {}
-      }
-
-      write_file("site/logo.png", model.logo)
-      write_file("site/index.html", model.page)
-      write_file(
-        "site/app.js",
-        if model.skips_script { "import './gone.js', 'logo.png'" } else { "pay()" },
-      )
-      if not model.has_script { remove_file("site/app.js") }
-      if change == :lose_logo { remove_file("site/logo.png") }
-
-      if assets_in(model.tree()) != assets_in(before) { expected = before }
-      for name, text in model.tree() { expected[name] = text }
-
-      written = tree_at("site")
-      var command = "site out"
-      if model.keeps_logo { command.add(" --keep logo.png") }
-      if model.skips_script { command.add(" --skip app.js") }
-      expect run_command(command).exit_code == if change == :lose_logo { 1 } else { 0 }
-      expect tree_at("out/current/site") == expected
-      expect tree_at("site") == written
-    }
-  })
-}
 
 // Returns the logo that a browser gets by way of this page's stylesheet.
 fn logo_seen_from(html: Str) -> Text? {
@@ -385,74 +200,6 @@ test "an edit that keeps an asset's size and time can't give it the wrong name" 
   })
 }
 
-// This is the SHA-384 of css/main.css as it's written, from Python's hashlib.
-const written_hash = "sha384-5J4jX5hcQp5XdAoqUGA4JJp4UTVnpDmsbZRH5VMwYrlL2Q2p5OClWCx6BbcGIPyQ"
-
-test "a stylesheet that its page's integrity would block stops the release" with scenarios {
-  with_site(() => {
-    write_file("site/index.html", "\n<link href=css/main.css integrity='{written_hash}'>")
-    report = refusal()
-    expect report.starts_with("sitestamp: index.html:2: ") and not io.exists("out/current")
-
-    hash = report.words().first_where(word => word.starts_with("sha256-"))
-    write_file("site/index.html", "<link href=css/main.css integrity='{hash else written_hash}'>")
-    _ = release()
-  })
-}
-
-test "a stylesheet whose bytes stay the same may have any hash" with scenarios {
-  with_site(() => {
-    write_file("site/css/main.css", "")
-    write_file("site/index.html", "<link href=css/main.css integrity='{written_hash}'>")
-    _ = release()
-  })
-}
-
-data Hash { strength: Strength, is_of_published: Bool }
-type Strength = Int where 0 <= it <= 2
-type Hashes = List<Hash> where it.size <= 3
-
-fn Hash.written(self, text: Str) -> Text {
-  match @strength {
-    0 => "sha256-{codec.base64(sha256.sha256(text))}?option"
-    1 => "sha384-{"A".repeat(64)}"
-    else => "sha512-{"A".repeat(86)}=="
-  }
-}
-
-test "a release goes live just if a browser would accept its hashes" (listed: Hashes)
-    with scenarios {
-  set_time_limit(120s)
-  with_site(() => {
-    var value = "unknown-abc"
-    for hash in listed {
-      logo = if hash.is_of_published { "logo.ba7816bf8f01cfea.png" } else { "logo.png" }
-      value.add(" {hash.written("url(../{logo})")}")
-    }
-
-    link = "<link integrity='{value}' href='/css/main.css?v=1'/>"
-    (path, text) = each(("a/b.xhtml", link), ("b.html", "<iframe srcdoc=\"{link}\"></iframe>"))
-    write_file("site/{path}", text)
-
-    // A browser tries only the strongest kind that's listed, and the stronger ones here are wrong.
-    is_accepted = listed.is_empty()
-      or (listed.all(hash => hash.strength == 0) and listed.any(hash => hash.is_of_published))
-    expect run_command("site out").exit_code == if is_accepted { 0 } else { 1 }
-  })
-}
-
-test "a film from a phone is renamed when it changes, and carried along" with scenarios {
-  with_site(() => {
-    write_file("site/index.html", "<video src=appeal.mov>")
-    write_file("site/appeal.mov", "abc")
-    _ = release()
-    write_file("site/appeal.mov", "second")
-    _ = release()
-    expect served("appeal.ba7816bf8f01cfea.mov") == "abc"
-    expect live_page() == "<video src=appeal.16367aacb67a4a01.mov>"
-  })
-}
-
 test "a .env and a private folder stop the release, along with any missing file" with scenarios {
   with_site(() => {
     _ = release()
@@ -476,140 +223,6 @@ test "a .env and a private folder stop the release, along with any missing file"
 
     _ = release("--skip .env --skip private --skip thanks.html")
     expect tree_at("out/current") == before
-  })
-}
-
-// These are the SHA-256s of the style below, with LF for CRLF.
-const style_as_written = "sha256-TUQCpSQjbFyE4o3XLeb7ZGW2jyxKtq4LG6Ggf9ljinU="
-const style_as_published = "sha256-leq8RWbz4olGKr+yOWElbgnwJA1riWJ1Lh2Y76lSAJU="
-
-fn page_allowing(hash: Str) -> Text {
-  "<meta http-equiv=\"Content-Security-Policy\" content=\"style-src '{hash}'\">\r\n"
-    + "<style>\r\na\{b:url(a.png)}\r\n</style>\r\n"
-}
-
-test "a style that its page's policy would block stops the release" with scenarios {
-  with_site(() => {
-    _ = release()
-    before = tree_at("out/current")
-    write_file("site/a.png", "png\n")
-    write_file("site/index.html", page_allowing(style_as_written))
-    report = refusal()
-    expect tree_at("out/current") == before
-    expect report.starts_with("sitestamp: index.html:2: ")
-    expect report.words().has(style_as_published)
-
-    write_file("site/index.html", page_allowing(style_as_published))
-    _ = release()
-  })
-}
-
-test "correcting a page doesn't drop the stylesheet that visitors still need" with scenarios {
-  with_site(() => {
-    old_name = release()["css/main.css"]
-    write_file("site/css/main.css", "")
-    _ = release()
-    write_file("site/index.html", "{page}!")
-    expect run_command("site out") == released("3 assets, 1 other file, 1 carried along")
-    expect served(old_name) == "url(../logo.ba7816bf8f01cfea.png)"
-  })
-}
-
-test "an old asset holds its place for one release, and then gives way" with scenarios {
-  with_site(() => {
-    first = release()
-    write_file("site/index.html", "")
-    write_file("site/logo.png", "second")
-    io.remove_tree("site/css")
-    rival = each("css", "{first["css/main.css"]}/old/index.html")
-    write_file("site/{rival}", "rival")
-    _ = refusal()
-
-    io.remove_tree("site/css")
-    expect run_command("site out") == released("2 assets, 1 other file, 2 carried along")
-    write_file("site/{rival}", "rival")
-    expect run_command("site out") == released("2 assets, 2 other files, 1 carried along")
-    expect served(rival) == "rival"
-    expect served(first["logo.png"]) == "abc"
-  })
-}
-
-test "an edit to an asset that's still carried stops even a page's release" with scenarios {
-  with_site(() => {
-    logo = release()["logo.png"]
-    write_file("site/logo.png", "second")
-    _ = release()
-    write_file("site/index.html", "{page}!")
-    io.Folder.open_to_edit("out/current/site").save(logo, "abd")
-    expect refusal().contains("{logo}: was altered")
-
-    io.Folder.open_to_edit("out/current/site").remove(logo)
-    accepted = run_command("site out")
-    expect accepted.stdout == "released: 3 assets, 1 other file, 1 carried along\n"
-    expect accepted.stderr.contains("{logo}: isn't carried along")
-  })
-}
-
-test "a script's integrity is checked only if the script is rewritten" with scenarios {
-  tag = each(
-    `<script type="module" src="app.js" integrity="@"></script>`,
-    `<link rel="modulepreload" href="app.js" integrity="@">`,
-  )
-
-  with_files(
-    [
-      ("index.html", tag.replace("@", "sha256-SyKYYxIb7Gvl2Zq78/LwjIy4vSuZxhVUHl2pO1j/IMc=")),
-      ("fees.html", tag.replace("app.js", "fees.js").replace("@", written_hash)),
-      ("app.js", `import{fee}from"./fees.js?v=1";// import "./fees.js"` + "\n"),
-      ("fees.js", "export const fee = 2;\n"),
-    ],
-    () => {
-      hash = "sha256-Ha7/n098Hs5JgDUvmFyqvdXNiY4ykhYn03Qf3c9pf38="
-      expect refusal().words().has(hash)
-      write_file("site/index.html", tag.replace("@", hash))
-      _ = release()
-    },
-  )
-}
-
-test "an output folder from before imports were followed goes on working" with scenarios {
-  app = "import './fees.js'"
-  with_files([("app.js", app), ("fees.js", "abc")], () => {
-    old_files: List<(Text, history.Role, Text)> = [
-      ("app.{stamp_for(app)}.js", :stamped, app),
-      ("fees.ba7816bf8f01cfea.js", :stamped, "abc"),
-      ("fees.js", :plain_copy, "abc"),
-    ]
-
-    var own: history.Files = Map()
-    for (name, role, text) in old_files {
-      write_file("out/current/site/{name}", text)
-      own[name] = history.Entry { role, digest: codec.hex(sha256.sha256(text)) }
-    }
-
-    write_file("out/current/release.json", json.encode(Release.empty().next(own)))
-    expect run_command("site out") == released("2 assets, 0 other files, 2 carried along")
-    for (name, _, text) in old_files { expect served(name) == text }
-  })
-}
-
-test "an import map that its page's policy would block stops the release" with scenarios {
-  home = `<meta http-equiv="Content-Security-Policy" content="script-src '@'">`
-    + "\n"
-    + `<script type="importmap">{"imports":{"fees":"./fees.js"}}</script>`
-
-  listed = each(
-    "sha256-mjUXQ7ma0zk+SGBKipXnyyNWSBir+S/c1XVlz5C579M=",  // As it's written.
-    "sha256-2Y19vCaCJQgMYFgrTJNQBMxLJixzb+n2XAQby+tIS5A=",  // As it was published with a fee of 1.
-  )
-
-  stale = home.replace("@", listed)
-  with_files([("index.html", stale), ("fees.js", "export const fee = 2;\n")], () => {
-    hash = "sha256-MDL84HHME8uqLVZQJbo45x4gVnlMG0HDlGgjd1WB12w="
-    expect refusal().starts_with("sitestamp: index.html:2: has a script that's rewritten")
-    expect refusal().words().has(hash)
-    write_file("site/index.html", home.replace("@", hash))
-    _ = release()
   })
 }
 
