@@ -6,9 +6,7 @@ import io
 import json
 import sha256
 import sim
-import server/scenarios {
-  CommandResult, power_loss, read_file, remove_file, run_command, write_file,
-}
+import server/scenarios { CommandResult, power_loss, read_file, run_command, write_file }
 
 pub const page = `<link rel=stylesheet href="css/main.css?v=1"><a href="/">Give</a>`
 
@@ -58,12 +56,12 @@ pub fn refusal(options: Str = "") -> Text {
 }
 
 // More file operations than a release makes, of the usual site and of one that has just a page.
-const most_operations = 400
+pub const most_operations = 400
 const most_operations_for_page = 130
 
 // Repeats the test, pausing the command before each of its file operations in turn, for `meanwhile`
 // to run. Returns both results. The second is none if the command ended before that operation.
-fn run_paused_at_each<T>(
+pub fn run_paused_at_each<T>(
   command: Str,
   operations: Int,
   meanwhile: concurrent fn() -> T,
@@ -200,294 +198,7 @@ test "an edit that keeps an asset's size and time can't give it the wrong name" 
   })
 }
 
-test "a .env and a private folder stop the release, along with any missing file" with scenarios {
-  with_site(() => {
-    _ = release()
-    before = tree_at("out/current")
-    write_file("site/.env", "KEY=1")
-    write_file("site/private/donors.csv", "Ann")
-    write_file("site/private/gifts.csv", "5")
-    write_file("site/thanks.html", "<a href=private/gifts.csv><img src=gone.png>")
-    file_details.chmod("site/.env", 0o600)
-    file_details.chmod("site/private", 0o700)
-    stderr = """
-      sitestamp: .env: is a .env file, which may hold secrets. Leave it out with --skip, or move it out of the site
-      sitestamp: private: is private, as neither its group nor others may read it. Leave it out with --skip, move it out of the site, or make it readable
-      sitestamp: thanks.html:1: refers to "gone.png", but the site has nothing at /gone.png
-      sitestamp: nothing was released
-
-      """
-
-    expect refusal() == stderr
-    expect tree_at("out/current") == before
-
-    _ = release("--skip .env --skip private --skip thanks.html")
-    expect tree_at("out/current") == before
-  })
-}
-
-fn served_names() -> List<Text> { tree_at("out/current/site").keys() }
-
-test "a library's unbuilt source stops each release that doesn't skip it" with scenarios {
-  with_files(
-    [
-      ("index.html", "<script type=\"module\" src=\"vendor/lib/dist/lib.js\"></script>\n"),
-      ("vendor/lib/dist/lib.js", "export const fee = 2;\n"),
-      ("vendor/lib/src/index.js", "import \"./factory\";\n"),
-      ("vendor/lib/src/factory.js", "export \{};\n"),
-    ],
-    () => {
-      expect run_command("site out --skip vendor/*/src/*")
-        == released("1 asset, 1 other file, 0 carried along")
-      expect not io.exists("out/current/site/vendor/lib/src")
-      expect release("--skip vendor/*/src/*").keys() == ["vendor/lib/dist/lib.js"]
-      expect refusal().contains("vendor/lib/src/index.js:1")
-    },
-  )
-}
-
-test "each pattern skips just what it matches, even a .env or an icon" with scenarios {
-  with_files(
-    [
-      ("index.html", "Give\n"),
-      (".env", "KEY=1\n"),
-      ("node_modules/x/index.js", "export \{};\n"),
-      ("node_modules.html", "About\n"),
-      ("notes.md", "x\n"),
-      ("a/b/todo.md", "x\n"),
-      ("favicon.ico", "ico\n"),
-    ],
-    () => {
-      options = "--skip .env --skip node_modules --skip *.md --skip favicon.ico"
-      expect run_command("site out {options} --skip no/such/*")
-        == released("0 assets, 2 other files, 0 carried along")
-      expect served_names() == ["index.html", "node_modules.html"]
-
-      write_file("site/api/.env", "KEY=2\n")
-      expect refusal(options).starts_with("sitestamp: api/.env: ")
-    },
-  )
-}
-
-test "skipping a released draft takes it off the site, and then it isn't read" with scenarios {
-  with_files(
-    [
-      ("index.html", "<link rel=\"stylesheet\" href=\"m.css\">\n"),
-      ("m.css", "a \{ color: teal }\n"),
-      ("drafts/new.html", "<link rel=\"stylesheet\" href=\"../m.css\">\n"),
-    ],
-    () => {
-      expect run_command("site out") == released("1 asset, 2 other files, 0 carried along")
-      expect run_command("site out --skip drafts/")
-        == released("1 asset, 1 other file, 0 carried along")
-      expect not io.exists("out/current/site/drafts")
-
-      before = tree_at("out/current")
-      write_file(
-        "site/drafts/new.html",
-        "<img src=\"gone.png\">\n<script>fetch(\"/m.css\")</script>\n",
-      )
-      write_file("site/drafts/new.png", "png\n")
-      expect run_command("site out --skip /drafts/* --keep drafts/*")
-        == CommandResult { stdout: "unchanged: 1 asset, 1 other file, 0 carried along\n" }
-      expect tree_at("out/current") == before
-    },
-  )
-}
-
-test "skipping every file stops the release" with scenarios {
-  with_files([("index.html", "Give\n")], () => {
-    expect refusal("--skip *").contains("has no files")
-  })
-}
-
-test "what's skipped may change at any moment of a release" with scenarios {
-  set_time_limit(120s)
-  with_files(
-    [("index.html", "Give"), ("notes.md", ""), ("todo.md", ""), ("drafts/a/b.css", "")],
-    () => {
-      // A pattern with the site's own path makes a run look at what's skipped.
-      other = each("", " --skip site/none")
-      (result, _) = run_paused_at_each(
-        "site out --skip drafts/ --skip *.md{other}",
-        most_operations,
-        () => {
-          write_file("site/notes.md", "newer")
-          write_file("site/new.md", "")
-          remove_file("site/todo.md")
-          io.remove_tree("site/drafts")
-        },
-      )
-
-      expect result == released("0 assets, 1 other file, 0 carried along")
-      expect served_names() == ["index.html"]
-    },
-  )
-}
-
-const draft_picture = "drafts/new.ba7816bf8f01cfea.png"
-
-fn with_released_draft(scene: fn()) {
-  with_site(() => {
-    write_file("site/drafts/new.html", "<img src=new.png>")
-    write_file("site/drafts/new.png", "abc")
-    write_file("site/drafts/plan.pdf", "plan")
-    _ = release("--keep drafts/*")
-    scene()
-  })
-}
-
-fn served_drafts() -> List<Text> { served_names().filter(name => name.starts_with("drafts/")) }
-
-fn still_carried(name: Str) -> Text {
-  "sitestamp: {name}: is skipped, but is still carried along for visitors who have an earlier page. "
-    + "To withdraw it now, delete it from the live tree\n"
-}
-
-test "a skipped draft's assets stay, with a note, until an asset changes" with scenarios {
-  with_released_draft(() => {
-    options = each("--skip drafts", "--skip */new.png --skip */new.html --skip *.pdf")
-    write_file("site/drafts/new.png", "edited")
-    stderr = still_carried(draft_picture) + still_carried("drafts/new.png")
-    for verb in ["released", "unchanged"] {
-      expect run_command("site out {options}")
-        == CommandResult { stdout: "{verb}: 3 assets, 1 other file, 2 carried along\n", stderr }
-      expect served_drafts() == [draft_picture, "drafts/new.png"]
-      expect served(draft_picture) == "abc" and served("drafts/new.png") == "abc"
-    }
-
-    expect not release(options).has("drafts/new.png")
-    write_file("site/app.js", "second")
-    expect run_command("site out {options}") == released("3 assets, 1 other file, 1 carried along")
-    expect not io.exists("out/current/site/drafts")
-  })
-}
-
-test "deleting skipped assets from the live tree withdraws them at once" with scenarios {
-  with_released_draft(() => {
-    _ = release("--skip drafts")
-    io.remove_tree("out/current/site/drafts")
-    result = run_command("site out --skip drafts")
-    expect result.stdout == "unchanged: 3 assets, 1 other file, 0 carried along\n"
-    expect not result.stderr.contains("still carried") and served_drafts().is_empty()
-  })
-}
-
-test "a private file stops the release of a site that others may only enter" with scenarios {
-  with_files([("index.html", "Give\n")], () => {
-    file_details.chmod("site", each(0o711, 0o710, 0o701))
-    _ = release()
-    before = tree_at("out/current")
-    write_file("site/donors.csv", "Ann")
-    file_details.chmod("site/donors.csv", 0o600)
-    expect refusal().starts_with("sitestamp: donors.csv: is private")
-    expect tree_at("out/current") == before
-  })
-}
-
-test "a pattern may begin with ./, but not with the site's own path" with scenarios {
-  with_files(
-    [
-      ("index.html", "<a href=\"/api/give\">Give</a>\n"),
-      ("drafts/new.html", "Soon\n"),
-      ("drafts/new.png", "png\n"),
-    ],
-    () => {
-      expect run_command("site out --skip ./drafts --route ./api/*")
-        == released("0 assets, 1 other file, 0 carried along")
-
-      before = tree_at("out/current")
-      stderr = """
-        sitestamp: site/drafts/: is a --skip pattern that matches nothing. Patterns start at the top of the site, so use "drafts/"
-        sitestamp: nothing was released
-
-        """
-
-      expect refusal("--skip site/drafts/ --route api/*") == stderr
-      expect tree_at("out/current") == before
-    },
-  )
-}
-
-test "a pattern with the site's path is refused, even if SITE is ./site/" with scenarios {
-  with_files([("index.html", "Give\n"), ("notes.md", "x\n")], () => {
-    result = run_command("./site/ out --skip site/*.md")
-    expect result.exit_code == 1 and result.stderr.starts_with("sitestamp: site/*.md: ")
-  })
-}
-
-test "a site may have a folder with its own name, and a pattern may match nothing" with scenarios {
-  with_files(
-    [
-      ("index.html", "Give\n"),
-      ("drafts/a.html", "A\n"),
-      ("site/drafts/b.html", "B\n"),
-      ("site/drafts/c.png", "png\n"),
-    ],
-    () => {
-      expect run_command("site out --skip site/drafts --skip site/none")
-        == released("0 assets, 2 other files, 0 carried along")
-      expect served_names() == ["drafts/a.html", "index.html"]
-    },
-  )
-}
-
-test "every kind of pattern means the same after / and after ./" with scenarios {
-  with_files([("index.html", "<a href=api/give>"), (".a.png", "abc"), (".env", "")], () => {
-    top = each("", "/", "./")
-    _ = release("--skip {top}.env --keep {top}.a.png --route {top}api/*")
-    expect served_names() == [".a.ba7816bf8f01cfea.png", ".a.png", "index.html"]
-  })
-}
-
-test "however a shell would name a draft, it's skipped or I'm told how to skip it" with scenarios {
-  set_time_limit(120s)
-  with_files([("web/index.html", "Give"), ("web/drafts/new.html", "Soon")], () => {
-    folder = each("site/web", "./site/web", "site/web/", "./site/web/")
-    start = each("", "./", "site/web/", "./site/web/", "{folder}/")
-    rest = each("drafts", "drafts/", "drafts/new.html", "*/new.html", "d*")
-
-    pattern = "{start}{rest}"
-    var result = run_command("{folder} out --skip {pattern}")
-    if start is not "" | "./" {
-      expect result.exit_code == 1 and not io.exists("out/current")
-      expect result.stderr.starts_with("sitestamp: {pattern}: ")
-      advice = result.stderr.split('"').get(1) else panic("no pattern is suggested")
-      result = run_command("{folder} out --skip {advice}")
-    }
-
-    expect result == released("0 assets, 1 other file, 0 carried along")
-    expect served_names() == ["index.html"]
-  })
-}
-
-test "a pattern may match nothing, unless SITE's path is all that's in its way" with scenarios {
-  with_files([("index.html", "Give"), ("drafts/new.html", "Soon")], () => {
-    option = each(
-      "--skip site/none",
-      "--skip site/",
-      "--skip site/index.html/",
-      "--skip sitedrafts",
-      "--skip /site/drafts",
-      "--skip other/drafts",
-      "--keep site/drafts/*",
-      "--route site/drafts/*",
-    )
-
-    expect run_command("site out {option}") == released("0 assets, 2 other files, 0 carried along")
-  })
-}
-
-test "each pattern is judged by itself, whatever the others skip" with scenarios {
-  with_files([("index.html", "Give"), ("a/b.md", ""), ("site/index.html", "")], () => {
-    _ = release("--skip site --skip site/index.html")
-
-    io.make_folders("site/empty")
-    report = refusal("--skip a --skip site/a/b.md --skip site/empty/ --skip site/index.html")
-    expect report.lines().map(line => copy line.cut_text(": is a --skip").0)
-      == ["sitestamp: site/a/b.md", "sitestamp: site/empty/", "sitestamp: nothing was released"]
-  })
-}
+pub fn served_names() -> List<Text> { tree_at("out/current/site").keys() }
 
 test "a run whose site is replaced by another folder is stopped" with scenarios {
   set_time_limit(120s)
