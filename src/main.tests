@@ -72,6 +72,24 @@ pub fn run_paused_at_each<T>(
   (result, answer)
 }
 
+pub fn tree_at(path: Path) -> Map<Text, Text> {
+  folder = io.Folder.open_to_read(path)
+  files = folder.walk(enter: _ => true).filter(entry => entry.stat.kind == :file)
+  Map.of(files, entry => (entry.name, folder.read_text(entry.name)))
+}
+
+pub fn stamp_for(text: Str) -> Text { codec.hex(sha256.sha256(text))[..16] }
+
+// Returns the logo that a browser gets by way of this page's stylesheet.
+pub fn logo_seen_from(html: Str) -> Text? {
+  stylesheet = try served(try html.split('"').get(1)?.cut('?').0)
+  served(stylesheet.trim_prefix("url(../").trim_suffix(")"))
+}
+
+pub fn live_page() -> Text { served("index.html") else panic("there's no page") }
+
+pub fn served_names() -> List<Text> { tree_at("out/current/site").keys() }
+
 // The checksums here came from sha256sum.
 test "a first release has stamped assets, rewritten references and a name map" with scenarios {
   with_site(() => {
@@ -91,21 +109,3 @@ test "a wrong command line is refused" with scenarios {
     expect run_command("nowhere out").stderr.starts_with("sitestamp: nowhere: no such file")
   })
 }
-
-pub fn tree_at(path: Path) -> Map<Text, Text> {
-  folder = io.Folder.open_to_read(path)
-  files = folder.walk(enter: _ => true).filter(entry => entry.stat.kind == :file)
-  Map.of(files, entry => (entry.name, folder.read_text(entry.name)))
-}
-
-pub fn stamp_for(text: Str) -> Text { codec.hex(sha256.sha256(text))[..16] }
-
-// Returns the logo that a browser gets by way of this page's stylesheet.
-pub fn logo_seen_from(html: Str) -> Text? {
-  stylesheet = try served(try html.split('"').get(1)?.cut('?').0)
-  served(stylesheet.trim_prefix("url(../").trim_suffix(")"))
-}
-
-pub fn live_page() -> Text { served("index.html") else panic("there's no page") }
-
-pub fn served_names() -> List<Text> { tree_at("out/current/site").keys() }
