@@ -62,6 +62,15 @@ test "every missing file is reported, with its line" {
   ]
 }
 
+test "the problems of a page and of its frames are reported in the order of their lines" {
+  page = "<img src=x.png>\n<iframe srcdoc='<img src=y.png>'></iframe>\n<img src=z.png>"
+  expect reported(catalog(), "b.html", page) == [
+    `b.html:1: refers to "x.png", but the site has nothing at /x.png`,
+    `b.html:2: refers to "y.png", but the site has nothing at /y.png`,
+    `b.html:3: refers to "z.png", but the site has nothing at /z.png`,
+  ]
+}
+
 test "a page in UTF-16 is refused" {
   expect catalog().links_in("b.html", [0xff, 0xfe, '<', 0]) fails Stopped { .. }
   expect catalog().links_in("b.css", [0xfe, 0xff, 0, 'a']) fails Stopped { .. }

@@ -109,3 +109,10 @@ test "a wrong command line is refused" with scenarios {
     expect run_command("nowhere out").stderr.starts_with("sitestamp: nowhere: no such file")
   })
 }
+
+test "an output inside the site is refused before any pattern is judged" with scenarios {
+  with_files([("index.html", "Give\n"), ("drafts/new.html", "Soon\n")], () => {
+    result = run_command("site site/www --skip site/drafts")
+    expect result.exit_code == 2 and result.stdout == "" and result.stderr.contains("inside")
+  })
+}

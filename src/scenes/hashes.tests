@@ -20,6 +20,20 @@ test "a stylesheet that its page's integrity would block stops the release" with
   })
 }
 
+test "a stronger hash beside the right SHA-256 stops the release, with its line" with scenarios {
+  hashes = "sha256-PSP01GGWDlZlbsup3uJfLxSVBcSL8w4uiInQdrFUTXE= "
+    + "sha384-32lVA2JGPrjqO+f6U42gYgo4jboIw3oLBxnaZHcftPymn7AGGvXUF81y5CPhXqPv"
+  link = "<link rel=\"stylesheet\" href=\"m.css\" integrity=\"{hashes}\">"
+  with_files(
+    [
+      ("index.html", "<title>Give</title>\n\n{link}\n"),
+      ("m.css", "a \{ background: url(a.png) }\n"),
+      ("a.png", "png\n"),
+    ],
+    () => { expect refusal().starts_with("sitestamp: index.html:3: ") },
+  )
+}
+
 test "a stylesheet whose bytes stay the same may have any hash" with scenarios {
   with_site(() => {
     write_file("site/css/main.css", "")

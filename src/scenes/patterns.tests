@@ -1,6 +1,6 @@
 // The ways to write a pattern, and the mistake of beginning one with the site's own path.
 import io
-import server/scenarios { run_command }
+import server/scenarios { run_command, write_file }
 import /src/main { refusal, release, released, served_names, tree_at, with_files }
 
 test "every kind of pattern means the same after / and after ./" with scenarios {
@@ -104,5 +104,12 @@ test "each pattern is judged by itself, whatever the others skip" with scenarios
     report = refusal("--skip a --skip site/a/b.md --skip site/empty/ --skip site/index.html")
     expect report.lines().map(line => copy line.cut_text(": is a --skip").0)
       == ["sitestamp: site/a/b.md", "sitestamp: site/empty/", "sitestamp: nothing was released"]
+  })
+}
+
+test "a mistaken pattern is reported before the live record is read" with scenarios {
+  with_files([("index.html", "Give"), ("drafts/new.html", "Soon")], () => {
+    write_file("out/current/release.json", "?")
+    expect refusal("--skip site/drafts").starts_with("sitestamp: site/drafts: is a --skip pattern")
   })
 }

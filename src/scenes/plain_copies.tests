@@ -46,6 +46,16 @@ test "a + stands for a space in a mention, but not in a reference's path" with s
   )
 }
 
+test "a mention in JSON may escape the % of a URL's escape" with scenarios {
+  team = `{"photo": "thumb.php?f=our\u002520team.jpg"}`
+  with_files([("index.html", "Give\n"), ("team.json", team), ("our team.jpg", "jpg\n")], () => {
+    stderr =
+      "sitestamp: our team.jpg: is also published without a checksum, as team.json mentions it\n"
+    expect run_command("site out")
+      == CommandResult { ..released("1 asset, 2 other files, 0 carried along"), stderr }
+  })
+}
+
 test "each kind of file that may ask for an asset by name is searched" with scenarios {
   with_site(() => {
     kinds =

@@ -69,3 +69,52 @@ test "a reference before a base that changes where it leads stops the release" w
     },
   )
 }
+
+test "a reference is followed through the escapes of its own language" with scenarios {
+  home = """
+    <link rel="stylesheet" href="m.css">
+    <script src="app.js"></script>
+    <img srcset="q&amp;a.png 1x, our%20team.jpg 2x">
+    """
+
+  with_files(
+    [
+      ("index.html", home),
+      ("m.css", `a { background: url(l\6f go.png) }`),
+      ("app.js", `import("./f\145es.js");`),
+      ("fees.js", "export const fee = 2;\n"),
+      ("logo.png", "one\n"),
+      ("q&a.png", "qa\n"),
+      ("our team.jpg", "jpg\n"),
+      ("old/banner.png", "banner\n"),
+    ],
+    () => {
+      expect run_command("site out") == released("7 assets, 1 other file, 0 carried along")
+      write_file("site/logo.png", "two\n")
+      write_file("site/fees.js", "export const fee = 3;\n")
+      expect run_command("site out") == released("7 assets, 1 other file, 4 carried along")
+
+      result = run_command("site out --skip ./ol?/")
+      expect result.stdout == "released: 6 assets, 1 other file, 1 carried along\n"
+      expect result.exit_code == 0 and result.stderr.contains("old/banner.f36c0ad3d642e52c.png")
+    },
+  )
+}
+
+test "a frame's base starts from its page's base" with scenarios {
+  home = """
+    <base href="/app/">
+    <iframe srcdoc="<base href=img/><img src=a.png>
+    <img src=b.png>"></iframe>
+    """
+
+  with_files([("index.html", home)], () => {
+    for path in ["app/img/a.png", "app/b.png", "img/b.png", "b.png"] {
+      write_file("site/{path}", "png\n")
+    }
+
+    expect refusal().starts_with(
+      `sitestamp: index.html:3: refers to "b.png", but the site has nothing at /app/img/b.png`
+    )
+  })
+}

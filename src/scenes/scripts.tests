@@ -107,3 +107,14 @@ test "a local key in an import map stops the release, even if it's a file or a r
     expect refusal("--route api/*") == stderr
   })
 }
+
+test "a local key before a base is reported as a key" with scenarios {
+  home = """
+    <script type="importmap">\{"imports":\{"./a.js":"https://cdn.example/a.js"}}</script>
+    <base href="/app/">
+    """
+
+  with_files([("index.html", home), ("a.js", "export \{};\n")], () => {
+    expect refusal().contains("which renaming would defeat")
+  })
+}
