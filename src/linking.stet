@@ -1,8 +1,8 @@
 // Matches the references in a page, a stylesheet or a script to the site's files.
-import glob
 import ./names
 import ./naming { Link }
 import ./pages { Findings }
+import ./patterns { matches_any }
 import ./problems { Problem, Stopped, stopped }
 import ./references { Location, Reference }
 import ./scripts
@@ -145,13 +145,6 @@ fn Catalog.link_to(self, target: Target) -> Link? {
   index = try @indexes.get(target.path)
   Link { at: target.reference.stamp_at else panic("an asset's URL has a dot"), target: index }
 }
-
-// A pattern covers a whole path from the top of the site, and its `*` matches slashes too.
-pub fn matches_any(patterns: [Text], path: Str) -> Bool {
-  patterns.any(pattern => glob.matches_wildcard(without_top(pattern), path))
-}
-
-fn without_top(pattern: Str) -> Str { pattern.strip_prefix("./") else pattern.trim_prefix("/") }
 
 // Returns a problem, with its line, for each of the file's targets that has a reason.
 pub fn describe(

@@ -1,9 +1,9 @@
 // Lists the files in the author's folder, and tells which of them are secrets.
 import file_details
 import io
-import ./names
-import ./problems { Problem, Stopped, stopped }
-import ./skipping { is_skipped, skips_file, skips_folder, without_site_path }
+import ./names { is_version_control }
+import ./problems { Problem, stopped }
+import ./skipping { is_skipped, skips_entry, skips_folder }
 
 // `private_top` is the topmost private folder that the file is in, or else its own path if it's
 // private itself.
@@ -42,34 +42,6 @@ pub fn list_files(site: io.Folder, skipped: [Text]) -> List<Listed> {
   }
 
   files
-}
-
-// Fails for each pattern that would skip something only without the site's own path at its front.
-// Each is judged by itself, so this also looks into the folders that the others skip.
-pub fn fail_if_skips_miss(site: io.Folder, site_path: Str, skipped: [Text]) {
-  if skipped.all(pattern => without_site_path(pattern, site_path) is none) { return }
-
-  // A folder that can't be listed is for `list_files` to report, unless it's skipped.
-  entries = site.walk(enter: path => not is_version_control(path), on_failure: (_, _) => {})
-  found = skipped.filter_map(pattern => {
-    rest = try without_site_path(pattern, site_path)
-    if skips_any(pattern, entries) or not skips_any(rest, entries) { return none }
-    Problem { path: pattern, reason: :skip_misses(rest) }
-  })
-
-  if not found.is_empty() { fail Stopped { problems: found } }
-}
-
-fn skips_any(pattern: Text, entries: [io.Entry]) -> Bool {
-  entries.any(entry => skips_entry([pattern], entry))
-}
-
-fn is_version_control(path: Str) -> Bool { names.file_name(path) is ".git" | ".hg" | ".svn" }
-
-// A link may stand for a folder, and isn't followed to find out.
-fn skips_entry(skipped: [Text], entry: io.Entry) -> Bool {
-  skips_file(skipped, entry.name)
-    or (entry.stat.kind is :folder | :link and skips_folder(skipped, entry.name))
 }
 
 const group_or_others_may_read = 0o044

@@ -5,7 +5,6 @@ import io
 import system
 import ./history { Release }
 import ./integrity
-import ./listing
 import ./naming
 import ./output { NotDurable, Output, is_in_draft }
 import ./problems { Stopped }
@@ -132,7 +131,7 @@ fn run(options: Options) {
   }
 
   output = Output.open(out)  // This may wait a long time for other runs.
-  listing.fail_if_skips_miss(source, options.site.text(), options.skipped)
+  skipping.fail_if_skips_miss(source, options.site.text(), options.skipped)
   summary = publishing.publish(source, site, output, options.routes, options.kept, options.skipped)
   for note in summary.notes { say(note) }
   io.write_stdout("{summary.line()}\n") catch e {

@@ -31,6 +31,8 @@ pub fn folder_of(path: Str) -> Str? {
   if name is none { none } else { folder }
 }
 
+pub fn is_version_control(path: Str) -> Bool { file_name(path) is ".git" | ".hg" | ".svn" }
+
 // In lower case. A name such as `.css` is a hidden file with no extension.
 pub fn extension(path: Str) -> Text {
   (stem, after) = file_name(path).cut_last('.')

@@ -2,10 +2,10 @@
 import io
 import ./history { Entry, Files, Release }
 import ./integrity
-import ./linking { matches_any }
 import ./names
 import ./naming { Named }
 import ./output { Output }
+import ./patterns { matches_any }
 import ./problems { stopped }
 import ./site { Site }
 import ./skipping { skips_file }

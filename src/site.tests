@@ -283,9 +283,3 @@ test "only a change to what isn't skipped is noticed" {
   put(each("a/index.html", "drafts"), "newer")
   expect site.fail_if_changed("site") fails Stopped { .. }
 }
-
-test "a skipped folder that we can't look into doesn't stop the check of the patterns" {
-  put("a/b/c.csv", "")
-  file_details.chmod("site/a", each(0, 0o055, 0o600, 0o100))
-  listing.fail_if_skips_miss(io.Folder.open_to_read("site"), "site", ["a", "site/none"])
-}

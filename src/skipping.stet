@@ -1,5 +1,8 @@
-// Tells which paths the author's --skip patterns leave out of the site.
-import ./linking { matches_any }
+// Tells which paths the author's --skip patterns leave out of the site, and which are mistakes.
+import io
+import ./names { is_version_control }
+import ./patterns { matches_any, without_site_path }
+import ./problems { Problem, Stopped }
 
 // Whether a pattern matches the file, or a folder that it's in, with or without its final slash.
 pub spec fn is_skipped(patterns: [Text], path: Str) -> Bool {
@@ -28,8 +31,28 @@ pub fn skips_folder(patterns: [Text], path: Str) -> Bool {
   skips_file(patterns, "{path}/")
 }
 
-// Returns the rest of a pattern that begins with the site's own path, as a shell's completion does.
-pub fn without_site_path(pattern: Str, site_path: Str) -> Text? {
-  folder = site_path.trim_prefix("./").trim_suffix("/")
-  try pattern.trim_prefix("./").strip_prefix("{folder}/")
+// A link may stand for a folder, and isn't followed to find out.
+pub fn skips_entry(patterns: [Text], entry: io.Entry) -> Bool {
+  skips_file(patterns, entry.name)
+    or (entry.stat.kind is :folder | :link and skips_folder(patterns, entry.name))
+}
+
+// Fails for each pattern that would skip something only without the site's own path at its front.
+// Each is judged by itself, so this also looks into the folders that the others skip.
+pub fn fail_if_skips_miss(site: io.Folder, site_path: Str, patterns: [Text]) {
+  if patterns.all(pattern => without_site_path(pattern, site_path) is none) { return }
+
+  // A folder that can't be listed is for `list_files` to report, unless it's skipped.
+  entries = site.walk(enter: path => not is_version_control(path), on_failure: (_, _) => {})
+  found = patterns.filter_map(pattern => {
+    rest = try without_site_path(pattern, site_path)
+    if skips_any(pattern, entries) or not skips_any(rest, entries) { return none }
+    Problem { path: pattern, reason: :skip_misses(rest) }
+  })
+
+  if not found.is_empty() { fail Stopped { problems: found } }
+}
+
+fn skips_any(pattern: Text, entries: [io.Entry]) -> Bool {
+  entries.any(entry => skips_entry([pattern], entry))
 }

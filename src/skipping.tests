@@ -1,3 +1,8 @@
+import file_details
+import system { FakeDisk }
+
+with Fs, Disk, FileInfo, FileControl = FakeDisk.new()
+
 test "a pattern skips the files that it matches, and all that's in the folders that it matches" {
   pattern = each(
     "é/drafts/a/new.html",
@@ -31,4 +36,10 @@ test "a folder's pattern leaves its neighbors and its parent alone" {
 
 test "a pattern that ends in a slash matches no file" {
   expect not skips_file([each("drafts/", "drafts/*", "*/")], "drafts")
+}
+
+test "a skipped folder that we can't look into doesn't stop the check of the patterns" {
+  Fs.write_file("site/a/b/c.csv", "")
+  file_details.chmod("site/a", each(0, 0o055, 0o600, 0o100))
+  fail_if_skips_miss(io.Folder.open_to_read("site"), "site", ["a", "site/none"])
 }
