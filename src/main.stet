@@ -7,9 +7,10 @@ import ./history { Release }
 import ./integrity
 import ./naming
 import ./output { NotDurable, Output, is_in_draft }
+import ./patterns { Patterns }
 import ./problems { Stopped }
 import ./publishing
-import ./site { Site }
+import ./site { Origin, Site }
 import ./skipping { is_skipped }
 
 // Copies the website in SITE to OUT/current/site, with a checksum in each asset's name.
@@ -44,7 +45,7 @@ claim before Output.go_live(_) {
 
 // The record that goes live is the one that follows the live record, for the site that was read.
 claim before naming.name_all(sources) {
-  any Site.read(_, _, _) returned site { identical(site.sources, sources) }
+  any Site.read(_, _) returned site { identical(site.sources, sources) }
 }
 
 claim before Release.next(previous, _) {
@@ -120,19 +121,24 @@ fn run(options: Options) {
 
   // The whole program's claim of this is proved from here.
   claim before naming.name_all(sources) {
-    any Site.read(_, _, _) returned site { identical(site.sources, sources) }
+    any Site.read(_, _) returned site { identical(site.sources, sources) }
   }
 
   site = options.site.path()
   out = options.out.path()
-  source = io.Folder.open_to_read(site)
+  origin = Origin {
+    folder: io.Folder.open_to_read(site),
+    path: site,
+    as_written: options.site.text(),
+  }
+
   if io.is_within(out, site) or io.is_within(site, out) {
     fail cli.invalid("sitestamp", "neither SITE nor OUT may be inside the other")
   }
 
   output = Output.open(out)  // This may wait a long time for other runs.
-  skipping.fail_if_skips_miss(source, options.site.text(), options.skipped)
-  summary = publishing.publish(source, site, output, options.routes, options.kept, options.skipped)
+  patterns = Patterns { routes: options.routes, kept: options.kept, skipped: options.skipped }
+  summary = publishing.publish(origin, output, patterns)
   for note in summary.notes { say(note) }
   io.write_stdout("{summary.line()}\n") catch e {
     say("the release is live, but its summary was lost: {e.unquoted()}")

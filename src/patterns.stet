@@ -1,6 +1,11 @@
 // The patterns that --route, --keep and --skip take.
 import glob
 
+// - `routes`: paths that the server answers without a file.
+// - `kept`: assets to publish under their own names too.
+// - `skipped`: files and folders to leave out.
+pub data Patterns { routes: List<Text> = [], kept: List<Text> = [], skipped: List<Text> = [] }
+
 // A pattern covers a whole path from the top of the site. Its `?` matches any one character, and
 // its `*` any run of them, slashes included.
 pub fn matches_any(patterns: [Text], path: Str) -> Bool {

@@ -1,27 +1,18 @@
 // The steps of a release, from the author's folder to the live one.
-import io
 import ./history { Entry, Files, Release }
 import ./integrity
 import ./names
 import ./naming { Named }
 import ./output { Output }
-import ./patterns { matches_any }
+import ./patterns { Patterns, matches_any }
 import ./problems { stopped }
-import ./site { Site }
+import ./site { Origin, Site }
 import ./skipping { skips_file }
 
 // `notes` are what the author should know, though it didn't stop the release.
 pub data Summary { release: Release, is_new: Bool, carried: Int, notes: List<Text> }
 
-// `source` is the folder that `site_path` led to when the run began.
-pub fn publish(
-  take source: io.Folder,
-  site_path: Path,
-  out: Output,
-  routes: [Text],
-  kept: [Text],
-  skipped: [Text],
-) -> Summary {
+pub fn publish(take origin: Origin, out: Output, patterns: Patterns) -> Summary {
   claim before Release.next(earlier, _) {
     last Output.live_release returned live and identical(earlier, live else Release.empty())
   }
@@ -46,24 +37,25 @@ pub fn publish(
     }
   }
 
+  skipping.fail_if_skips_miss(origin.folder, origin.as_written, patterns.skipped)
   previous = out.live_release() else Release.empty()
-  site = Site.read(source, routes, skipped)
+  site = Site.read(origin, patterns)
   files = naming.name_all(site.sources)
   integrity.fail_if_blocked(site.sources, files)
-  release = previous.next(own_files(files, site, kept))
+  release = previous.next(own_files(files, site, patterns.kept))
 
   out.begin_draft(release, name_map(files))
   add_own_files(out, site, files, release.own)
   lost = carry_along(out, release)
 
   out.sync_draft()
-  site.fail_if_changed(site_path)
+  site.fail_if_changed()
   out.go_live()
   Summary {
     is_new: release.own != previous.own,
     carried: release.served.size - release.own.size - lost.size,
     notes: plain_copy_notes(site, previous, release)
-      + still_carried_notes(release, Set.of(lost), skipped)
+      + still_carried_notes(release, Set.of(lost), patterns.skipped)
       + lost.map(name => "{name}: isn't carried along, as it was deleted from the live tree"),
     release,
   }
@@ -158,7 +150,7 @@ fn add_own_file(out: Output, site: Site, file: Named, name: Str) {
 
   match file.rewritten {
     some(bytes) => out.add_bytes(name, bytes)
-    none => out.add_copy(name, site.folder.open(file.path), file.digest)
+    none => out.add_copy(name, site.origin.folder.open(file.path), file.digest)
   }
 }
 

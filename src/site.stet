@@ -6,15 +6,19 @@ import ./listing { Listed, list_files, secrets_in }
 import ./mentions { AssetNames }
 import ./names { Digest }
 import ./naming { Contents, Document, Source }
+import ./patterns { Patterns }
 import ./problems { Stopped, stopped }
 import ./skipping { is_skipped }
 import ./texts
+
+// SITE, as the command line gave it, and the folder that it led to when the run began.
+pub data Origin { folder: io.Folder, path: Path, as_written: Text }
 
 // - `mentioned_by`: for each asset's file name that's used but not rewritten, a file that uses it.
 // - `skipped`: patterns for the files that are left out, as if they weren't there.
 // - `listing`: how the files looked just before they were read.
 pub type Site {
-  pub readonly folder: io.Folder,
+  pub readonly origin: Origin,
   pub readonly sources: List<Source>,
   pub readonly mentioned_by: Map<Text, Text>,
   skipped: List<Text>,
@@ -27,28 +31,29 @@ pub type Site {
   }
 
 // Fails with the problems of all the files, so that their author can mend them in one go.
-pub fn Site.read(take folder: io.Folder, routes: [Text], skipped: [Text]) -> Site {
+pub fn Site.read(take origin: Origin, patterns: Patterns) -> Site {
   claim if succeeds { Catalog.links_in never failed }
 
   // Every page, stylesheet, script and SVG has been checked, against the very files that are
   // returned.
   claim if succeeds {
-    catalog = Catalog.of(result.sources.map(source => source.path), routes)
+    catalog = Catalog.of(result.sources.map(source => source.path), patterns.routes)
     every source in result.sources { is_checked(source.path, source.contents, catalog) }
   }
 
   // No skipped file is read, or becomes a source.
-  claim before io.Folder.open(path: path) { not is_skipped(skipped, path) }
-  claim before io.Folder.read(path: path) { not is_skipped(skipped, path) }
+  claim before io.Folder.open(path: path) { not is_skipped(patterns.skipped, path) }
+  claim before io.Folder.read(path: path) { not is_skipped(patterns.skipped, path) }
   claim if succeeds {
-    every source in result.sources { not is_skipped(skipped, source.path) }
+    every source in result.sources { not is_skipped(patterns.skipped, source.path) }
   }
 
-  listing = list_files(folder, skipped)
+  folder = origin.folder
+  listing = list_files(folder, patterns.skipped)
   if listing.is_empty() { fail stopped(folder.name, :empty) }
 
   paths = listing.map(file => file.entry.name)
-  catalog = Catalog.of(paths, routes)
+  catalog = Catalog.of(paths, patterns.routes)
   assets = AssetNames.of(paths)
   var sources = List<Source>(), mentioned_by = Map<Text, Text>(), found = secrets_in(listing)
   for done, file in listing {
@@ -73,7 +78,7 @@ pub fn Site.read(take folder: io.Folder, routes: [Text], skipped: [Text]) -> Sit
   }
 
   if not found.is_empty() { fail Stopped { problems: found } }
-  Site { folder, sources, mentioned_by, skipped, listing }
+  Site { origin, sources, mentioned_by, skipped: patterns.skipped, listing }
 }
 
 spec fn is_checked(path: Text, contents: Contents, catalog: Catalog) -> Bool {
@@ -84,16 +89,16 @@ spec fn is_checked(path: Text, contents: Contents, catalog: Catalog) -> Bool {
   }
 }
 
-// An edit that's saved during a run could pair a new page with an old stylesheet. And if `path` now
+// An edit that's saved during a run could pair a new page with an old stylesheet. And if SITE now
 // leads to another folder, a later run may already have released that one.
-pub fn Site.fail_if_changed(self, path: Path) {
-  if list_files(@folder, @skipped) != @listing or not is_at(@folder, path) {
-    fail stopped(@folder.name, :changed)
+pub fn Site.fail_if_changed(self) {
+  if list_files(@origin.folder, @skipped) != @listing or not @origin.is_in_place() {
+    fail stopped(@origin.folder.name, :changed)
   }
 }
 
-fn is_at(folder: io.Folder, path: Path) -> Bool {
-  folder.stat() is some(opened) and io.stat(path) is some(found) and found.is_same_file(opened)
+fn Origin.is_in_place(self) -> Bool {
+  @folder.stat() is some(opened) and io.stat(@path) is some(found) and found.is_same_file(opened)
 }
 
 // Also returns the assets' names that the file mentions.

@@ -7,7 +7,8 @@ with Fs, Disk, FileInfo, FileControl = FakeDisk.new()
 fn put(path: Str, text: Str) { Fs.write_file("site/{path}", text) }
 
 fn read_site(skipped: [Text] = []) -> Site {
-  Site.read(io.Folder.open_to_read("site"), [], skipped)
+  origin = Origin { folder: io.Folder.open_to_read("site"), path: "site", as_written: "site" }
+  Site.read(origin, Patterns { skipped })
 }
 
 fn refused_paths(skipped: [Text] = []) -> List<Text> {
@@ -50,9 +51,9 @@ test "an empty site is refused" {
 test "a file that's edited or added after the site was read is noticed" {
   put("a.css", "old")
   site = read_site()
-  site.fail_if_changed("site")
+  site.fail_if_changed()
   put(each("a.css", "b.css"), "newer")
-  expect site.fail_if_changed("site") fails Stopped { .. }
+  expect site.fail_if_changed() fails Stopped { .. }
 }
 
 test "a site that's moved away after it was read is noticed, whatever took its place" {
@@ -65,7 +66,7 @@ test "a site that's moved away after it was read is noticed, whatever took its p
     else => put("a.css", "old")
   }
 
-  expect site.fail_if_changed("site") fails Stopped { .. }
+  expect site.fail_if_changed() fails Stopped { .. }
 }
 
 test "a picture that a server's include names is noticed" {
@@ -193,7 +194,7 @@ test "a private site that's opened to others after it was read is noticed" {
   file_details.chmod("site", 0o700)
   site = read_site()
   file_details.chmod("site", each(0o740, 0o710, 0o704, 0o701))
-  expect site.fail_if_changed("site") fails Stopped { .. }
+  expect site.fail_if_changed() fails Stopped { .. }
 }
 
 test "version control's files and empty folders stop nothing, however private they are" {
@@ -225,7 +226,7 @@ test "what's made private after the site was read is noticed" {
   put("a/b.csv", "")
   site = read_site()
   file_details.set_metadata(io.Folder.open_to_edit("site"), each("a", "a/b.csv"), mode: 0o700)
-  expect site.fail_if_changed("site") fails Stopped { .. }
+  expect site.fail_if_changed() fails Stopped { .. }
 }
 
 fn paths_in(site: Site) -> List<Text> { site.sources.map(source => source.path) }
@@ -278,8 +279,8 @@ test "only a change to what isn't skipped is noticed" {
   put("a/notes.md", "newer")
   put("b/notes.md", "")
   io.remove_tree("site/drafts")
-  site.fail_if_changed("site")
+  site.fail_if_changed()
 
   put(each("a/index.html", "drafts"), "newer")
-  expect site.fail_if_changed("site") fails Stopped { .. }
+  expect site.fail_if_changed() fails Stopped { .. }
 }
