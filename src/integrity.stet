@@ -2,11 +2,11 @@
 // a stylesheet or a script changes its hash. A page's policy may block an inline one likewise.
 import codec
 import sha256
-import ./linking { Target, describe, local_targets }
+import ./linking { Target, local_targets }
 import ./names
 import ./naming { Named, Source }
 import ./policies
-import ./problems { Problem, Stopped }
+import ./problems { Flaw, Problem, Stopped }
 
 // Reads the pages as they'll be published. Only files whose bytes we change are checked.
 pub fn fail_if_blocked(sources: [Source], files: [Named]) {
@@ -23,10 +23,12 @@ pub fn fail_if_blocked(sources: [Source], files: [Named]) {
     found.append(policies.blocked_elements(page.path, written.bytes, bytes))
     if not bytes.lower_ascii().contains("integrity") { continue }
 
-    targets = local_targets(page.path, bytes)
-    found.append(describe(targets, page.path, bytes, target => {
-      why_blocked(target, files[try indexes.get(target.path)])
-    }))
+    flaws = local_targets(page.path, bytes).filter_map(target => {
+      file = files[try indexes.get(target.path)]
+      Flaw { at: target.reference.at, reason: try why_blocked(target, file) }
+    })
+
+    found.append(problems.with_lines(page.path, bytes, flaws))
   }
 
   if not found.is_empty() { fail Stopped { problems: found } }

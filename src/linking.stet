@@ -3,7 +3,7 @@ import ./names
 import ./naming { Link }
 import ./pages { Findings }
 import ./patterns { matches_any }
-import ./problems { Problem, Stopped, stopped }
+import ./problems { Flaw, Stopped, stopped }
 import ./references { Location, Reference }
 import ./scripts
 import ./stylesheets
@@ -66,21 +66,24 @@ pub fn Catalog.links_in(self, path: Str, bytes: [u8]) -> List<Link> {
   if is_utf16(bytes) and names.syntax_of(path) is not :script { fail stopped(path, :utf16) }
 
   targets = local_targets(path, bytes)
-  refused = targets.filter(target => {
-    target.reference.is_map_key or target.is_too_early or not @serves(target)
+  flaws = targets.filter_map(target => {
+    Flaw { at: target.reference.at, reason: try @why_refused(target) }
   })
 
-  if not refused.is_empty() {
-    fail Stopped { problems: describe(refused, path, bytes, target => why_refused(target)) }
+  if not flaws.is_empty() {
+    fail Stopped { problems: problems.with_lines(path, bytes, flaws) }
   }
 
   targets.filter_map(target => @link_to(target))
 }
 
-fn why_refused(target: Target) -> problems.Reason {
-  url = target.reference.url.utf8_lossy()
-  if target.reference.is_map_key { return :map_key(url) }
-  if target.is_too_early { :before_base(url) } else { :missing(url, target.path) }
+// Returns none for a target that may go live. If several reasons apply, the first is given.
+fn Catalog.why_refused(self, target: Target) -> problems.Reason? {
+  url = target.reference.url
+  if target.reference.is_map_key { return :map_key(url.utf8_lossy()) }
+  if target.is_too_early { return :before_base(url.utf8_lossy()) }
+  if not @serves(target) { return :missing(url.utf8_lossy(), target.path) }
+  none
 }
 
 spec fn Catalog.has_asset(self, path: Text) -> Bool { names.is_asset(path) and @indexes.has(path) }
@@ -144,22 +147,4 @@ fn Catalog.link_to(self, target: Target) -> Link? {
   if not names.is_asset(target.path) { return none }
   index = try @indexes.get(target.path)
   Link { at: target.reference.stamp_at else panic("an asset's URL has a dot"), target: index }
-}
-
-// Returns a problem, with its line, for each of the file's targets that has a reason.
-pub fn describe(
-  targets: [Target],
-  path: Str,
-  bytes: [u8],
-  reason_for: fn(Target) -> problems.Reason?,
-) -> List<Problem> {
-  var found = List<Problem>(), line = 1, counted = 0
-  for target in targets {
-    reason = reason_for(target) else continue
-    line += bytes[counted..target.reference.at].count(byte => byte == '\n')
-    counted = target.reference.at
-    found.push(Problem { path, line, reason })
-  }
-
-  found
 }

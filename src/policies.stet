@@ -4,7 +4,7 @@ import codec
 import sha256
 import ./names
 import ./pages { Element, Inline, Policy }
-import ./problems { Problem }
+import ./problems { Flaw, Problem }
 
 // Returns a problem for each rewritten element that some policy would block.
 pub fn blocked_elements(path: Str, written: [u8], published: [u8]) -> List<Problem> {
@@ -17,11 +17,8 @@ pub fn blocked_elements(path: Str, written: [u8], published: [u8]) -> List<Probl
   // A stamp neither makes nor ends an element, so both pages have theirs in the same order.
   after = pages.references_in(published, is_xml: syntax is :xml)
   allowed = before.policies.map(policy => (policy, Allowed.by_policy(policy)))
-  var found = List<Problem>(), line = 1, counted = 0
+  var flaws = List<Flaw>()
   for nth, item in before.inlines {
-    line += written[counted..item.at].count(byte => byte == '\n')
-    counted = item.at
-
     old_hash = sha256.sha256(item.text)
     new_hash = sha256.sha256(after.inlines[nth].text)
     is_blocked = allowed.any(((policy, hashes)) => {
@@ -30,11 +27,11 @@ pub fn blocked_elements(path: Str, written: [u8], published: [u8]) -> List<Probl
 
     if is_blocked {
       hash = "sha256-{codec.base64(new_hash)}"
-      found.push(Problem { path, line, reason: :element_blocked(item.element.name, hash) })
+      flaws.push(Flaw { at: item.at, reason: :element_blocked(item.element.name, hash) })
     }
   }
 
-  found
+  problems.with_lines(path, written, flaws)
 }
 
 // Saves reading most pages again. A policy's name may be escaped, and in a srcdoc so may its tag.

@@ -28,6 +28,23 @@ pub fn stopped(path: Str, take reason: Reason) -> Stopped {
   Stopped { problems: [Problem { path, reason }] }
 }
 
+// A reason that was found at an offset in a file.
+pub data Flaw { at: Size, reason: Reason }
+
+// Returns a problem for each of a file's flaws, which have to be in order, with its line.
+pub fn with_lines(path: Str, bytes: [u8], flaws: [Flaw]) -> List<Problem> {
+  claim result.size == flaws.size
+
+  var found = List<Problem>(), line = 1, counted = 0
+  for flaw in flaws {
+    line += bytes[counted..flaw.at].count(byte => byte == '\n')
+    counted = flaw.at
+    found.push(Problem { path, line, reason: flaw.reason })
+  }
+
+  found
+}
+
 pub fn Problem.message(self) -> Text {
   place = if @line is some(line) { "{@path}:{line}" } else { @path }
   "{place}: {@reason.message()}"
