@@ -2,11 +2,12 @@
 // a stylesheet or a script changes its hash. A page's policy may block an inline one likewise.
 import codec
 import sha256
-import ./linking { Target, local_targets }
+import ./linking { local_targets }
 import ./names
 import ./naming { Named, Source }
 import ./policies
 import ./problems { Flaw, Problem, Stopped }
+import ./referrers { Target }
 
 // Reads the pages as they'll be published. Only files whose bytes we change are checked.
 pub fn fail_if_blocked(sources: [Source], files: [Named]) {

@@ -1,10 +1,10 @@
 // Matches the references in a page, a stylesheet or a script to the site's files.
 import ./names
 import ./naming { Link }
-import ./pages { Findings }
+import ./pages
 import ./patterns { matches_any }
 import ./problems { Flaw, Stopped, stopped }
-import ./references { Location, Reference }
+import ./referrers { Referrer, Target }
 import ./scripts
 import ./stylesheets
 import ./texts { is_utf16 }
@@ -88,36 +88,21 @@ fn Catalog.why_refused(self, target: Target) -> problems.Reason? {
 
 spec fn Catalog.has_asset(self, path: Text) -> Bool { names.is_asset(path) and @indexes.has(path) }
 
-// A reference that stays on the site, and the path that it leads to. It's too early if it comes
-// before a <base>, and leads somewhere else for a browser that hasn't reached that yet.
-pub data Target { reference: Reference, path: Text, is_too_early: Bool }
-
+// Returns the file's references that stay on the site, in order.
 pub fn local_targets(path: Str, bytes: [u8]) -> List<Target> {
-  found = match names.syntax_of(path) {
-    :html => pages.references_in(bytes, is_xml: false)
-    :xml => pages.references_in(bytes, is_xml: true)
-    :css => Findings { references: stylesheets.references_in(bytes) }
-    :script if not is_utf16(bytes) => Findings { references: scripts.references_in(bytes) }
-    :script | :opaque => Findings {}
+  referrer_of(path, bytes).targets_from(path)
+}
+
+fn referrer_of(path: Str, bytes: [u8]) -> Referrer {
+  if is_utf16(bytes) { return Referrer {} }  // None of the parsers can read it.
+
+  match names.syntax_of(path) {
+    :html => pages.references_in(bytes, is_xml: false).referrer
+    :xml => pages.references_in(bytes, is_xml: true).referrer
+    :css => Referrer { references: stylesheets.references_in(bytes) }
+    :script => Referrer { references: scripts.references_in(bytes) }
+    :opaque => Referrer {}
   }
-
-  here = Location.local(path)
-  based = if found.base is some(base) { here.with_base(base.url) } else { here }
-  found.references.filter_map(reference => {
-    if reference.has_no_path() { return none }
-
-    // The URL starts from `start` under all of its bases, and from `early` under those before it.
-    var start = copy based
-    var early = if found.base is some(base) and base.at < reference.at { based } else { here }
-    for base in reference.frame_bases {
-      start = start.with_base(base.url)
-      if base.at < reference.at { early = early.with_base(base.url) }
-    }
-
-    :local(target) = start.follow(reference.url) else return none
-    is_too_early = early != start and early.follow(reference.url) != :local(target)
-    Target { reference, path: target, is_too_early }
-  })
 }
 
 fn Catalog.serves(self, target: Target) -> Bool {

@@ -1,3 +1,5 @@
+import ./references { Location }
+
 const paths: List<Text> = [
   "a.png", "css/a.png", "give/index.html", "thanks.html", "report.pdf", "b.png.html",
 ]
@@ -175,6 +177,10 @@ test "a page answers under another name only where a browser could use a page" {
 
 test "a shape may be a part of a page" {
   expect assets_in("thanks.html", "<use href=/thanks#a fill=url(/thanks#b)>").is_empty()
+}
+
+test "an empty frame has no references" {
+  expect assets_in("b.html", "<iframe srcdoc=''></iframe><img src=a.png>") == ["a.png"]
 }
 
 test "a missing file isn't overlooked in a frame that has a base" {

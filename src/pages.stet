@@ -2,14 +2,14 @@
 import html
 import html/scan
 import ./import_maps
-import ./references { Base, Decoded, Reference }
+import ./references { Decoded, Reference }
+import ./referrers { Base, Referrer }
 import ./scripts
 import ./stylesheets
 
-// Each list is in order. `base` is the first <base>, as a browser ignores any others.
+// Each list is in order, and includes what's in the page's frames.
 pub data Findings {
-  references: List<Reference> = [],
-  base: Base? = none,
+  referrer: Referrer = Referrer {},
   inlines: List<Inline> = [],
   policies: List<Policy> = [],
 }
@@ -134,7 +134,7 @@ fn Reader.read_style_element(edit self, tag: Tag, tag_start: Size, start: Size, 
     stylesheets.references_in(css).map(reference => reference.moved(at => start + at))
   }
 
-  @findings.references.append(found)
+  @findings.referrer.references.append(found)
   @add_inline(:style, tag, tag_start, css)
 }
 
@@ -149,7 +149,7 @@ fn Reader.read_script_element(edit self, tag: Tag, tag_start: Size, start: Size,
     kind.references_in(@page[start..end]).map(reference => reference.moved(at => start + at))
   }
 
-  @findings.references.append(found)
+  @findings.referrer.references.append(found)
   @add_inline(:script, tag, tag_start, @page[start..end])
 }
 
@@ -273,17 +273,21 @@ fn Reader.read_attribute(edit self, tag: Tag, attribute: scan.Attribute) {
   match meaning {
     :url => if value.reference() is some(found) {
       integrity = @value_of(tag, "integrity")
-      @findings.references.push(Reference { ..found, may_be_page: @may_use_page(tag), integrity })
+      @findings.referrer.references.push(Reference {
+        ..found,
+        may_be_page: @may_use_page(tag),
+        integrity,
+      })
     }
-    :srcset => @findings.references.append(srcset_references(value))
-    :css => @findings.references.append(css_references(value))
+    :srcset => @findings.referrer.references.append(srcset_references(value))
+    :css => @findings.referrer.references.append(css_references(value))
     :page => @read_inner_page(value)
-    :base => if @findings.base is none and @open_templates == 0 and @open_svgs == 0 {
-      @findings.base = Base { url: value.bytes, at: attribute.name_start }
+    :base => if @findings.referrer.base is none and @open_templates == 0 and @open_svgs == 0 {
+      @findings.referrer.base = Base { url: value.bytes, at: attribute.name_start }
     }
     :meta_content => match @value_of(tag, "http-equiv").lower_ascii() {
       "refresh" => if refresh_reference(value) is some(found) {
-        @findings.references.push(Reference { ..found, may_be_page: true })
+        @findings.referrer.references.push(Reference { ..found, may_be_page: true })
       }
       "content-security-policy" => {
         text = value.bytes.utf8_lossy()
@@ -331,14 +335,13 @@ fn css_references(css: Decoded) -> List<Reference> {
   stylesheets.references_in(css.bytes).map(reference => reference.moved(at => css.offsets[at]))
 }
 
-// A frame's own markup starts from the base of the page around it.
+// Reads a frame's srcdoc.
 fn Reader.read_inner_page(edit self, page: Decoded) {
-  found = references_in(page.bytes, is_xml: false)
-  for reference in found.references {
-    var framed = copy reference
-    if found.base is some(base) { framed.frame_bases.insert(0, base) }
-    @findings.references.push(framed.moved(at => page.offsets[at]))
-  }
+  if page.bytes.is_empty() { return }
+
+  var found = references_in(page.bytes, is_xml: false)
+  found.referrer.move(page.offsets)
+  @findings.referrer.frames.push(take found.referrer)
 
   for item in found.inlines {
     @findings.inlines.push(Inline { ..item, at: page.offsets[item.at] })

@@ -1,5 +1,5 @@
 fn urls_in(page: Str, is_xml: Bool = false) -> List<Text> {
-  references_in(page, is_xml).references.map(reference => reference.url.utf8_lossy())
+  references_in(page, is_xml).referrer.references.map(reference => reference.url.utf8_lossy())
 }
 
 test "URL attributes are found with any quotes and case" {
@@ -47,7 +47,7 @@ test "each candidate in a srcset is found" {
 test "styles in a page are read as CSS" {
   page = `<style>a{b:url(a&amp;.png)}</style><p style="b:url(&quot;b&#46;png&quot;)">`
   expect urls_in(page) == ["a&amp;.png", "b.png"]
-  expect references_in(page, false).references.map(reference => reference.stamp_at)
+  expect references_in(page, false).referrer.references.map(reference => reference.stamp_at)
     == [page.find_bytes(".png"), page.find_bytes("&#46;")]
 }
 
@@ -78,22 +78,24 @@ test "an element that holds only text has no tags in it" {
 
 test "only the first base with a URL counts" {
   expect references_in("<base target=a><base href=/b/><base href=/c/>", false)
-    == Findings { base: Base { url: copy "/b/".bytes, at: 21 } }
+    == Findings { referrer: Referrer { base: Base { url: copy "/b/".bytes, at: 21 } } }
 }
 
 test "a base in a template doesn't count" {
   expect references_in("<template><base href=//a.example></template><base href=/b/>", false)
-    == Findings { base: Base { url: copy "/b/".bytes, at: 50 } }
+    == Findings { referrer: Referrer { base: Base { url: copy "/b/".bytes, at: 50 } } }
 }
 
 test "a frame's own markup is read, with its own base" {
   page = `<iframe srcdoc="<img src=&quot;a.png&quot;>" src=b.html></iframe>`
-  expect urls_in(page) == ["a.png", "b.html"]
-  expect references_in(page, false).references[0].stamp_at == page.find_bytes(".png")
+  targets = references_in(page, false).referrer.targets_from("c.html")
+  expect targets.map(target => target.reference.url.utf8_lossy()) == ["a.png", "b.html"]
+  expect targets[0].reference.stamp_at == page.find_bytes(".png")
 
   framed = references_in(`<iframe srcdoc="<base href=//a.example><img src=a.png>">`, false)
-  expect framed.base is none
-  expect framed.references[0].frame_bases.map(base => base.url.utf8_lossy()) == ["//a.example"]
+  expect framed.referrer.base is none
+  [frame] = framed.referrer.frames else panic("there's one frame")
+  expect frame.base?.url.utf8_lossy() == "//a.example" and frame.references.size == 1
 }
 
 test "SVG follows XML's rules, in a page or on its own" {
@@ -160,7 +162,7 @@ test "a script in SVG or XHTML may have entities, comments and CDATA" {
     "<image href='no.png'/>&quot;"; import("./b.js")]]>; import("./c.js")</script></svg>
     """
 
-  found = references_in(svg, each(false, true)).references
+  found = references_in(svg, each(false, true)).referrer.references
   expect found.size == 3
   for nth, dot in ["&#46;", `.js")]]>`, `.js")</`] {
     expect found[nth].stamp_at == svg.find_bytes(dot)
@@ -175,7 +177,7 @@ test "a damaged page still gives references that are in order" (edits: List<(u8,
 
   for (at, byte) in edits { page[Int(at) % page.size] = byte }
   page.truncate(size)
-  found = references_in(page, each(false, true)).references
+  found = references_in(page, each(false, true)).referrer.references
   offsets = found.filter_map(reference => reference.stamp_at)
   expect offsets.is_sorted() and offsets.all(at => at < page.size)
 }

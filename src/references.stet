@@ -19,11 +19,7 @@ pub fn Decoded.append(edit self, next: Decoded) {
   @offsets.extend(next.offsets)
 }
 
-// The URL of a <base>, and where that is in its file.
-pub data Base { url: List<u8>, at: Size }
-
 // - `at` is where the URL begins in its file, and `stamp_at` is where its path's last dot does.
-// - `frame_bases` has the <base> of each srcdoc that it's in, from the outside in.
 // - `may_be_page` is false where a browser needs a picture, a stylesheet or the like.
 // - `integrity` lists the hashes that a browser will accept for the file.
 // - `is_map_key` marks a key in an import map, which a renamed file's URL would no longer match.
@@ -31,7 +27,6 @@ pub data Reference {
   url: List<u8>,
   at: Size,
   stamp_at: Size?,
-  frame_bases: List<Base> = [],
   may_be_page: Bool = false,
   integrity: Text = "",
   is_map_key: Bool = false,
@@ -53,13 +48,8 @@ pub fn Decoded.reference_in(self, start: Size, end: Size) -> Reference? {
 pub fn Decoded.reference(self) -> Reference? { @reference_in(0, @bytes.size) }
 
 // For a reference that was found in a part of a file, such as a style attribute.
-pub fn Reference.moved(self, to_file: fn(Size) -> Size) -> Reference {
-  Reference {
-    ..self,
-    at: to_file(@at),
-    stamp_at: @stamp_at.map(at => to_file(at)),
-    frame_bases: @frame_bases.map(base => Base { ..base, at: to_file(base.at) }),
-  }
+pub fn Reference.moved(take self, to_file: fn(Size) -> Size) -> Reference {
+  Reference { ..self, at: to_file(@at), stamp_at: @stamp_at.map(at => to_file(at)) }
 }
 
 const path_end = ascii_set("?#")
