@@ -4,7 +4,7 @@
 // A script can put any folder before a name, so only file names are compared. Finding too many
 // costs a spare copy, while finding too few would break the site.
 import system
-import ./escapes
+import ./readings
 import ./names
 import ./naming { Link }
 
@@ -72,7 +72,7 @@ type Search { assets: read AssetNames, own_name: Str, found: Set<Text> = Set() }
 fn Search.read(edit self, text: [u8], layers: Size) {
   @read_plainly(text)
   if layers == 0 { return }
-  for reading in escapes.readings(text) { @read(reading, layers - 1) }
+  for reading in readings.of(text) { @read(reading, layers - 1) }
 }
 
 fn Search.read_plainly(edit self, text: [u8]) {

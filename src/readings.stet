@@ -6,7 +6,7 @@ import ./references { escaped_byte }
 type Language = url | markup | script | css
 
 // Returns what the text means in each language where that isn't just what's written.
-pub fn readings(text: [u8]) -> List<List<u8>> {
+pub fn of(text: [u8]) -> List<List<u8>> {
   var found = List<List<u8>>()
   for language in Language.all {
     if text.has(mark_of(language)) { _ = found.push_unique(unescape(language, text)) }
