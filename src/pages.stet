@@ -1,6 +1,6 @@
 // Finds the references in HTML, XHTML and SVG, and the elements and policies that they affect.
-import html
 import html/scan
+import ./escapes
 import ./import_maps
 import ./references { Decoded, Reference }
 import ./referrers { Base, Referrer }
@@ -319,9 +319,10 @@ fn Reader.value_of(self, tag: Tag, name: Str) -> Text {
 fn unescape(page: [u8], start: Size, end: Size) -> Decoded {
   var decoded = Decoded.new(), at = start
   while at < end {
-    if page[at] == '&' and html.parse_reference(page[at + 1..end], true) is some((text, size)) {
-      decoded.add(text, at)
-      at += 1 + size
+    if page[at] == '&'
+        and escapes.markup_entity(page[at..end], in_attribute: true) is some(entity) {
+      decoded.add(entity.meaning, at)
+      at += entity.size
     } else {
       decoded.add([page[at]], at)
       at += 1

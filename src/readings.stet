@@ -1,7 +1,16 @@
-// Undoes the escapes in a text whose language isn't known.
-import html
+// Undoes the escapes in a text whose language isn't known, so that it can be searched for mentions.
+//
+// Each language is only a guess here, so this reads the escapes that tools usually write, and not
+// all that a browser accepts in a reference. Reading more would change which assets get plain
+// copies. The differences are these:
+// - A script's escapes are JSON's, with \x and \u{…}. So \141 isn't read as octal, and \v is a v.
+// - No backslash continues a line, since mentions are searched for a line at a time.
+// - A number that's no character is taken for a wrong guess, and left as letters, where a browser
+//   would read U+FFFD. Half a surrogate pair is left to JSON's reader.
+// - Only a plain space ends a CSS escape, and \0 is a zero byte.
+// - An entity is read as in a page's text, where it may lack its semicolon.
 import json
-import ./references { escaped_byte }
+import ./escapes { Escape, Number }
 
 type Language = url | markup | script | css
 
@@ -38,49 +47,33 @@ fn unescape(language: Language, text: [u8]) -> List<u8> {
   plain
 }
 
-data Escape { meaning: List<u8>, size: Int }
-
 // `text` begins with the language's mark.
 fn escape_at(language: Language, text: [u8]) -> Escape? {
   match language {
-    :url => Escape { meaning: [try escaped_byte(text)], size: 3 }
-    :markup => {
-      (meaning, size) = try html.parse_reference(text[1..], false)
-      Escape { meaning: meaning.into_bytes(), size: 1 + size }
-    }
-    :script => script_escape(text) else escaped_punctuation(text)
-    :css => css_escape(text) else escaped_punctuation(text)
+    :url => Escape { meaning: [try escapes.url_byte(text)], size: escapes.url_byte_size }
+    :markup => escapes.markup_entity(text, in_attribute: false)
+    :script => script_character(text)
+      else Escape { meaning: [escapes.script_letter(try text.get(1))], size: 2 }
+    :css => css_character(text) else Escape { meaning: [try text.get(1)], size: 2 }
   }
 }
 
-const hex_digits = ascii_set("0123456789abcdefABCDEF")
-
-// Reads \xe9, \u{e9}, \u00e9, \n, or a surrogate pair such as \ud83d\udc96.
-fn script_escape(text: [u8]) -> Escape? {
-  if text.starts_with(`\x`) { return character(try text.slice(2, 4), 4) }
-  if text.starts_with(`\u{`) {
-    end = text.skip(3, hex_digits)
-    return if text.get(end) == '}' { character(text[3..end], end + 1) } else { none }
-  }
-
-  if not text.starts_with(`\u`) { return json_escape(text, 2) }
-  character(try text.slice(2, 6), 6) else json_escape(text, 12)
+fn script_character(text: [u8]) -> Escape? {
+  character(try escapes.script_hex(text)) else surrogate_pair(text)
 }
 
-fn json_escape(text: [u8], size: Int) -> Escape? {
-  written = try (try text.slice(0, size)).utf8()
-  Escape { meaning: (try json.unquote("\"{written}\"")).into_bytes(), size }
+// Reads \ud83d\udc96.
+fn surrogate_pair(text: [u8]) -> Escape? {
+  written = try (try text.slice(0, 12)).utf8()
+  Escape { meaning: (try json.unquote("\"{written}\"")).into_bytes(), size: written.size }
 }
 
-// Reads up to six hex digits, and the one space that may end them.
-fn css_escape(text: [u8]) -> Escape? {
-  end = text.first_items(7).skip(1, hex_digits)
-  character(text[1..end], if text.get(end) == ' ' { end + 1 } else { end })
+fn css_character(text: [u8]) -> Escape? {
+  var number = try escapes.css_hex(text)
+  if text.get(number.size) == ' ' { number.size += 1 }
+  character(number)
 }
 
-fn escaped_punctuation(text: [u8]) -> Escape? { Escape { meaning: [try text.get(1)], size: 2 } }
-
-fn character(hex: [u8], size: Int) -> Escape? {
-  code = try u32.of(try hex.parse_digits(16))
-  Escape { meaning: concat(["{try Char.of(code)}"]), size }
+fn character(number: Number) -> Escape? {
+  Escape { meaning: concat(["{try Char.of(number.code)}"]), size: number.size }
 }

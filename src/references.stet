@@ -1,5 +1,6 @@
 // A URL that was found in a file, and where a browser would take it.
 import system
+import ./escapes
 import ./names
 
 // Part of a file with its escapes decoded. Each byte remembers the offset that it came from, so
@@ -117,9 +118,9 @@ fn has_scheme(url: [u8]) -> Bool {
 fn decode_name(written: [u8]) -> Text {
   var name = List<u8>(), at = 0
   while at < written.size {
-    if escaped_byte(written[at..]) is some(byte) and byte != '/' {
+    if escapes.url_byte(written[at..]) is some(byte) and byte != '/' {
       name.push(byte)
-      at += 3
+      at += escapes.url_byte_size
     } else {
       name.push(written[at])
       at += 1
@@ -127,10 +128,4 @@ fn decode_name(written: [u8]) -> Text {
   }
 
   system.decode_file_name(name)
-}
-
-pub fn escaped_byte(text: [u8]) -> u8? {
-  if not text.starts_with("%") { return none }
-  digits = try text.slice(1, 3)
-  u8(try digits.parse_digits(16))
 }

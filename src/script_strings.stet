@@ -1,4 +1,5 @@
 // Reads a string's escapes as JavaScript does. JSON's are among them.
+import ./escapes { Number, number_in }
 import ./references { Decoded }
 import ./script_tokens { Token, break_size }
 
@@ -18,7 +19,7 @@ pub fn decode(script: [u8], string: Token) -> Decoded {
       text.add("{character}", at)
       at += size
     } else {
-      text.add([escaped_byte(script[at + 1])], at)
+      text.add([letter_escape(script[at + 1])], at)
       at += 2
     }
   }
@@ -26,47 +27,30 @@ pub fn decode(script: [u8], string: Token) -> Decoded {
   text
 }
 
-table escaped_byte(byte: u8) -> u8 {
-  'b'  => 0x08
-  't'  => '\t'
-  'n'  => '\n'
-  'v'  => 0x0b
-  'f'  => 0x0c
-  'r'  => '\r'
-  else => byte
+// JavaScript has one letter that JSON lacks.
+fn letter_escape(byte: u8) -> u8 {
+  if byte == 'v' { 0x0b } else { escapes.script_letter(byte) }
 }
 
 // Reads a character that's written as its number, or as a surrogate pair. Also returns the size.
 fn character_escape(text: [u8]) -> (Char, Int)? {
-  (code, size) = try number_escape(text)
+  Number { code, size } = try (escapes.script_hex(text) else octal_escape(text))
   if code is 0xd800..=0xdbff
-      and number_escape(text[size..]) is some((low, low_size))
-      and low is 0xdc00..=0xdfff {
-    return (try Char.of(0x10000 + (code - 0xd800) * 0x400 + (low - 0xdc00)), size + low_size)
+      and escapes.script_hex(text[size..]) is some(low)
+      and low.code is 0xdc00..=0xdfff {
+    return (try Char.of(0x10000 + (code - 0xd800) * 0x400 + (low.code - 0xdc00)), size + low.size)
   }
 
   (Char.of(code) else '\u{fffd}', size)
 }
 
-const hex_digits = ascii_set("0123456789abcdefABCDEF")
 const octal_digits = ascii_set("01234567")
 
-// Reads \xe9, \u{e9}, \u00e9 or \351.
-fn number_escape(text: [u8]) -> (u32, Int)? {
+// Reads \351. It takes no digit that would make it more than a byte.
+fn octal_escape(text: [u8]) -> Number? {
   match text {
-    ['\\', 'x', ..] => number_in(text, 2, 4, radix: 16)
-    ['\\', 'u', '{', ..] => {
-      (code, end) = try number_in(text, 3, text.skip(3, hex_digits), radix: 16)
-      if text.get(end) == '}' { (code, end + 1) } else { none }
-    }
-    ['\\', 'u', ..] => number_in(text, 2, 6, radix: 16)
     ['\\', '0'..='3', ..] => number_in(text, 1, text.first_items(4).skip(1, octal_digits), radix: 8)
     ['\\', '4'..='7', ..] => number_in(text, 1, text.first_items(3).skip(1, octal_digits), radix: 8)
     else => none
   }
-}
-
-fn number_in(text: [u8], start: Int, end: Int, radix: Int) -> (u32, Int)? {
-  digits = try text.slice(start, end)
-  (try u32.of(try digits.parse_digits(radix)), end)
 }

@@ -1,4 +1,5 @@
 // Finds the references in CSS, by the tokens of CSS Syntax Level 3.
+import ./escapes
 import ./references { Decoded, Reference }
 
 const spaces = ascii_set(" \t\n\r\u{c}")
@@ -146,9 +147,10 @@ fn Reader.string(edit self, quote: u8) -> Token {
 // Reads one byte, or one escape.
 fn Reader.read_into(edit self, edit text: Decoded) {
   start = @at
-  if @accept(`\`) {
-    if @accept("\r\n") or @accept("\n") or @accept("\r") or @accept("\u{c}") { return }
+  if @peek() == '\\' {
     if @hex_escape() is some(character) { return text.add("{character}", start) }
+    @at += 1
+    if @accept("\r\n") or @accept("\n") or @accept("\r") or @accept("\u{c}") { return }
   }
 
   byte = @peek() else return
@@ -156,12 +158,10 @@ fn Reader.read_into(edit self, edit text: Decoded) {
   @at += 1
 }
 
-// Reads up to six hex digits, and the one space that may end them.
+// Reads \e9, and the one space of any kind that may end it.
 fn Reader.hex_escape(edit self) -> Char? {
-  most = @css[@at..].first_items(6)
-  digits = most[..most.find_where(byte => byte.to_digit(16) is none) else most.size]
-  code = try digits.parse_digits(16)
-  @at += digits.size
+  number = try escapes.css_hex(@css[@at..])
+  @at += number.size
   if not @accept("\r\n") and @peek() is some(byte) and spaces.has(byte) { @at += 1 }
-  if code != 0 and Char.of(u32(code)) is some(character) { character } else { '\u{fffd}' }
+  if number.code != 0 and Char.of(number.code) is some(character) { character } else { '\u{fffd}' }
 }
