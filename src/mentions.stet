@@ -15,7 +15,8 @@ pub type AssetNames { all: Map<List<u8>, Set<List<u8>>>, tails: Set<List<u8>> }
 // A query writes a space as +, but a name may have a + of its own. A key has a space for both.
 fn key_of(name: [u8]) -> List<u8> { name.replace("+", " ") }
 
-// The two have the same key.
+// Whether the text mentions a name that has the same key. A written + may stand for a space in the
+// name, but a written space never stands for a +.
 fn may_stand_for(written: [u8], name: [u8]) -> Bool {
   for at, byte in written {
     if byte == ' ' and name[at] == '+' { return false }

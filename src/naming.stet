@@ -110,7 +110,7 @@ fn stamp_all(sources: [Source]) -> List<Stamp> {
   stamps
 }
 
-fn digest_file(sources: [Source], file: Int, stamps: [Stamp]) -> Digest {
+fn digest_member(sources: [Source], file: Int, stamps: [Stamp]) -> Digest {
   claim result == file_digest(sources, file, stamps)
 
   match sources[file].contents {
@@ -124,13 +124,13 @@ fn digest_file(sources: [Source], file: Int, stamps: [Stamp]) -> Digest {
 fn digest_group(sources: [Source], group: Group, stamps: [Stamp]) -> Digest {
   claim result == group_digest(sources, group, stamps)
 
-  if not group.is_loop { return digest_file(sources, group.members[0], stamps) }
+  if not group.is_loop { return digest_member(sources, group.members[0], stamps) }
 
   var listing = ""
   for done, member in group.members {
     invariant listing.bytes == listing_of(sources, group.members[..done], stamps)
 
-    listing.add("{sources[member].path}\0{digest_file(sources, member, stamps)}\n")
+    listing.add("{sources[member].path}\0{digest_member(sources, member, stamps)}\n")
   }
 
   names.digest_of(sha256.sha256(listing))
