@@ -1,10 +1,10 @@
 // Finds the references in HTML, XHTML and SVG, and the elements and policies that they affect.
 import html/scan
-import ./escapes
-import ./import_maps
+import ./attributes { meaning_of, refresh_reference, srcset_references }
+import ./markup_text { unescape, xml_text, xml_text_end }
 import ./references { Decoded, Reference }
 import ./referrers { Base, Referrer }
-import ./scripts
+import ./script_kinds
 import ./stylesheets
 
 // Each list is in order, and includes what's in the page's frames.
@@ -139,7 +139,7 @@ fn Reader.read_style_element(edit self, tag: Tag, tag_start: Size, start: Size, 
 }
 
 fn Reader.read_script_element(edit self, tag: Tag, tag_start: Size, start: Size, end: Size) {
-  kind = script_kind(@script_type(tag)) else return
+  kind = script_kinds.kind_of(@find_value(tag, "type"), @value_of(tag, "language")) else return
   if @has_script_file(tag) { return }
 
   found = if @follows_xml_rules() {
@@ -166,105 +166,10 @@ fn Reader.has_script_file(self, tag: Tag) -> Bool {
   })
 }
 
-// In lower case, by HTML's rules.
-fn Reader.script_type(self, tag: Tag) -> Text {
-  has_type = tag.attributes.any(attribute => @name_of(attribute) == "type")
-  written = @value_of(tag, if has_type { "type" } else { "language" }).lower_ascii()
-  if written.is_empty() { return "text/javascript" }
-  if has_type { written.trim() } else { "text/{written}" }
-}
-
-type ScriptKind = code | import_map
-
-fn script_kind(script_type: Str) -> ScriptKind? {
-  match script_type.cut('/') {
-    ("importmap", none) => :import_map
-    ("module", none) => :code
-    ("text" | "application", some("javascript" | "x-javascript")) => :code
-    ("text" | "application", some("ecmascript" | "x-ecmascript")) => :code
-    ("text", some("javascript1.0" | "javascript1.1" | "javascript1.2" | "javascript1.3")) => :code
-    ("text", some("javascript1.4" | "javascript1.5" | "jscript" | "livescript")) => :code
-    else => none
-  }
-}
-
-fn ScriptKind.references_in(self, text: [u8]) -> List<Reference> {
-  match self {
-    :code => scripts.references_in(text)
-    :import_map => import_maps.references_in(text)
-  }
-}
-
 // A page's character set isn't read, so what isn't UTF-8 is taken for Latin-1.
 fn Reader.hashed_text(self, written: [u8]) -> List<u8> {
   text = scan.normalize_text(written.utf8() else Text.from_latin1(written))
   if @follows_xml_rules() { xml_text(text, 0, text.size).bytes } else { text.into_bytes() }
-}
-
-// Returns where the next tag begins, other than in a comment or in CDATA.
-fn xml_text_end(page: [u8], start: Size) -> Size {
-  var at = start
-  loop {
-    at += page[at..].find_or_end('<')
-    at = section_end(page, at) else return at
-  }
-}
-
-// Returns where the comment or the CDATA that begins at `at` ends, if one does begin there.
-fn section_end(page: [u8], at: Size) -> Size? {
-  (_, after) = if page[at..].strip_prefix("<!--") is some(comment) {
-    comment.cut_bytes("-->")
-  } else {
-    (try page[at..].strip_prefix("<![CDATA[")).cut_bytes("]]>")
-  }
-
-  if after is some(rest) { page.size - rest.size } else { page.size }
-}
-
-// Leaves out comments, takes CDATA as it is, and decodes the rest.
-fn xml_text(page: [u8], start: Size, end: Size) -> Decoded {
-  var text = Decoded.new(), at = start
-  while at < end {
-    if section_end(page[..end], at) is some(next) {
-      if page[at..next].strip_prefix("<![CDATA[") is some(section) {
-        first = next - section.size
-        for nth, byte in section.cut_bytes("]]>").0 { text.add([byte], first + nth) }
-      }
-
-      at = next
-    } else {
-      next = at + 1 + page[at + 1..end].find_or_end('<')
-      text.append(unescape(page, at, next))
-      at = next
-    }
-  }
-
-  text
-}
-
-type Meaning = url | srcset | css | page | base | meta_content
-
-// Elements are listed because on others, such as a custom one, `src` needn't be a URL.
-table meaning_of(element: Str, attribute: Str) -> Meaning? {
-  "a" or "area" or "link" or "script" or "?xml-stylesheet" | "href" or "xlink:href"    => :url
-  "use" or "image" or "feimage" or "pattern" or "textpath" | "href" or "xlink:href"    => :url
-  "lineargradient" or "radialgradient" or "filter" or "mpath" | "href" or "xlink:href" => :url
-  "img" or "image" or "script" or "iframe" or "frame" or "embed" | "src"               => :url
-  "audio" or "video" or "source" or "track" or "input" | "src"                         => :url
-  "video"                                   | "poster"                                 => :url
-  "object"                                  | "data"                                   => :url
-  "body" or "table" or "tr" or "td" or "th" | "background"                             => :url
-  "thead" or "tbody" or "tfoot"             | "background"                             => :url
-  "img" or "source"                         | "srcset"                                 => :srcset
-  "link"                                    | "imagesrcset"                            => :srcset
-  "iframe"                                  | "srcdoc"                                 => :page
-  "base"                                    | "href"                                   => :base
-  "meta"                                    | "content"                                => :meta_content
-  _                                         | "style" or "fill" or "stroke"            => :css
-  _                                         | "filter" or "mask" or "cursor"           => :css
-  _                                         | "clip-path" or "marker-start"            => :css
-  _                                         | "marker-mid" or "marker-end"             => :css
-  _                                         | _                                        => none
 }
 
 fn Reader.read_attribute(edit self, tag: Tag, attribute: scan.Attribute) {
@@ -310,26 +215,11 @@ fn Reader.may_use_page(self, tag: Tag) -> Bool {
 }
 
 // It's empty if the tag has no such attribute.
-fn Reader.value_of(self, tag: Tag, name: Str) -> Text {
-  found = tag.attributes.first_where(attribute => @name_of(attribute) == name) else return ""
+fn Reader.value_of(self, tag: Tag, name: Str) -> Text { @find_value(tag, name) else "" }
+
+fn Reader.find_value(self, tag: Tag, name: Str) -> Text? {
+  found = try tag.attributes.first_where(attribute => @name_of(attribute) == name)
   unescape(@page, found.value_start, found.value_end).bytes.utf8_lossy()
-}
-
-// Decodes the character references, such as `&amp;`, in part of a page.
-fn unescape(page: [u8], start: Size, end: Size) -> Decoded {
-  var decoded = Decoded.new(), at = start
-  while at < end {
-    if page[at] == '&'
-        and escapes.markup_entity(page[at..end], in_attribute: true) is some(entity) {
-      decoded.add(entity.meaning, at)
-      at += entity.size
-    } else {
-      decoded.add([page[at]], at)
-      at += 1
-    }
-  }
-
-  decoded
 }
 
 fn css_references(css: Decoded) -> List<Reference> {
@@ -352,40 +242,4 @@ fn Reader.read_inner_page(edit self, page: Decoded) {
     (first, last) = (page.offsets[policy.first], page.offsets[policy.last])
     @findings.policies.push(Policy { ..policy, first, last })
   }
-}
-
-const spaces = ascii_set(" \t\n\r\u{c}")
-const srcset_separators = ascii_set(", \t\n\r\u{c}")
-
-// Reads `a.png 1x, b.png 2x`. A URL ends only at a space, so it may have commas inside it.
-fn srcset_references(value: Decoded) -> List<Reference> {
-  bytes = value.bytes
-  var found = List<Reference>(), at = bytes.skip(0, srcset_separators)
-  while at < bytes.size {
-    word_end = at + (bytes[at..].find_in(spaces) else (bytes.size - at))
-    url_end = at + bytes[at..word_end].trim_chars(",").size
-    if value.reference_in(at, url_end) is some(reference) { found.push(reference) }
-    at = bytes.skip(url_end + bytes[url_end..].find_or_end(','), srcset_separators)
-  }
-
-  found
-}
-
-const refresh_delay = ascii_set("0123456789.")
-
-// Reads `5; url='thanks.html'`, in which the `url=` and the quotes are optional.
-fn refresh_reference(value: Decoded) -> Reference? {
-  bytes = value.bytes
-  delay_end = bytes.skip(bytes.skip(0, spaces), refresh_delay)
-  var at = bytes.skip(delay_end, spaces)
-  if bytes.get(at) is some(';' | ',') { at = bytes.skip(at + 1, spaces) }
-  if bytes[at..].cut('=') is (label, some(_)) and label.trim().equals_no_case_ascii("url") {
-    at = bytes.skip(at + label.size + 1, spaces)
-  }
-
-  if bytes.get(at) is some(quote) and quote is '"' | '\'' {
-    return value.reference_in(at + 1, at + 1 + bytes[at + 1..].find_or_end(quote))
-  }
-
-  value.reference_in(at, bytes.size)
 }
