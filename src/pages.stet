@@ -126,6 +126,10 @@ fn Reader.start_tag(edit self) {
   }
 }
 
+// In XML this is rougher than `read_script_element`. CDATA's marks mean nothing to the CSS reader,
+// so a style that has any is read as it's written, and any other only has its entities decoded.
+// That misreads an XML comment, and an entity beside CDATA, as README.md's limits say. `xml_text`
+// would read those properly, but would change which URLs are checked and stamped.
 fn Reader.read_style_element(edit self, tag: Tag, tag_start: Size, start: Size, end: Size) {
   css = @page[start..end]
   found = if @follows_xml_rules() and not css.contains("<![CDATA[") {
@@ -138,6 +142,7 @@ fn Reader.read_style_element(edit self, tag: Tag, tag_start: Size, start: Size, 
   @add_inline(:style, tag, tag_start, css)
 }
 
+// XML's marks would be read as JavaScript's operators, so here they have to be taken out first.
 fn Reader.read_script_element(edit self, tag: Tag, tag_start: Size, start: Size, end: Size) {
   kind = script_kinds.kind_of(@find_value(tag, "type"), @value_of(tag, "language")) else return
   if @has_script_file(tag) { return }

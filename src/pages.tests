@@ -108,6 +108,12 @@ test "SVG follows XML's rules, in a page or on its own" {
   expect urls_in(svg, each(false, true)) == ["a.svg#b", "c.css", "d.css", "e.svg#f"]
 }
 
+// This is one of README.md's limits.
+test "a style in XML keeps its comments, and its entities too if it has any CDATA" {
+  expect urls_in("<style><!-- a\{b:url(a.png)} --></style>", true) == ["a.png"]
+  expect urls_in("<style><![CDATA[]]>a\{b:url(q&amp;a.png)}</style>", true) == ["q&amp;a.png"]
+}
+
 test "XML may have a stylesheet before it, and prefixes on its names" {
   svg = """
     <?xml-stylesheet href="a.css"?><s:svg><s:title>A</s:title>
