@@ -140,7 +140,7 @@ fn run(options: Options) {
   patterns = Patterns { routes: options.routes, kept: options.kept, skipped: options.skipped }
   summary = publishing.publish(origin, output, patterns)
   for note in summary.notes { say(note) }
-  io.write_stdout("{summary.line()}\n") catch e {
+  io.write_stdout("{summary.line}\n") catch e {
     say("the release is live, but its summary was lost: {e.unquoted()}")
   }
 }

@@ -7,10 +7,8 @@ import ./output { Output }
 import ./patterns { Patterns, matches_any }
 import ./problems { stopped }
 import ./site { Origin, Site }
-import ./skipping { skips_file }
-
-// `notes` are what the author should know, though it didn't stop the release.
-pub data Summary { release: Release, is_new: Bool, carried: Int, notes: List<Text> }
+import ./skipping
+import ./summary { Summary }
 
 pub fn publish(take origin: Origin, out: Output, patterns: Patterns) -> Summary {
   claim before Release.next(earlier, _) {
@@ -51,14 +49,7 @@ pub fn publish(take origin: Origin, out: Output, patterns: Patterns) -> Summary 
   out.sync_draft()
   site.fail_if_changed()
   out.go_live()
-  Summary {
-    is_new: release.own != previous.own,
-    carried: release.served.size - release.own.size - lost.size,
-    notes: plain_copy_notes(site, previous, release)
-      + still_carried_notes(release, Set.of(lost), patterns.skipped)
-      + lost.map(name => "{name}: isn't carried along, as it was deleted from the live tree"),
-    release,
-  }
+  Summary.of(site, previous, release, lost, patterns)
 }
 
 // Whether `own` lists each of the files, and nothing else but plain copies of them.
@@ -228,27 +219,6 @@ fn needs_plain_copy(path: Str, site: Site, kept: [Text]) -> Bool {
     or matches_any(kept, path)
 }
 
-// A browser may remember an old plain copy, so the author hears of each that's new or has changed.
-fn plain_copy_notes(site: Site, previous: Release, release: Release) -> List<Text> {
-  release.own.filter_map((path, entry) => {
-    if entry.role != :plain_copy or previous.own.get(path) == entry { return none }
-    user = try site.mentioned_by.get(names.file_name(path))
-    "{path}: is also published without a checksum, as {user} mentions it"
-  })
-}
-
-// Visitors may still need a released asset, so skipping it can't take it off the live site at once.
-// The author hears of that for as long as it's there.
-fn still_carried_notes(release: Release, lost: Set<Text>, skipped: [Text]) -> List<Text> {
-  release.served.filter_map((name, entry) => {
-    if release.own.has(name) or lost.has(name) { return none }
-    path = if entry.role == :stamped { try names.unstamped(name) } else { name }
-    if not skips_file(skipped, path) { return none }
-    "{name}: is skipped, but is still carried along for visitors who have an earlier page. "
-      + "To withdraw it now, delete it from the live tree"
-  })
-}
-
 fn name_map(files: [Named]) -> Map<Text, Text> {
   claim every file in files { result.has(file.path) == names.is_asset(file.path) }
   claim every path, name in result {
@@ -261,12 +231,4 @@ fn name_map(files: [Named]) -> Map<Text, Text> {
   }
 
   map
-}
-
-pub fn Summary.line(self) -> Text {
-  assets = @release.own.count((_, entry) => entry.role == :stamped)
-  others = @release.own.count((_, entry) => entry.role == :fixed)
-  verb = if @is_new { "released" } else { "unchanged" }
-  "{verb}: {assets.with_noun("asset", "assets")}, {others.with_noun("other file", "other files")}, "
-    + "{@carried} carried along"
 }
