@@ -30,33 +30,29 @@ Options is cli.Cli {
   skipped as "--skip PATTERN"
 }
 
-// Nothing goes live unless its references and its names have passed their checks.
+// Nothing goes live unless its references, its hashes and its names have passed their checks, and
+// it has been drafted and synced. Syncing a large draft takes a while, so the site is looked at
+// again once that's done.
 claim before Output.go_live(_) {
-  Site.read returned _ and Release.next returned _ and Site.fail_if_changed returned _
-}
-
-claim before Output.go_live(_) { integrity.fail_if_blocked returned _ }
-
-// Syncing a large draft takes a while, so the site is looked at again once that's done.
-claim before Output.go_live(_) {
-  Output.sync_draft returned _
+  Site.read returned _
+    and integrity.fail_if_blocked returned _
+    and Release.next returned _
+    and last Output.begin_draft returned _
+    and Output.sync_draft returned _
     and after Output.sync_draft(_) returned _ { Site.fail_if_changed returned _ }
 }
 
 // The record that goes live is the one that follows the live record, for the site that was read.
-claim before naming.name_all(sources) {
-  any Site.read(_, _) returned site { identical(site.sources, sources) }
-}
-
-claim before Release.next(previous, _) {
-  last Output.live_release returned live and identical(previous, live else Release.empty())
-}
+claim before naming.name_all(sources) { were_read(sources) }
+claim before Release.next(previous, _) { publishing.is_live_record(previous) }
 
 claim before Output.begin_draft(_, drafted, _) {
   last Release.next returned release and identical(release, drafted)
 }
 
-claim before Output.go_live(_) { last Output.begin_draft returned _ }
+spec fn were_read(sources: [naming.Source]) -> Bool {
+  any Site.read(_, _) returned site { identical(site.sources, sources) }
+}
 
 // So no run makes the output folder forget a published name, or list it with other bytes.
 claim before Output.begin_draft(_, drafted, _) {
@@ -119,10 +115,9 @@ fn run(options: Options) {
     every source in sources { not is_skipped(options.skipped, source.path) }
   }
 
-  // The whole program's claim of this is proved from here.
-  claim before naming.name_all(sources) {
-    any Site.read(_, _) returned site { identical(site.sources, sources) }
-  }
+  // This repeats the program's claim, for its proof. Since `run` has the rule above, a caller knows
+  // only what `run`'s rules say about `name_all`.
+  claim before naming.name_all(sources) { were_read(sources) }
 
   site = options.site.path()
   out = options.out.path()

@@ -12,14 +12,14 @@ import ./skipping
 import ./summary { Summary }
 
 pub fn publish(take origin: Origin, out: Output, patterns: Patterns) -> Summary {
-  claim before Release.next(earlier, _) {
-    last Output.live_release returned live and identical(earlier, live else Release.empty())
-  }
-
   // The record lists each of the site's files under its new name.
   claim before Release.next(_, own) {
     last naming.name_all returned files and lists_just(files, own)
   }
+
+  // This repeats a claim in main.stet, for its proof. Since `publish` has the rule above, a caller
+  // knows only what `publish`'s rules say about `Release.next`.
+  claim before Release.next(earlier, _) { is_live_record(earlier) }
 
   // Each file is drafted with the digest that the record gives it.
   claim before Output.add_bytes(_, name, bytes) { is_recorded(name, names.sha256_in_hex(bytes)) }
@@ -51,6 +51,11 @@ pub fn publish(take origin: Origin, out: Output, patterns: Patterns) -> Summary 
   site.fail_if_changed()
   out.go_live()
   Summary.of(site, previous, release, lost, patterns)
+}
+
+// Before the first release, the empty one stands for the live record.
+pub spec fn is_live_record(release: Release) -> Bool {
+  last Output.live_release returned live and identical(release, live else Release.empty())
 }
 
 spec fn is_recorded(name: Str, digest: Str) -> Bool {
