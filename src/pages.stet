@@ -233,11 +233,11 @@ fn css_references(css: Decoded) -> List<Reference> {
 
 // Reads a frame's srcdoc.
 fn Reader.read_inner_page(edit self, page: Decoded) {
-  if page.bytes.is_empty() { return }
-
   var found = references_in(page.bytes, is_xml: false)
-  found.referrer.move(page.offsets)
-  @findings.referrer.frames.push(take found.referrer)
+  if found.referrer.has_references() {
+    found.referrer.move(page.offsets)
+    @findings.referrer.frames.push(take found.referrer)
+  }
 
   for item in found.inlines {
     @findings.inlines.push(Inline { ..item, at: page.offsets[item.at] })

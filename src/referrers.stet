@@ -14,6 +14,11 @@ pub data Referrer {
 
 pub data Base { url: List<u8>, at: Size }
 
+// A frame is kept only if this is true of it.
+pub fn Referrer.has_references(self) -> Bool {
+  not @references.is_empty() or not @frames.is_empty()
+}
+
 // For a srcdoc, whose offsets are found in its decoded text. `offsets` has each byte's in the file.
 pub fn Referrer.move(edit self, offsets: [Size]) {
   @at = offsets[@at]
