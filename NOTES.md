@@ -26,17 +26,16 @@ None.
 - Each of a page's policies is judged by itself, wherever it is in the page. It covers the page's `srcdoc` frames too. A style or a script that isn't UTF-8 is hashed as Latin-1.
 - A `nonce` doesn't save a rewritten element whose written hash is in any of a policy's directives, and whose published hash is in none. An empty `nonce` is none, and of a repeated directive the first governs.
 - `favicon.ico`, `apple-touch-icon*.png` and the assets in `.well-known/` are always published under their own names too.
-- A mention that can't be rewritten counts for every asset with that file name, in any folder, even if it's escaped as in a URL, a script, CSS or HTML, up to three times over. A `+` in it may stand for a space or for itself, wherever it's written, but in a reference's path it means only itself. The note about it is printed when that copy is new or has changed.
+- A mention that can't be rewritten counts for every asset with that file name, in any folder, even if it's escaped as in a URL, a script, CSS or HTML, up to three times over. A script's escapes there are JSON's, `\x` and `\u{…}`. A `+` in it may stand for a space or for itself, wherever it's written, but in a reference's path it means only itself. The note about it is printed when that copy is new or has changed.
 - Every text file is searched for mentions, even in UTF-16. One of an unknown kind is text if its first 8,000 bytes have no zero. Known kinds are searched inside gzip too, but not zstd or Brotli.
-- `.git`, `.hg`, `.svn` and empty folders are left out, and stop nothing. Nor does a private folder that holds only those, or skipped files, if it can be listed. A folder called `.env` is published.
+- Empty folders are left out. Their permissions stop nothing, and nor do those of `.git`, `.hg` or `.svn`, or of a folder that holds only those or skipped files, if it can be listed. A folder called `.env` is published.
 - A `--skip` pattern that ends in `/` matches no ordinary file. It does match a symbolic link, wherever that leads, since links aren't followed to find out. The site's own folder has no path, so `--skip /` matches nothing.
 - Whether a `--skip` pattern matches anything, with or without SITE's path, is judged for each by itself. An empty folder counts, and so does what another pattern skips, but not what's inside `.git`, `.hg`, `.svn` or a folder that can't be listed. All such mistaken patterns are reported together, before any file is read.
 - A `.env` is named even inside a private folder. Nothing private is read, so its own references aren't checked. A reference into a private folder that the program can't list is reported as missing.
 - These stop a release: an empty site; a symbolic link, a pipe or a device in it; a page or a stylesheet in UTF-16; and a compressed page such as `index.html.gz`.
 - The output's file system has to be able to exchange two folders, which NFS can't.
 - Runs with the same output take turns, and one stops if SITE is replaced while it waits.
-- An unchanged file keeps its live time and permissions, where hard links work.
+- An unchanged file keeps its live time, where hard links work.
 - The next release undoes edits and additions to the live tree. If an asset that's to be carried was edited there, the release stops. If it was deleted, the release goes on with a note. A live file that can't be read, or was replaced by a link, stops a release that would serve its name.
-- A file can't take the name of a folder that has the previous release's own assets in it, nor a folder that of such an asset. Release once without either. An older asset gives way with no note, and the others stay, even one that refers to it.
-- Deleting `current` forgets every published name.
+- A folder can't take the name of one of the previous release's own assets. An older asset gives way to a file or a folder with no note, and the others stay, even one that refers to it.
 - `.sitestamp-spare` in the output folder holds the last tree or an unfinished draft, and may be deleted between runs.
